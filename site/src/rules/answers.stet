@@ -1,0 +1,105 @@
+// The branching form: which questions apply, and where the answers put a class at lunchtime.
+import ./clock { Time, at }
+import ./school { Sitting }
+
+// A time before these is nearly always a slip of am for pm. It isn't accepted, since a class that's
+// "back at 2:00 am" would count as in time for lunch, and would leave with no food.
+pub const earliest_departure = at(5, 0)
+pub const earliest_return = at(8, 0)
+
+pub type Reason = trip | new_schedule | no_lunch | head_count
+pub type LateLunch = sacks | later(Sitting)
+
+// An answer stays here after its question stops applying, so that it's back if she changes her
+// mind again. Until then it has no effect, as `only_asked_questions_count` proves.
+pub data Answers {
+  reason: Reason? = none,
+  back: Time? = none,
+  late_lunch: LateLunch? = none,
+  leaves: Time? = none,
+  destination: Text = "",
+  sitting: Sitting? = none,
+}
+
+pub type Question = reason | back | late_lunch | leaves | destination | sitting
+
+pub data Bus { leaves: Time, destination: Text } where leaves >= earliest_departure
+
+// Where a class is at lunchtime. One that's `away` needs nothing from the kitchen.
+pub type Place = cafeteria(Sitting) | bus(Bus) | away
+
+pub fn is_in_time(back: Time, sitting: Sitting) -> Bool {
+  back + school.wash_up_minutes <= sitting.starts
+}
+
+// The questions to show, in order, to a class that normally eats at `usual`.
+pub fn Answers.questions(self, usual: Sitting) -> List<Question> {
+  match @reason {
+    some(:trip) => @trip_questions(usual)
+    some(:new_schedule) => [:reason, :sitting]
+    some(:no_lunch) | some(:head_count) | none => [:reason]
+  }
+}
+
+fn Answers.trip_questions(self, usual: Sitting) -> List<Question> {
+  is_late = @back is some(back) and not is_in_time(back, usual)
+  if not is_late { return [:reason, :back] }
+  if @late_lunch is not some(:sacks) { return [:reason, :back, :late_lunch] }
+  [:reason, :back, :late_lunch, :leaves, :destination]
+}
+
+// Returns none while an answer that's needed is missing, or can't be right.
+pub fn Answers.place(self, usual: Sitting) -> Place? {
+  // A class on a trip is never cooked for at a sitting that it would miss.
+  claim if @reason is some(:trip) and result is some(:cafeteria(sitting)) {
+    @back is some(back) and back + 10 <= sitting.starts
+  }
+
+  // Sacks are only packed if she chose them for a trip, and for the time that she gave.
+  claim if result is some(:bus(bus)) {
+    @reason is some(:trip) and @late_lunch is some(:sacks) and @leaves == bus.leaves
+  }
+
+  // A class only goes without lunch if she said so.
+  claim (result is some(:away)) == (@reason is some(:no_lunch))
+
+  match try @reason {
+    :trip => @place_on_trip(usual)
+    :new_schedule => :cafeteria(try @sitting)
+    :no_lunch => :away
+    :head_count => :cafeteria(usual)
+  }
+}
+
+fn Answers.place_on_trip(self, usual: Sitting) -> Place? {
+  back = try @back
+  if back < earliest_return { return none }
+  if is_in_time(back, usual) { return :cafeteria(usual) }
+
+  match try @late_lunch {
+    :later(sitting) => if is_in_time(back, sitting) { :cafeteria(sitting) } else { none }
+    :sacks => {
+      leaves = try @leaves
+      if not (earliest_departure <= leaves < back) { return none }
+      :bus(Bus { leaves, destination: @destination })
+    }
+  }
+}
+
+spec fn agree_on(question: Question, a: Answers, b: Answers) -> Bool {
+  match question {
+    :reason => a.reason == b.reason
+    :back => a.back == b.back
+    :late_lunch => a.late_lunch == b.late_lunch
+    :leaves => a.leaves == b.leaves
+    :destination => a.destination == b.destination
+    :sitting => a.sitting == b.sitting
+  }
+}
+
+// Whatever is left over in the questions that don't apply, the form and its outcome are the same.
+pub proof fn only_asked_questions_count(a: Answers, b: Answers, usual: Sitting) {
+  require every question in a.questions(usual) { agree_on(question, a, b) }
+  claim a.questions(usual) == b.questions(usual)
+  claim a.place(usual) == b.place(usual)
+}

@@ -1,0 +1,54 @@
+const zoo = Answers {
+  reason: :trip,
+  back: at(14, 0),
+  late_lunch: :sacks,
+  leaves: at(8, 45),
+  destination: "Zoo",
+}
+
+test "each answer about a trip leads to the next question" {
+  var answers = Answers {}
+  expect answers.questions(:middle) == [:reason] and answers.place(:middle) is none
+
+  answers.reason = :trip
+  expect answers.questions(:middle) == [:reason, :back] and answers.place(:middle) is none
+
+  answers.back = at(14, 0)
+  expect answers.questions(:middle) == [:reason, :back, :late_lunch]
+  expect answers.place(:middle) is none
+
+  answers.late_lunch = :sacks
+  expect answers.questions(:middle) == [:reason, :back, :late_lunch, :leaves, :destination]
+  expect answers.place(:middle) is none
+
+  answers.leaves = at(8, 45)
+  expect answers.place(:middle) == :bus(Bus { leaves: at(8, 45), destination: "" })
+}
+
+test "a class is in time if it has ten minutes to wash up, and its sacks are forgotten" {
+  in_time = Answers { ..zoo, back: at(11, 20) }
+  expect in_time.questions(:middle) == [:reason, :back]
+  expect in_time.place(:middle) == :cafeteria(:middle)
+  expect Answers { ..zoo, back: at(11, 21) }.place(:middle) is some(:bus(_))
+}
+
+test "a later sitting stops counting once the class would miss it" {
+  answers = Answers { ..zoo, back: at(12, 50), late_lunch: :later(:late) }
+  expect answers.place(:middle) == :cafeteria(:late)
+  expect Answers { ..answers, back: at(12, 51) }.place(:middle) is none
+}
+
+test "times that can't be right leave the form unfinished" {
+  expect Answers { ..zoo, back: at(2, 0) }.place(:middle) is none
+  expect Answers { ..zoo, leaves: at(4, 59) }.place(:middle) is none
+  expect Answers { ..zoo, leaves: at(14, 0) }.place(:middle) is none
+}
+
+test "another reason sets the whole trip aside" {
+  expect Answers { ..zoo, reason: :no_lunch }.place(:middle) == :away
+  expect Answers { ..zoo, reason: :head_count }.place(:middle) == :cafeteria(:middle)
+
+  exams = Answers { ..zoo, reason: :new_schedule }
+  expect exams.questions(:middle) == [:reason, :sitting] and exams.place(:middle) is none
+  expect Answers { ..exams, sitting: :early }.place(:middle) == :cafeteria(:early)
+}
