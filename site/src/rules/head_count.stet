@@ -1,0 +1,80 @@
+// Who in a class wants a lunch from the kitchen, wherever the class eats it.
+import ./school { Pupil, Room }
+
+pub type Attendance = needs_meal | from_home | absent
+
+// The two numbers leave out the children with allergies, who are marked by name in `pupils`. That
+// way no child can be taken off twice, and "two are absent" never cancels somebody's allergy meal.
+pub type HeadCount {
+  pub readonly room: Room,
+  pub readonly absent: Int,
+  pub readonly from_home: Int,
+  pupils: Map<Pupil, Attendance>,
+} where absent >= 0 and from_home >= 0 and absent <= room.without_allergies() - from_home
+
+pub fn HeadCount.usual(room: Room) -> HeadCount {
+  claim result.room == room
+  claim every pupil: Pupil { result.attendance(pupil) == :needs_meal }
+
+  HeadCount { room, absent: 0, from_home: room.from_home, pupils: Map() }
+}
+
+pub fn HeadCount.attendance(self, pupil: Pupil) -> Attendance {
+  @pupils.get(pupil) else :needs_meal
+}
+
+pub fn HeadCount.pupils_marked(self, attendance: Attendance) -> List<Pupil> {
+  @room.pupils().filter(pupil => @attendance(pupil) == attendance)
+}
+
+pub fn HeadCount.regular_meals(self) -> Int { @room.without_allergies() - @absent - @from_home }
+
+pub fn HeadCount.all_absent(self) -> Int { @absent + @pupils_marked(:absent).size }
+
+pub fn HeadCount.all_from_home(self) -> Int { @from_home + @pupils_marked(:from_home).size }
+
+// If so many are absent that too few are left to bring their own lunch, that number comes down.
+pub fn HeadCount.set_absent(edit self, absent: Int) {
+  require 0 <= absent <= @room.without_allergies()
+
+  self = HeadCount {
+    ..self,
+    absent,
+    from_home: min(@from_home, @room.without_allergies() - absent),
+  }
+}
+
+// Only the children who are at school can bring a lunch, so a larger number means all of them.
+pub fn HeadCount.set_from_home(edit self, from_home: Int) {
+  require from_home >= 0
+
+  @from_home = min(from_home, @room.without_allergies() - @absent)
+}
+
+pub fn HeadCount.mark(edit self, pupil: Pupil, attendance: Attendance) {
+  @pupils[pupil] = attendance
+}
+
+test "absent children and home lunches come off the regular meals" {
+  var count = HeadCount.usual(:three_b)
+  expect count.regular_meals() == 16
+  count.set_absent(2)
+  count.set_from_home(9)
+  expect count.regular_meals() == 11
+  expect count.pupils_marked(:needs_meal) == [:jonah, :priya]
+}
+
+test "no child is both absent and eating a lunch from home" {
+  var count = HeadCount.usual(:three_b)
+  count.set_absent(20)
+  expect (count.from_home, count.regular_meals()) == (2, 0)
+  count.set_from_home(5)
+  expect (count.from_home, count.regular_meals()) == (2, 0)
+}
+
+test "a child with an allergy is taken off by name" {
+  var count = HeadCount.usual(:three_b)
+  count.mark(:jonah, :absent)
+  expect count.pupils_marked(:needs_meal) == [:priya]
+  expect (count.regular_meals(), count.all_absent(), count.all_from_home()) == (16, 1, 6)
+}
