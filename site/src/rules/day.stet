@@ -1,0 +1,113 @@
+// All that the manager has said about the odd day: which classes are affected, and her answers.
+import ./answers { Answers, Place }
+import ./head_count { HeadCount }
+import ./school { Grade, Room }
+
+// Who one form is about. A grade's two classes usually do the same thing, and can share a form.
+pub type Party = grade(Grade) | room(Room)
+
+pub fn Party.rooms(self) -> List<Room> {
+  match self {
+    :grade(grade) => grade.rooms()
+    :room(room) => [room]
+  }
+}
+
+pub fn Party.usual_sitting(self) -> school.Sitting {
+  match self {
+    :grade(grade) => grade.sitting
+    :room(room) => room.grade.sitting
+  }
+}
+
+pub type Day { forms: Map<Party, Answers>, head_counts: Map<Room, HeadCount> }
+  // No class is on two forms, which might disagree.
+  claim every room in Room.all {
+    not (@forms.has(:room(room)) and @forms.has(:grade(room.grade)))
+  }
+  claim every room, count in @head_counts { count.room == room }
+
+pub fn Day.normal() -> Day { Day { forms: Map(), head_counts: Map() } }
+
+pub fn Day.answers(self, party: Party) -> Answers? { @forms.get(party) }
+
+pub fn Day.answers_for(self, room: Room) -> Answers? {
+  if @forms.has(:room(room)) { @answers(:room(room)) } else { @answers(:grade(room.grade)) }
+}
+
+pub fn Day.is_affected(self, room: Room) -> Bool { @answers_for(room) is not none }
+
+// The parties that have a form, youngest first.
+pub fn Day.parties(self) -> List<Party> {
+  @forms.keys().sorted_by(party => party.rooms().map(room => Int(room)))
+}
+
+pub fn Day.unfinished(self) -> List<Party> {
+  @parties().filter(party => @answers(party)?.place(party.usual_sitting()) is none)
+}
+
+// Until a class's form is finished, the class is counted at its usual sitting.
+pub fn Day.place(self, room: Room) -> Place {
+  usual = room.grade.sitting
+  @answers_for(room)?.place(usual) else :cafeteria(usual)
+}
+
+pub fn Day.head_count(self, room: Room) -> HeadCount {
+  claim result.room == room
+
+  @head_counts.get(room) else HeadCount.usual(room)
+}
+
+// Marks a class as affected. It shares its neighbor's form only if that's still blank, so it never
+// takes on answers that weren't given for it.
+pub fn Day.add(edit self, room: Room) {
+  claim @answers_for(room) == (old @answers_for(room) else Answers {})
+  claim every other: Room {
+    other == room or @answers_for(other) == old @answers_for(other)
+  }
+
+  if @is_affected(room) { return }
+  if @answers(:room(room.neighbor())) == (Answers {}) {
+    @forms.swap_remove(:room(room.neighbor()))
+    @forms[:grade(room.grade)] = Answers {}
+  } else {
+    @forms[:room(room)] = Answers {}
+  }
+}
+
+// Puts a class back to its normal day.
+pub fn Day.remove(edit self, room: Room) {
+  claim not @is_affected(room) and @head_count(room) == HeadCount.usual(room)
+  claim every other: Room {
+    other == room or @answers_for(other) == old @answers_for(other)
+  }
+
+  @split(room.grade)
+  @forms.swap_remove(:room(room))
+  @head_counts.swap_remove(room)
+}
+
+// Gives each of a grade's classes its own copy of the form that they shared.
+pub fn Day.split(edit self, grade: Grade) {
+  claim every room: Room { @answers_for(room) == old @answers_for(room) }
+
+  shared = @forms.swap_remove(:grade(grade)) else return
+  @forms[:room(grade.room_a)] = shared
+  @forms[:room(grade.room_b)] = shared
+}
+
+// Makes a class's own form stand for its whole grade.
+pub fn Day.share_with_neighbor(edit self, room: Room) {
+  own = @forms.swap_remove(:room(room)) else return
+  @forms.swap_remove(:room(room.neighbor()))
+  @forms[:grade(room.grade)] = own
+}
+
+// Does nothing if the form has gone, as it may have in another tab.
+pub fn Day.set_answers(edit self, party: Party, take given: Answers) {
+  if @forms.has(party) { @forms[party] = given }
+}
+
+pub fn Day.set_head_count(edit self, take count: HeadCount) {
+  if @is_affected(count.room) { @head_counts[count.room] = count }
+}

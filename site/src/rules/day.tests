@@ -1,0 +1,49 @@
+const exams = Answers { reason: :new_schedule, sitting: :late }
+
+fn fifth_grade_has_exams() -> Day {
+  var day = Day.normal()
+  day.add(:five_a)
+  day.add(:five_b)
+  day.set_answers(:grade(:fifth), exams)
+  day
+}
+
+test "a grade's classes share a form, and forms are listed youngest first" {
+  var day = fifth_grade_has_exams()
+  day.add(:one_b)
+  expect day.parties() == [:room(:one_b), :grade(:fifth)]
+  expect day.place(each(Room.five_a, Room.five_b)) == :cafeteria(:late)
+}
+
+test "a class whose form is unfinished stays at its usual sitting" {
+  var day = fifth_grade_has_exams()
+  day.add(:one_b)
+  day.set_answers(:room(:one_b), Answers { reason: :trip })
+  expect day.unfinished() == [:room(:one_b)]
+  expect day.place(:one_b) == :cafeteria(:early)
+}
+
+test "a class that's taken off and added again starts with a blank form" {
+  var day = fifth_grade_has_exams()
+  day.remove(:five_b)
+  day.add(:five_b)
+  expect day.answers_for(:five_a) == exams
+  expect day.answers_for(:five_b) == Answers {}
+}
+
+test "a grade's classes can be answered apart, and then together again" {
+  var day = fifth_grade_has_exams()
+  day.split(:fifth)
+  day.set_answers(:room(:five_b), Answers { reason: :no_lunch })
+  expect day.place(:five_a) == :cafeteria(:late) and day.place(:five_b) == :away
+
+  day.share_with_neighbor(:five_b)
+  expect day.parties() == [:grade(:fifth)] and day.place(:five_a) == :away
+}
+
+test "nothing is kept for a class that isn't affected" {
+  var day = Day.normal()
+  day.set_answers(:room(:ka), exams)
+  day.set_head_count(HeadCount.usual(:ka))
+  expect day == Day.normal()
+}
