@@ -1,0 +1,62 @@
+// What one class needs from the kitchen, and where.
+import ./answers { Place }
+import ./day { Day }
+import ./school { Pupil, Room }
+
+// The allergy meals are part of the class's order, so they go wherever the class does. `present` is
+// how many of the class are at school, and so need a seat.
+pub type Order {
+  pub readonly key room: Room,
+  pub readonly place: Place,
+  pub readonly regular_meals: Int,
+  pub readonly allergy_meals: List<Pupil>,
+  pub readonly no_meal: Int,
+  pub readonly present: Int,
+}
+  claim @regular_meals >= 0 and @no_meal >= 0
+  claim @regular_meals + @allergy_meals.size + @no_meal == @room.enrolled
+  claim if @place is :away { @no_meal == @room.enrolled }
+
+pub fn Order.new(day: Day, room: Room) -> Order {
+  claim result.room == room and result.place == day.place(room)
+  claim every pupil: Pupil {
+    result.allergy_meals.has(pupil) == (pupil.room == room and needs_meal(day, pupil))
+  }
+
+  claim every pupil: Pupil { result.allergy_meals.count(it => it == pupil) <= 1 }
+
+  (place, count) = (day.place(room), day.head_count(room))
+  if place is :away {
+    return Order {
+      room,
+      place,
+      regular_meals: 0,
+      allergy_meals: [],
+      no_meal: room.enrolled,
+      present: 0,
+    }
+  }
+
+  Order {
+    room,
+    place,
+    regular_meals: count.regular_meals(),
+    allergy_meals: count.pupils_marked(:needs_meal),
+    no_meal: count.all_absent() + count.all_from_home(),
+    present: room.enrolled - count.all_absent(),
+  }
+}
+
+pub spec fn needs_meal(day: Day, pupil: Pupil) -> Bool {
+  day.place(pupil.room) != :away and day.head_count(pupil.room).attendance(pupil) == :needs_meal
+}
+
+pub fn Order.meals(self) -> Int { @regular_meals + @allergy_meals.size }
+
+pub fn Order.hot(self) -> Int {
+  if @place is :cafeteria(_) { @meals() } else { 0 }
+}
+
+pub fn Order.sacks(self) -> Int {
+  if @place is :bus(_) { @meals() } else { 0 }
+}

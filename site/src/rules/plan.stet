@@ -1,0 +1,158 @@
+// The kitchen's plan for a day: what to cook for each sitting, and what to pack for each bus.
+import ./answers { Bus }
+import ./day { Day }
+import ./menu { Batch, Menu }
+import ./order { Order, needs_meal }
+import ./school { Pupil, Room, Sitting }
+
+pub const sacks_per_cooler = 28
+
+// One sitting, and the classes that come to it.
+pub type Service {
+  pub readonly key sitting: Sitting,
+  pub readonly orders: List<Order>,
+  pub readonly meals: Int,
+  pub readonly allergy_meals: List<Pupil>,
+}
+  claim @meals == @orders.sum(it => it.regular_meals) + @allergy_meals.size
+
+// Each class on a trip has a cooler to itself, so two buses that leave together never share one.
+pub data Cooler { bus: Bus, order: Order }
+
+claim every room: Room { room.enrolled <= sacks_per_cooler }
+
+pub type Plan {
+  pub readonly orders: List<Order>,
+  pub readonly services: List<Service>,
+  pub readonly coolers: List<Cooler>,
+}
+
+pub fn Plan.new(day: Day) -> Plan {
+  // Every child is counted exactly once.
+  claim result.orders.map(it => it.room) == Room.all
+  claim result.hot() + result.sacks() + result.no_meal() == school.enrollment
+
+  // An allergy meal is made for the sitting that its class comes to, and for no other.
+  claim result.services.map(it => it.sitting) == Sitting.all
+  claim every pupil: Pupil {
+    every service in result.services {
+      service.allergy_meals.has(pupil)
+        == (needs_meal(day, pupil) and day.place(pupil.room) == :cafeteria(service.sitting))
+    }
+  }
+
+  // If the class takes sacks, the meal is in that class's cooler, on its bus, and in no other.
+  claim every room: Room {
+    (day.place(room) is :bus(_)) == result.coolers.any(it => it.order.room == room)
+  }
+
+  claim every cooler in result.coolers { day.place(cooler.order.room) == :bus(cooler.bus) }
+  claim every cooler in result.coolers { has_own_allergy_meals(cooler.order, day) }
+
+  orders = orders_for(day)
+  proof children_add_up(orders)
+  Plan { orders, services: services_for(orders), coolers: coolers_for(orders) }
+}
+
+fn orders_for(day: Day) -> List<Order> {
+  claim result.map(it => it.room) == Room.all
+  claim result.sum(it => it.room.enrolled) == school.enrollment
+  claim every room: Room { result.any(it => it.room == room) }
+  claim every it in result {
+    it.place == day.place(it.room) and has_own_allergy_meals(it, day)
+  }
+
+  Room.all.map(room => Order(day, room))
+}
+
+fn services_for(orders: [Order]) -> List<Service> {
+  claim result.map(service => service.sitting) == Sitting.all
+  claim every service in result { has_allergy_meals_of(service, orders) }
+  claim result.sum(service => service.meals) == orders.sum(it => it.hot())
+
+  proof sittings_add_up(orders)
+  Sitting.all.map(sitting => service_for(sitting, orders))
+}
+
+fn service_for(sitting: Sitting, orders: [Order]) -> Service {
+  claim result.sitting == sitting and result.meals == meals_at(sitting, orders)
+  claim has_allergy_meals_of(result, orders)
+
+  var here = List<Order>(), meals = 0, allergy_meals = List<Pupil>()
+  for order in orders {
+    if order.place != :cafeteria(sitting) { continue }
+    here.push(order)
+    meals += order.meals()
+    allergy_meals.extend(order.allergy_meals)
+  }
+
+  Service { sitting, orders: here, meals, allergy_meals }
+}
+
+fn coolers_for(orders: [Order]) -> List<Cooler> {
+  claim result.sum(cooler => cooler.order.meals()) == orders.sum(it => it.sacks())
+  claim every cooler in result { cooler.order.place == :bus(cooler.bus) }
+  claim every cooler in result {
+    any it in orders { identical(it, cooler.order) }
+  }
+
+  claim every it in orders {
+    it.place is not :bus(_) or result.any(cooler => cooler.order.room == it.room)
+  }
+
+  claim every i in 1..result.size { result[i - 1].bus.leaves <= result[i].bus.leaves }
+
+  var coolers = List<Cooler>()
+  for order in orders {
+    if order.place is :bus(bus) { coolers.push(Cooler { bus, order }) }
+  }
+
+  coolers.sorted_by(cooler => cooler.bus.leaves)
+}
+
+pub fn Plan.hot(self) -> Int { @services.sum(service => service.meals) }
+pub fn Plan.sacks(self) -> Int { @coolers.sum(cooler => cooler.order.meals()) }
+pub fn Plan.no_meal(self) -> Int { @orders.sum(it => it.no_meal) }
+
+pub fn Service.seated(self) -> Int { @orders.sum(it => it.present) }
+
+// Allergy meals are made apart, so they take no portion from the pans.
+pub fn Service.batches(self, menu: Menu) -> List<Batch> {
+  claim result.map(batch => batch.dish) == [menu.main_dish, menu.side_dish]
+  claim every batch in result { batch.portions + @allergy_meals.size == @meals }
+
+  portions = @orders.sum(it => it.regular_meals)
+  [Batch(menu.main_dish, portions), Batch(menu.side_dish, portions)]
+}
+
+// The rest of this file is only for the proofs above.
+
+spec fn has_own_allergy_meals(order: Order, day: Day) -> Bool {
+  every pupil: Pupil {
+    order.allergy_meals.has(pupil) == (pupil.room == order.room and needs_meal(day, pupil))
+  }
+}
+
+spec fn has_allergy_meals_of(service: Service, orders: [Order]) -> Bool {
+  every pupil: Pupil {
+    service.allergy_meals.has(pupil)
+      == orders.any(it => it.place == :cafeteria(service.sitting) and it.allergy_meals.has(pupil))
+  }
+}
+
+proof fn children_add_up(orders: [Order]) {
+  spec fed = orders.sum(it => it.hot()) + orders.sum(it => it.sacks())
+  claim fed + orders.sum(it => it.no_meal) == orders.sum(it => it.room.enrolled)
+
+  if orders.size > 0 { children_add_up(orders[..orders.size - 1]) }
+}
+
+spec fn meals_at(sitting: Sitting, orders: [Order]) -> Int {
+  orders.sum(it => if it.place == :cafeteria(sitting) { it.meals() } else { 0 })
+}
+
+proof fn sittings_add_up(orders: [Order]) {
+  claim Sitting.all.sum(sitting => meals_at(sitting, orders)) == orders.sum(it => it.hot())
+
+  if orders.size > 0 { sittings_add_up(orders[..orders.size - 1]) }
+}
