@@ -1,4 +1,5 @@
 // All that the manager has said about the odd day: which classes are affected, and her answers.
+import json { Json }
 import ./answers { Answers, Place }
 import ./head_count { HeadCount }
 import ./school { Grade, Room }
@@ -26,6 +27,8 @@ pub type Day { forms: Map<Party, Answers>, head_counts: Map<Room, HeadCount> }
     not (@forms.has(:room(room)) and @forms.has(:grade(room.grade)))
   }
   claim every room, count in @head_counts { count.room == room }
+
+pub Day is Json
 
 pub fn Day.normal() -> Day { Day { forms: Map(), head_counts: Map() } }
 

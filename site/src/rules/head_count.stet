@@ -1,4 +1,5 @@
 // Who in a class wants a lunch from the kitchen, wherever the class eats it.
+import json { Json }
 import ./school { Pupil, Room }
 
 pub type Attendance = needs_meal | from_home | absent
@@ -11,6 +12,8 @@ pub type HeadCount {
   pub readonly from_home: Int,
   pupils: Map<Pupil, Attendance>,
 } where absent >= 0 and from_home >= 0 and absent <= room.without_allergies() - from_home
+
+pub HeadCount is Json
 
 pub fn HeadCount.usual(room: Room) -> HeadCount {
   claim result.room == room

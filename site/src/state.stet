@@ -1,0 +1,22 @@
+// What the manager has entered, which is saved in the browser, and the plan that follows from it.
+import json { Json }
+import storage
+import ./rules/day { Day }
+import ./rules/plan { Plan }
+import ./rules/school { Room }
+
+data Saved { day: Day }
+Saved is Json
+
+live saved = storage.slot("odd-day", Saved { day: Day.normal() })
+
+pub live day = @saved.value.day
+pub live plan = Plan(@day)
+
+pub fn set_affected(rooms: [Room], is_affected: Bool) {
+  @saved.change(it => {
+    for room in rooms {
+      if is_affected { it.day.add(room) } else { it.day.remove(room) }
+    }
+  })
+}
