@@ -23,7 +23,7 @@
 }
 
 body { background: var(--desk); color: var(--ink) }
-h1, h2, h3, h4 { font-weight: 700; letter-spacing: 0 }
+h1, h2, h3, h4 { font-family: var(--font-heading); font-weight: 700; letter-spacing: 0 }
 
 .page { max-width: 76rem; margin: 0 auto; padding: 1.5rem clamp(0.75rem, 3vw, 2rem) 4rem }
 
@@ -38,3 +38,10 @@ h1, h2, h3, h4 { font-weight: 700; letter-spacing: 0 }
 .step-heading { margin: 0; font-size: 1.9rem; line-height: 1.1; outline: none }
 .lead { max-width: 42rem; margin: 0.4rem 0 1.25rem; color: var(--muted-foreground) }
 .caps { font: 700 0.9rem/1.2 var(--font-heading); letter-spacing: 0.06em; text-transform: uppercase }
+
+.with-board { display: grid; grid-template-columns: minmax(0, 1fr); gap: 2rem; align-items: start }
+
+@media (min-width: 62rem) {
+  .with-board { grid-template-columns: minmax(0, 1fr) 23.5rem }
+  .with-board > aside { position: sticky; top: 1rem }
+}

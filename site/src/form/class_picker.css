@@ -8,6 +8,7 @@
 }
 
 label { margin: 0; cursor: pointer; transition: background 0.15s }
+input { align-self: center; margin: 0 }
 label:hover { background: color-mix(in srgb, var(--highlight) 35%, transparent) }
 
 .whole-grade {
@@ -22,7 +23,7 @@ label:hover { background: color-mix(in srgb, var(--highlight) 35%, transparent) 
 
 .tile + .tile { border-left: 1px solid var(--rule) }
 .tile:has(:checked) { background: var(--highlight) }
-.tile strong { font: 700 1.4rem/1.2 var(--font-heading) }
+.tile strong { grid-column: 2; font: 700 1.4rem/1.2 var(--font-heading) }
 .tile span, .tile small { grid-column: 1 / -1 }
 .tile .allergies { display: flex; align-items: center; gap: 0.25rem; color: var(--allergy) }
 .allergies :global(svg) { width: 0.8em; height: 0.8em; fill: currentColor }

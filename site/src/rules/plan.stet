@@ -1,5 +1,6 @@
 // The kitchen's plan for a day: what to cook for each sitting, and what to pack for each bus.
 import ./answers { Bus }
+import ./clock { Time }
 import ./day { Day }
 import ./menu { Batch, Menu }
 import ./order { Order, needs_meal }
@@ -113,6 +114,20 @@ fn coolers_for(orders: [Order]) -> List<Cooler> {
 pub fn Plan.hot(self) -> Int { @services.sum(service => service.meals) }
 pub fn Plan.sacks(self) -> Int { @coolers.sum(cooler => cooler.order.meals()) }
 pub fn Plan.no_meal(self) -> Int { @orders.sum(it => it.no_meal) }
+
+// The times at which a bus leaves, earliest first.
+pub fn Plan.departures(self) -> List<Time> {
+  var times = List<Time>()
+  for cooler in @coolers {
+    if not times.has(cooler.bus.leaves) { times.push(cooler.bus.leaves) }
+  }
+
+  times
+}
+
+pub fn Plan.coolers_leaving(self, time: Time) -> List<Cooler> {
+  @coolers.filter(cooler => cooler.bus.leaves == time)
+}
 
 pub fn Service.seated(self) -> Int { @orders.sum(it => it.present) }
 

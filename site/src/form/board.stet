@@ -1,0 +1,97 @@
+// A picture of lunchtime with a mark for every child, which follows the answers as they're given.
+import ../rules/clock { spoken }
+import ../rules/order { Order }
+import ../rules/plan { Plan }
+import ../rules/school { Room }
+import ../totals { Totals }
+
+const width = 336
+const heading_height = 34
+const row_height = 15
+
+type Mark = hot | sack | allergy | no_meal
+
+// A heading, and the classes that are drawn under it.
+data Lane { key title: Text, note: Text, rooms: List<Room>, top: Int = 0 }
+
+fn Lane.height(self) -> Int { heading_height + @rooms.size * row_height }
+
+fn lane(title: Str, note: Str, orders: [Order]) -> Lane {
+  Lane { title, note, rooms: orders.map(order => order.room) }
+}
+
+fn lay_out(plan: Plan) -> List<Lane> {
+  var lanes = List<Lane>()
+  for service in plan.services {
+    note = if service.orders.is_empty() { "closed" } else { "{service.meals} hot" }
+    lanes.push(
+      lane("{spoken(service.sitting.starts)} {service.sitting.label}", note, service.orders)
+    )
+  }
+
+  for leaves in plan.departures() {
+    orders = plan.coolers_leaving(leaves).map(cooler => cooler.order)
+    sacks = orders.sum(order => order.sacks()).with_noun("sack", "sacks")
+    lanes.push(lane("Bus at {spoken(leaves)}", sacks, orders))
+  }
+
+  away = plan.orders.filter(order => order.place is :away)
+  if not away.is_empty() { lanes.push(lane("No lunch here", "", away)) }
+
+  for i in 1..lanes.size { lanes[i].top = lanes[i - 1].top + lanes[i - 1].height() }
+  lanes
+}
+
+fn row_top(lanes: [Lane], room: Room) -> Int {
+  for it in lanes {
+    if it.rooms.find(room) is some(row) { return it.top + heading_height + row * row_height }
+  }
+
+  panic("every class is somewhere at lunchtime")
+}
+
+fn marks(order: Order) -> List<Mark> {
+  regular = if order.place is :bus(_) { Mark.sack } else { Mark.hot }
+  List.filled(order.allergy_meals.size, Mark.allergy)
+    + List.filled(order.regular_meals, regular)
+    + List.filled(order.no_meal, Mark.no_meal)
+}
+
+pub view Board(plan: Plan) {
+  live lanes = lay_out(plan)
+
+  <aside aria-label="Where everyone eats">
+    <h2 class="caps">"Where everyone eats"</h2>
+    <Totals plan={plan}/>
+    <svg class="board" viewBox="0 0 {width} {@lanes.sum(it => it.height())}">
+      for it in @lanes { <LaneHeading lane={it}/> }
+      // The rows aren't inside their lanes, so that one can slide from its old lane to its new one.
+      for order in plan.orders { <Row order={order} top={row_top(@lanes, order.room)}/> }
+    </svg>
+    <p class="legend">"Each mark is one child. " <b>"◆"</b> " is an allergy meal."</p>
+  </aside>
+}
+
+view LaneHeading(lane: Lane) {
+  <g class="lane" style.translate="0 {lane.top}px">
+    <line x1="0" x2={width} y1="9" y2="9"/>
+    <text y="27">{lane.title}</text>
+    <text class="note" x={width} y="27">{lane.note}</text>
+  </g>
+}
+
+view Row(order: Order, top: Int) {
+  <g class="children" data-room={order.room} style.translate="0 {top}px" aria-hidden="true">
+    <text y="11">{order.room.label}</text>
+    for i, mark in marks(order) key i {
+      <rect
+        data-mark={mark}
+        x={28 + i * 11}
+        y="3"
+        width="8"
+        height="8"
+        rx={if mark is :hot | :no_meal { 4 } else { 1 }}
+      />
+    }
+  </g>
+}
