@@ -45,3 +45,23 @@ h1, h2, h3, h4 { font-family: var(--font-heading); font-weight: 700; letter-spac
   .with-board { grid-template-columns: minmax(0, 1fr) 23.5rem }
   .with-board > aside { position: sticky; top: 1rem }
 }
+
+.steps { margin-bottom: 1.25rem; counter-reset: step }
+.steps [role="tab"] { gap: 0.45rem; font: 700 1.15rem var(--font-heading); counter-increment: step }
+.steps [role="tab"]::before {
+  content: counter(step) / ""; display: grid; place-content: center; width: 1.5rem; height: 1.5rem;
+  border: 1.5px solid; border-radius: 50%; font-size: 0.95rem;
+}
+
+.steps [aria-selected="true"]::before { border-color: var(--ink); background: var(--ink); color: var(--paper) }
+[role="tabpanel"] { margin: 0; padding: 0 }
+
+/* The way on stays in sight, and a field that gets the focus scrolls clear of it. */
+html { scroll-padding-bottom: 5rem }
+.step-footer {
+  position: sticky; bottom: 0; display: flex; justify-content: space-between; align-items: center;
+  gap: 1rem; margin-top: 0.5rem; padding: 0.7rem 0; background: var(--desk);
+}
+
+.step-footer p { margin: 0; color: var(--muted-foreground); font-size: 0.9rem }
+.step-footer button { flex: none }

@@ -1,11 +1,11 @@
 import icons { Icon }
-import ./form/board { Board }
-import ./form/class_picker { ClassPicker }
+import widgets/tabs
+import ./form/screens { ClassesStep, QuestionsStep }
 import ./rules/school
-import ./state
+import ./steps { StepTabs }
 
 view Page() {
-  <div class="page">
+  <div id="top" class="page">
     <header class="masthead">
       <Icon name={icons.bus}/>
       <div>
@@ -13,15 +13,14 @@ view Page() {
         <p>"{school.name} kitchen"</p>
       </div>
     </header>
-    <main class="with-board">
-      <div>
-        <h2 class="step-heading">"Which classes are having an odd day?"</h2>
-        <p class="lead">
-          "This is a normal day's lunch. Check every class that has a trip, exams or any other change."
-        </p>
-        <ClassPicker/>
-      </div>
-      <Board plan={state.plan}/>
+    <main>
+      <StepTabs/>
+      <tabs.Panel id="steps">
+        match steps.current {
+          :classes => <ClassesStep/>
+          :questions => <QuestionsStep/>
+        }
+      </tabs.Panel>
     </main>
   </div>
 }

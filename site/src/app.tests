@@ -1,4 +1,5 @@
-import test_tabs { open_tab }
+import test_tabs { css, open_tab }
+import ./helpers { open_questions }
 
 with test_tabs
 
@@ -8,4 +9,17 @@ test "what she has entered is there after a reload, and in another tab" {
   tab.reload()
   expect tab.is_checked("4B, Mr. Haddad")
   expect open_tab("/").is_checked("4B, Mr. Haddad")
+}
+
+test "going on moves the focus to the next step, and Back returns" {
+  tab = open_questions(["Third grade"])
+  expect tab.is_focused(css("h2", text: "What happens to their lunch?"))
+  tab.back()
+  expect tab.is_checked("Third grade")
+}
+
+test "with no classes checked, the questions point back to the first step" {
+  tab = open_questions([])
+  tab.click("Choose classes")
+  expect tab.is_visible("No classes are checked yet.")
 }

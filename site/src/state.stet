@@ -1,7 +1,8 @@
 // What the manager has entered, which is saved in the browser, and the plan that follows from it.
 import json { Json }
 import storage
-import ./rules/day { Day }
+import ./rules/answers { Answers }
+import ./rules/day { Day, Party }
 import ./rules/plan { Plan }
 import ./rules/school { Room }
 
@@ -19,4 +20,8 @@ pub fn set_affected(rooms: [Room], is_affected: Bool) {
       if is_affected { it.day.add(room) } else { it.day.remove(room) }
     }
   })
+}
+
+pub fn answer(party: Party, given: Answers) {
+  @saved.change(it => it.day.set_answers(party, given))
 }

@@ -1,4 +1,5 @@
 import test_tabs { BrowserTab, css, open_tab }
+import ../helpers { choose, open_questions, send_with_sacks }
 
 with test_tabs
 
@@ -13,4 +14,37 @@ test "the normal day has a mark for every child" {
   expect tab.texts(css(".lane .note")) == ["63 hot", "78 hot", "80 hot", "closed"]
   expect tab.count(css("[data-mark]")) == 284
   expect marks_of(tab, :three_b) == [16, 0, 2, 6]
+}
+
+// The headings and the classes' names, from the top of the drawing down.
+fn top_to_bottom(tab: BrowserTab) -> Text {
+  var lines = List<(Int, Text)>()
+  for i in 1..=tab.count(css(".board g")) {
+    group = ".board g:nth-of-type({i})"
+    style = tab.attribute(css(group), "style") else ""
+    top = style.replace("px", "").replace(";", "").words().list().last()?.to_int()
+      else panic("no position")
+    lines.push((top, tab.texts(css("{group} text")).join(" ").trim()))
+  }
+
+  lines.sorted().map(line => line.1).join(", ")
+}
+
+test "each class moves to where it eats, and its allergy marks go with it" {
+  tab = open_questions(["KA, Ms. Abara", "Third grade", "Fifth grade"])
+  choose(tab, "Class KA", "No lunch")
+  send_with_sacks(tab, "Third grade", "08:45", "Zoo")
+  choose(tab, "Fifth grade", "New schedule")
+  choose(tab, "Fifth grade", "Late sitting")
+  expect top_to_bottom(tab)
+    == [
+      "10:50 am Early sitting 48 hot, KB, 1A, 1B",
+      "11:30 am Middle sitting 39 hot, 2A, 2B",
+      "12:10 pm Noon sitting 39 hot, 4A, 4B",
+      "1:00 pm Late sitting 41 hot, 5A, 5B",
+      "Bus at 8:45 am 39 sacks, 3A, 3B",
+      "No lunch here, KA",
+    ].join(", ")
+  expect marks_of(tab, :three_b) == [0, 16, 2, 6] and marks_of(tab, :ka) == [0, 0, 0, 20]
+  expect tab.count(css("[data-mark]")) == 284
 }

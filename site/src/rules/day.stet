@@ -14,12 +14,8 @@ pub fn Party.rooms(self) -> List<Room> {
   }
 }
 
-pub fn Party.usual_sitting(self) -> school.Sitting {
-  match self {
-    :grade(grade) => grade.sitting
-    :room(room) => room.grade.sitting
-  }
-}
+pub fn Party.first_room(self) -> Room { @rooms()[0] }
+pub fn Party.usual_sitting(self) -> school.Sitting { @first_room().grade.sitting }
 
 pub type Day { forms: Map<Party, Answers>, head_counts: Map<Room, HeadCount> }
   // No class is on two forms, which might disagree.
@@ -42,7 +38,7 @@ pub fn Day.is_affected(self, room: Room) -> Bool { @answers_for(room) is not non
 
 // The parties that have a form, youngest first.
 pub fn Day.parties(self) -> List<Party> {
-  @forms.keys().sorted_by(party => party.rooms().map(room => Int(room)))
+  @forms.keys().sorted_by(party => Int(party.first_room()))
 }
 
 pub fn Day.unfinished(self) -> List<Party> {

@@ -1,0 +1,22 @@
+// The second step has a card of questions for each affected class or grade.
+import ../rules/day { Party }
+import ../state
+import ../wording { listed, party_name, place_name }
+import ./questions { Questions }
+
+pub view PartyCard(party: Party) {
+  given = state.day.answers(party) else return
+
+  <section class="party" aria-label={party_name(party)}>
+    <header>
+      <h3>{party_name(party)}</h3>
+      <span class="muted">{listed(party.rooms().map(room => Text(room.teacher)))}</span>
+      if given.place(party.usual_sitting()) is some(place) {
+        <span class="outcome badge success">{place_name(place)}</span>
+      } else {
+        <span class="outcome badge warning">"Needs an answer"</span>
+      }
+    </header>
+    <Questions party={party} given={given}/>
+  </section>
+}

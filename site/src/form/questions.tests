@@ -1,0 +1,93 @@
+import test_tabs { css }
+import ../helpers { choose, open_questions, send_with_sacks, totals }
+
+with test_tabs
+
+test "a trip unfolds a question at a time, and counts once it's finished" {
+  tab = open_questions(["Third grade"])
+  for answer in ["Field trip", "2:00 pm", "Sack lunches"] {
+    asked = tab.count(css("legend"))
+    tab.click(answer)
+    expect tab.count(css("legend")) > asked
+    expect tab.texts(css(".outcome")) == ["Needs an answer"] and totals(tab) == "221 + 0 + 63"
+  }
+
+  tab.click("8:45 am")
+  expect tab.value("Bus leaves") == "08:45"
+  expect tab.texts(css(".outcome")) == ["Sacks on the 8:45 am bus"]
+  expect totals(tab) == "182 + 39 + 63"
+}
+
+test "an earlier return takes away the sacks, and a late one brings them back" {
+  tab = open_questions(["Third grade"])
+  send_with_sacks(tab, "Third grade", "08:45", "Zoo")
+  tab.click("11:15 am")
+  expect tab.texts(css(".questions legend"))
+    == ["What's different?", "When are they back at school?"]
+  expect tab.is_visible("That leaves time to wash up and eat at 11:30 am as usual.")
+  expect totals(tab) == "221 + 0 + 63"
+
+  tab.click("2:00 pm")
+  expect tab.is_checked("Sack lunches") and tab.value("Destination") == "Zoo"
+  expect totals(tab) == "182 + 39 + 63"
+}
+
+test "a later sitting, or another reason, takes away the bus" {
+  tab = open_questions(["Third grade"])
+  send_with_sacks(tab, "Third grade", "08:45", "Zoo")
+  tab.click("12:45 pm")
+  tab.click("Late sitting")
+  expect tab.count(css("input[type=time]")) == 1
+  expect tab.texts(css(".outcome")) == ["Late sitting, 1:00 pm"] and totals(tab) == "221 + 0 + 63"
+
+  tab.click("Sack lunches")
+  tab.click("No lunch")
+  expect tab.texts(css(".outcome")) == ["No lunch here"] and totals(tab) == "182 + 0 + 102"
+}
+
+test "a sitting that they'd now miss has to be chosen again" {
+  tab = open_questions(["Third grade"])
+  for answer in ["Field trip", "12:00 pm", "Noon sitting", "12:45 pm"] { tab.click(answer) }
+  expect tab.is_disabled("Noon sitting") and not tab.is_checked("Noon sitting")
+  expect tab.texts(css(".problem"))
+    == ["To eat at 12:10 pm they'd have to be back by 12:00 pm. Choose again."]
+  expect tab.texts(css(".outcome")) == ["Needs an answer"]
+}
+
+test "a time that can't be right is explained, and packs nothing" {
+  (field, time, problem) = each(
+    ("Back at school", "02:00", "2:00 am is before school starts. Did you mean pm?"),
+    ("Bus leaves", "14:00", "The bus has to leave before it's back, at 2:00 pm."),
+    ("Bus leaves", "00:15", "The kitchen can't pack for a bus before 5:00 am. Did you mean pm?"),
+  )
+  tab = open_questions(["Third grade"])
+  send_with_sacks(tab, "Third grade", "08:45", "Zoo")
+  tab.type(field, time)
+  expect tab.texts(css(".problem")) == [problem]
+  expect tab.texts(css(".outcome")) == ["Needs an answer"] and totals(tab) == "221 + 0 + 63"
+}
+
+test "a time that's cleared is unanswered again" {
+  tab = open_questions(["Third grade"])
+  send_with_sacks(tab, "Third grade", "08:45", "Zoo")
+  tab.type(each("Back at school", "Bus leaves"), "")
+  expect tab.texts(css(".outcome")) == ["Needs an answer"] and totals(tab) == "221 + 0 + 63"
+}
+
+test "she's told if the bus doesn't leave until their lunch is over" {
+  tab = open_questions(["Third grade"])
+  send_with_sacks(tab, "Third grade", "11:59", "Zoo")
+  expect tab.count(css(".remark")) == 0
+  tab.type("Bus leaves", "12:00")
+  expect tab.has_text(css(".remark"), "Their usual sitting is over by then.")
+}
+
+test "each card keeps its own answers" {
+  tab = open_questions(["Fifth grade", "1B, Ms. Moreau"])
+  choose(tab, "Fifth grade", "New schedule")
+  choose(tab, "Class 1B", "New schedule")
+  choose(tab, "Fifth grade", "Late sitting")
+  choose(tab, "Class 1B", "Middle sitting")
+  expect tab.texts(css(".outcome")) == ["Middle sitting, 11:30 am", "Late sitting, 1:00 pm"]
+  expect tab.count(css(".choice input:checked")) == 4
+}

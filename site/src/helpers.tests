@@ -1,0 +1,29 @@
+// Steps that the page tests share.
+import test_tabs { BrowserTab, css, open_tab }
+
+// Opens the page, checks each of the boxes, and goes on to the questions.
+pub fn open_questions(boxes: [Str]) -> BrowserTab {
+  tab = open_tab("/")
+  for box in boxes { tab.click(box) }
+  tab.click("On to the questions")
+  tab
+}
+
+pub fn choose(tab: BrowserTab, party: Str, label: Str) {
+  tab.click(css("[aria-label='{party}'] [aria-label='{label}']"))
+}
+
+pub fn fill(tab: BrowserTab, party: Str, label: Str, text: Str) {
+  tab.type(css("[aria-label='{party}'] [aria-label='{label}']"), text)
+}
+
+pub fn send_with_sacks(tab: BrowserTab, party: Str, leaves: Str, destination: Str) {
+  choose(tab, party, "Field trip")
+  fill(tab, party, "Back at school", "14:00")
+  choose(tab, party, "Sack lunches")
+  fill(tab, party, "Bus leaves", leaves)
+  fill(tab, party, "Destination", destination)
+}
+
+// The numbers of hot lunches, sacks and children with no meal that the page shows.
+pub fn totals(tab: BrowserTab) -> Text { tab.texts(css(".totals b"))[..3].join(" + ") }

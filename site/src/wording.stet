@@ -1,0 +1,28 @@
+// Phrases that both the form and the kitchen sheet use.
+import ./rules/answers { Place }
+import ./rules/clock { spoken }
+import ./rules/day { Party }
+
+pub fn party_name(party: Party) -> Text {
+  match party {
+    :grade(grade) => grade.label
+    :room(room) => "Class {room.label}"
+  }
+}
+
+pub fn place_name(place: Place) -> Text {
+  match place {
+    :cafeteria(sitting) => "{sitting.label}, {spoken(sitting.starts)}"
+    :bus(bus) => "Sacks on the {spoken(bus.leaves)} bus"
+    :away => "No lunch here"
+  }
+}
+
+// Joins names as a sentence does.
+pub fn listed(names: [Text]) -> Text {
+  if names.size <= 1 { return names.join("") }
+  "{names[..names.size - 1].join(", ")} and {names[names.size - 1]}"
+}
+
+expect listed(["2A"]) == "2A"
+expect listed(["2A", "2B", "3A"]) == "2A, 2B and 3A"
