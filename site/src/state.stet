@@ -4,7 +4,7 @@ import storage
 import ./rules/answers { Answers }
 import ./rules/day { Day, Party }
 import ./rules/plan { Plan }
-import ./rules/school { Room }
+import ./rules/school { Grade, Room }
 
 data Saved { day: Day }
 Saved is Json
@@ -25,3 +25,6 @@ pub fn set_affected(rooms: [Room], is_affected: Bool) {
 pub fn answer(party: Party, given: Answers) {
   @saved.change(it => it.day.set_answers(party, given))
 }
+
+pub fn split(grade: Grade) { @saved.change(it => it.day.split(grade)) }
+pub fn share_with_neighbor(room: Room) { @saved.change(it => it.day.share_with_neighbor(room)) }

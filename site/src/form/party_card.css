@@ -1,5 +1,5 @@
 .party {
-  container-type: inline-size; margin-bottom: 1rem; padding: 1rem clamp(0.75rem, 2vw, 1.25rem);
+  container-type: inline-size; outline: none; margin-bottom: 1rem; padding: 1rem clamp(0.75rem, 2vw, 1.25rem);
   border: 1px solid var(--rule); border-radius: var(--radius); background: var(--paper);
 }
 

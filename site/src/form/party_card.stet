@@ -1,4 +1,5 @@
 // The second step has a card of questions for each affected class or grade.
+import icons { Icon }
 import ../rules/day { Party }
 import ../state
 import ../wording { listed, party_name, place_name }
@@ -7,7 +8,7 @@ import ./questions { Questions }
 pub view PartyCard(party: Party) {
   given = state.day.answers(party) else return
 
-  <section class="party" aria-label={party_name(party)}>
+  <section class="party" tabindex="-1" aria-label={party_name(party)}>
     <header>
       <h3>{party_name(party)}</h3>
       <span class="muted">{listed(party.rooms().map(room => Text(room.teacher)))}</span>
@@ -18,5 +19,25 @@ pub view PartyCard(party: Party) {
       }
     </header>
     <Questions party={party} given={given}/>
+    <SplitOrJoin party={party}/>
   </section>
+}
+
+view SplitOrJoin(party: Party) {
+  match party {
+    :grade(grade) => {
+      <button class="ghost small" on.click={state.split(grade)}>
+        <Icon name={icons.split}/>
+        "Answer for {grade.room_a.label} and {grade.room_b.label} separately"
+      </button>
+    }
+    :room(room) => {
+      neighbor = room.neighbor()
+      if state.day.answers_for(neighbor)?.reason is none { return }
+      <button class="ghost small" on.click={state.share_with_neighbor(neighbor)}>
+        <Icon name={icons.merge}/>
+        "Use {neighbor.label}'s answers for both"
+      </button>
+    }
+  }
 }

@@ -1,0 +1,36 @@
+import test_tabs { css }
+import ../helpers { choose, open_questions, send_with_sacks, totals }
+
+with test_tabs
+
+test "a grade's classes can part ways, and join up again" {
+  tab = open_questions(["Third grade"])
+  send_with_sacks(tab, "Third grade", "08:45", "Zoo")
+  tab.click("Answer for 3A and 3B separately")
+  choose(tab, "Class 3A", "No lunch")
+  expect tab.texts(css(".outcome")) == ["No lunch here", "Sacks on the 8:45 am bus"]
+  expect totals(tab) == "182 + 18 + 84"
+
+  tab.click("Use 3B's answers for both")
+  expect tab.texts(css(".party h3")) == ["Third grade"] and tab.is_checked("Field trip")
+  expect totals(tab) == "182 + 39 + 63"
+}
+
+test "a class that's checked later isn't sent on its neighbor's trip" {
+  tab = open_questions(["3A, Ms. Okafor"])
+  send_with_sacks(tab, "Class 3A", "08:45", "Zoo")
+  tab.back()
+  tab.click("3B, Mr. Brennan")
+  tab.forward()
+  expect tab.texts(css(".outcome")) == ["Sacks on the 8:45 am bus", "Needs an answer"]
+  expect tab.is_visible("Use 3A's answers for both")
+    and not tab.is_visible("Use 3B's answers for both")
+}
+
+test "unchecking one class of a trip leaves the other on the bus" {
+  tab = open_questions(["Third grade"])
+  send_with_sacks(tab, "Third grade", "08:45", "Zoo")
+  tab.back()
+  tab.click("3A, Ms. Okafor")
+  expect totals(tab) == "203 + 18 + 63"
+}
