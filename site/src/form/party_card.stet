@@ -3,6 +3,7 @@ import icons { Icon }
 import ../rules/day { Party }
 import ../state
 import ../wording { listed, party_name, place_name }
+import ./head_counts { HeadCounts }
 import ./questions { Questions }
 
 pub view PartyCard(party: Party) {
@@ -19,6 +20,9 @@ pub view PartyCard(party: Party) {
       }
     </header>
     <Questions party={party} given={given}/>
+    if given.reason is not some(:no_lunch) {
+      <HeadCounts rooms={party.rooms()} starts_open={given.reason is some(:head_count)}/>
+    }
     <SplitOrJoin party={party}/>
   </section>
 }

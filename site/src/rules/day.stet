@@ -107,6 +107,9 @@ pub fn Day.set_answers(edit self, party: Party, take given: Answers) {
   if @forms.has(party) { @forms[party] = given }
 }
 
-pub fn Day.set_head_count(edit self, take count: HeadCount) {
-  if @is_affected(count.room) { @head_counts[count.room] = count }
+pub fn Day.recount(edit self, room: Room, change: fn(edit HeadCount)) {
+  if not @is_affected(room) { return }
+  var count = @head_count(room)
+  change(edit count)
+  @head_counts[count.room] = count
 }

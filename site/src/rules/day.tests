@@ -44,6 +44,6 @@ test "a grade's classes can be answered apart, and then together again" {
 test "nothing is kept for a class that isn't affected" {
   var day = Day.normal()
   day.set_answers(:room(:ka), exams)
-  day.set_head_count(HeadCount.usual(:ka))
+  day.recount(:ka, count => count.set_absent(3))
   expect day == Day.normal()
 }

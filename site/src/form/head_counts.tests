@@ -1,0 +1,44 @@
+import test_tabs { BrowserTab, css }
+import ../helpers { open_questions, totals }
+
+with test_tabs
+
+fn recount_3b() -> BrowserTab {
+  tab = open_questions(["3B, Mr. Brennan"])
+  tab.click("Head count")
+  tab.type("Absent in 3B", "3")
+  tab.type("Bringing lunch in 3B", "8")
+  tab.type("Jonah K.", "Absent")
+  tab
+}
+
+test "children who are absent or bring lunch need no meal" {
+  tab = recount_3b()
+  expect tab.texts(css("summary")) == ["Head count: 4 absent, 8 bringing lunch"]
+  expect totals(tab) == "215 + 0 + 69"
+  tab.type("Priya S.", "Brings lunch")
+  tab.reload()
+  expect tab.texts(css("summary")) == ["Head count: 4 absent, 9 bringing lunch"]
+  expect totals(tab) == "214 + 0 + 70"
+}
+
+test "more absences leave fewer to bring lunch" {
+  tab = recount_3b()
+  tab.type("Absent in 3B", "21")
+  expect tab.value("Bringing lunch in 3B") == "1" and totals(tab) == "204 + 0 + 80"
+}
+
+test "there's no head count for a class that has no lunch" {
+  tab = recount_3b()
+  tab.click("No lunch")
+  expect tab.count(css("summary")) == 0 and totals(tab) == "203 + 0 + 81"
+}
+
+test "unchecking a class forgets its head count" {
+  tab = recount_3b()
+  tab.back()
+  for _ in 0..2 {
+    tab.click("3B, Mr. Brennan")
+    expect totals(tab) == "221 + 0 + 63"
+  }
+}
