@@ -65,3 +65,9 @@ html { scroll-padding-bottom: 5rem }
 
 .step-footer p { margin: 0; color: var(--muted-foreground); font-size: 0.9rem }
 .step-footer button { flex: none }
+
+@media print {
+  body { background: white }
+  .page { padding: 0 }
+  .masthead, .steps, .step-footer { display: none }
+}

@@ -2,6 +2,7 @@ import icons { Icon }
 import widgets/tabs
 import ./form/screens { ClassesStep, QuestionsStep }
 import ./rules/school
+import ./sheet/sheet { SheetStep }
 import ./steps { StepTabs }
 
 view Page() {
@@ -19,6 +20,7 @@ view Page() {
         match steps.current {
           :classes => <ClassesStep/>
           :questions => <QuestionsStep/>
+          :sheet => <SheetStep/>
         }
       </tabs.Panel>
     </main>

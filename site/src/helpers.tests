@@ -27,3 +27,18 @@ pub fn send_with_sacks(tab: BrowserTab, party: Str, leaves: Str, destination: St
 
 // The numbers of hot lunches, sacks and children with no meal that the page shows.
 pub fn totals(tab: BrowserTab) -> Text { tab.texts(css(".totals b"))[..3].join(" + ") }
+
+// Opens the sheet for the day in the brief: the third grade is at the zoo, and the fifth eats late.
+pub fn open_zoo_day_sheet() -> BrowserTab {
+  tab = open_questions(["Third grade", "Fifth grade"])
+  send_with_sacks(tab, "Third grade", "08:45", "Zoo")
+  choose(tab, "Fifth grade", "New schedule")
+  choose(tab, "Fifth grade", "Late sitting")
+  tab.click("See the kitchen sheet")
+  tab
+}
+
+// The heading and instructions of one of the sheet's numbered jobs.
+pub fn job(tab: BrowserTab, number: Str) -> List<Text> {
+  tab.texts(css("[data-job='{number}'] :is(h4, p, li)"))
+}

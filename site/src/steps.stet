@@ -6,6 +6,7 @@ import widgets/tabs
 pub table Step | label: Str {
   classes      | "Classes"
   questions    | "Questions"
+  sheet        | "Kitchen sheet"
 }
 
 pub live current = Step.from_name(router.query("step") else "") else Step.classes

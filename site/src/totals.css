@@ -1,6 +1,6 @@
 .totals {
   display: flex; justify-content: space-between; align-items: baseline; gap: 0.5rem;
-  max-width: 28rem; margin: 0 auto; font: 1.25rem var(--font-sans);
+  width: 100%; max-width: 28rem; margin: 0 auto; font: 1.25rem var(--font-sans);
 }
 
 span { font-size: 0.85rem; text-align: center }

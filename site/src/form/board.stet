@@ -23,7 +23,7 @@ fn lane(title: Str, note: Str, orders: [Order]) -> Lane {
 fn lay_out(plan: Plan) -> List<Lane> {
   var lanes = List<Lane>()
   for service in plan.services {
-    note = if service.orders.is_empty() { "closed" } else { "{service.meals} hot" }
+    note = if service.is_open() { "{service.meals} hot" } else { "closed" }
     lanes.push(
       lane("{spoken(service.sitting.starts)} {service.sitting.label}", note, service.orders)
     )

@@ -36,6 +36,17 @@ pub view QuestionsStep() {
       </div>
     }
     for party in state.day.parties() key party.first_room() { <PartyCard party={party}/> }
+    <footer class="step-footer">
+      names = state.day.unfinished().map(party_name)
+      <p>
+        if names.is_empty() {
+          "Nothing is left to answer."
+        } else {
+          "Still to answer: {listed(names)}"
+        }
+      </p>
+      <NextButton step={:sheet}>"See the kitchen sheet"</NextButton>
+    </footer>
   </BesideBoard>
 }
 

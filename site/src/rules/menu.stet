@@ -18,6 +18,11 @@ pub table Menu | label: Str                   | main_dish: Dish | side_dish: Dis
 
 pub const usual_sack = "Turkey and cheese sandwich, apple, granola bar and milk"
 
+// The dishes in the order that they go into the oven.
+pub fn Menu.dishes(self) -> List<Dish> {
+  [@main_dish, @side_dish].sorted_by(dish => -dish.oven_minutes)
+}
+
 pub fn Dish.per_pan(self) -> Int { @across * @down }
 
 // The pans of one dish for one sitting.

@@ -2,7 +2,7 @@
 import ./answers { Bus }
 import ./clock { Time }
 import ./day { Day }
-import ./menu { Batch, Menu }
+import ./menu { Batch, Dish }
 import ./order { Order, needs_meal }
 import ./school { Pupil, Room, Sitting }
 
@@ -115,6 +115,9 @@ pub fn Plan.hot(self) -> Int { @services.sum(service => service.meals) }
 pub fn Plan.sacks(self) -> Int { @coolers.sum(cooler => cooler.order.meals()) }
 pub fn Plan.no_meal(self) -> Int { @orders.sum(it => it.no_meal) }
 
+// Each sitting gets fresh pans, so one's spare portions aren't counted toward the next.
+pub fn Plan.pans(self, dish: Dish) -> Int { @services.sum(service => service.batch(dish).pans) }
+
 // The times at which a bus leaves, earliest first.
 pub fn Plan.departures(self) -> List<Time> {
   var times = List<Time>()
@@ -129,15 +132,14 @@ pub fn Plan.coolers_leaving(self, time: Time) -> List<Cooler> {
   @coolers.filter(cooler => cooler.bus.leaves == time)
 }
 
+pub fn Service.is_open(self) -> Bool { not @orders.is_empty() }
 pub fn Service.seated(self) -> Int { @orders.sum(it => it.present) }
 
 // Allergy meals are made apart, so they take no portion from the pans.
-pub fn Service.batches(self, menu: Menu) -> List<Batch> {
-  claim result.map(batch => batch.dish) == [menu.main_dish, menu.side_dish]
-  claim every batch in result { batch.portions + @allergy_meals.size == @meals }
+pub fn Service.batch(self, dish: Dish) -> Batch {
+  claim result.dish == dish and result.portions + @allergy_meals.size == @meals
 
-  portions = @orders.sum(it => it.regular_meals)
-  [Batch(menu.main_dish, portions), Batch(menu.side_dish, portions)]
+  Batch(dish, @orders.sum(it => it.regular_meals))
 }
 
 // The rest of this file is only for the proofs above.

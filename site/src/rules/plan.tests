@@ -27,8 +27,8 @@ test "the normal day" {
 test "allergy meals take no portion from the pans" {
   middle = Plan(Day.normal()).services[1]
   expect middle.allergy_meals == [:felix, :maya, :jonah, :priya]
-  expect middle.batches(:ziti).map(it => (it.portions, it.pans, it.spare))
-    == [(74, 4, 22), (74, 2, 6)]
+  batches = [middle.batch(:ziti), middle.batch(:green_beans)]
+  expect batches.map(it => (it.portions, it.pans, it.spare)) == [(74, 4, 22), (74, 2, 6)]
 }
 
 test "coolers are in order of departure, each with its own class's allergy meals" {

@@ -1,0 +1,23 @@
+// The last step is the sheet to pin up in the kitchen.
+import icons { Icon }
+import ../rules/school
+import ../state
+import ../steps { StepHeading }
+import ../totals { Totals }
+import ./pans { PansChapter }
+
+pub view SheetStep() {
+  <div class="toolbar">
+    <button class="primary" on.click={Window.print()}><Icon name={icons.printer}/>"Print"</button>
+  </div>
+  <div class="manual-page light">
+    <div class="running-head caps"><span>{school.name}</span><span>"Kitchen manual"</span></div>
+    <header>
+      <div>
+        <StepHeading>"Lunch service"</StepHeading>
+      </div>
+      <Totals plan={state.plan}/>
+    </header>
+    <PansChapter number={1} plan={state.plan} menu={:ziti}/>
+  </div>
+}
