@@ -132,6 +132,13 @@ pub fn Plan.coolers_leaving(self, time: Time) -> List<Cooler> {
   @coolers.filter(cooler => cooler.bus.leaves == time)
 }
 
+// A class in which everyone brings their own lunch has nothing to put in its cooler.
+pub fn Plan.coolers_to_pack(self) -> List<Cooler> {
+  claim result.sum(cooler => cooler.order.meals()) == @sacks()
+
+  @coolers.filter(cooler => cooler.order.meals() > 0)
+}
+
 pub fn Service.is_open(self) -> Bool { not @orders.is_empty() }
 pub fn Service.seated(self) -> Int { @orders.sum(it => it.present) }
 

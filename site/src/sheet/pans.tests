@@ -11,8 +11,8 @@ test "each sitting has its own pans, spare portions and allergy trays" {
     "39 hot lunches for 4A and 4B.",
     "41 hot lunches for 5A and 5B.",
   ]
-  expect job(tab, "1.4") == [
-    "1.4 Late sitting, 1:00 pm",
+  expect job(tab, "2.4") == [
+    "2.4 Late sitting, 1:00 pm",
     "41 hot lunches for 5A and 5B.",
     "Put 2 pans of baked ziti in the oven at 12:15 pm. Serve 40, with 8 spare.",
     "Put 1 pan of green beans in the oven at 12:45 pm. Serve 40, with 0 spare.",
@@ -23,9 +23,9 @@ test "each sitting has its own pans, spare portions and allergy trays" {
 
 test "the figure has every pan and portion" {
   tab = open_zoo_day_sheet()
-  expect tab.texts(css("[data-job='1.1'] .sum"))
+  expect tab.texts(css("[data-job='2.1'] .sum"))
     == ["Baked ziti 3 × 24 = 61 + 11 spare", "Green beans 2 × 40 = 61 + 19 spare"]
-  ziti = "[data-job='1.1'] [data-dish=ziti]"
+  ziti = "[data-job='2.1'] [data-dish=ziti]"
   expect [".pan", ".served", ".spare", "line"].map(part => tab.count(css("{ziti} {part}")))
     == [3, 61, 11, 11]
 }
@@ -41,7 +41,7 @@ test "an allergy tray is made even if its sitting needs no pans" {
   tab.click("Head count")
   tab.type("Bringing lunch in 5A", "27")
   for button in ["New schedule", "Late sitting", "See the kitchen sheet"] { tab.click(button) }
-  expect job(tab, "1.4")[1..] == [
+  expect job(tab, "2.4")[1..] == [
     "1 hot lunch for 5A.",
     "No gluten: plate 1 tray for Wren T., 5A. Chicken and a baked potato.",
   ]

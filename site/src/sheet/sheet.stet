@@ -4,6 +4,7 @@ import ../rules/school
 import ../state
 import ../steps { StepHeading }
 import ../totals { Totals }
+import ./coolers { CoolersChapter }
 import ./pans { PansChapter }
 
 pub view SheetStep() {
@@ -18,6 +19,7 @@ pub view SheetStep() {
       </div>
       <Totals plan={state.plan}/>
     </header>
-    <PansChapter number={1} plan={state.plan} menu={:ziti}/>
+    <CoolersChapter number={1} plan={state.plan}/>
+    <PansChapter number={2} plan={state.plan} menu={:ziti}/>
   </div>
 }

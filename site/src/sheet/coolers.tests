@@ -1,0 +1,64 @@
+import test_tabs { css }
+import ../helpers { choose, fill, job, open_questions, open_zoo_day_sheet, send_with_sacks }
+
+with test_tabs
+
+test "a cooler has its class's sacks and allergy meals, which leave the cafeteria's list" {
+  tab = open_zoo_day_sheet()
+  expect tab.is_visible("39 sacks in 2 coolers")
+  expect job(tab, "1.2") == [
+    "1.2 Cooler 3B, for the 8:45 am bus",
+    "18 sacks for Mr. Brennan's class. Destination: Zoo",
+    "No gluten: seal and label 1 sack for Jonah K., 3B. Turkey and cheese in a corn tortilla.",
+    "No dairy: seal and label 1 sack for Priya S., 3B. Turkey sandwich, no cheese, with soy milk.",
+    "Pack 16 regular sacks. Turkey and cheese sandwich, apple, granola bar and milk.",
+    "Add ice packs, and hand it to Mr. Brennan by 8:30 am.",
+  ]
+  expect tab.count(css("li.allergy")) == 8
+  expect tab.texts(css("[data-job='2.2'] .allergy b"))
+    == ["No dairy: plate 1 tray for Felix D., 2A."]
+}
+
+test "the figure has every sack, and names the special ones" {
+  tab = open_zoo_day_sheet()
+  expect [".regular", ".special", ".vacant"].map(part => tab.count(css("[data-job='1.2'] {part}")))
+    == [16, 2, 10]
+  expect tab.texts(css("[data-job='1.2'] text")) == ["Jonah K. · No gluten", "Priya S. · No dairy"]
+}
+
+test "when a class takes an earlier bus, its cooler and allergy meals come first" {
+  tab = open_zoo_day_sheet()
+  tab.back()
+  tab.click("Answer for 3A and 3B separately")
+  fill(tab, "Class 3B", "Bus leaves", "07:50")
+  tab.forward()
+  expect tab.texts(css("h4"))[..2]
+    == ["1.1 Cooler 3B, for the 7:50 am bus", "1.2 Cooler 3A, for the 8:45 am bus"]
+  expect tab.texts(css("[data-job='1.2'] .allergy b"))
+    == ["No nuts: seal and label 1 sack for Maya R., 3A."]
+}
+
+test "when the trip is back in time after all, its allergy meals are trays again" {
+  tab = open_zoo_day_sheet()
+  tab.back()
+  tab.click("10:30 am")
+  tab.forward()
+  expect tab.is_visible("There are none to pack") and not tab.screen().contains("Zoo")
+  expect tab.count(css("[data-job='2.2'] .allergy")) == 4
+}
+
+test "a cooler goes for one allergy meal, but not for none" {
+  tab = open_questions(["3A, Ms. Okafor"])
+  choose(tab, "Class 3A", "Head count")
+  tab.type("Bringing lunch in 3A", "24")
+  maya = each("Needs a meal", "Absent")
+  tab.type("Maya R.", maya)
+  send_with_sacks(tab, "Class 3A", "08:45", " ")
+  tab.click("See the kitchen sheet")
+  if maya == "Absent" {
+    expect tab.is_visible("Nobody in 3A needs a sack, so that class takes no cooler.")
+    expect job(tab, "1.1").is_empty()
+  } else {
+    expect job(tab, "1.1")[1] == "1 sack for Ms. Okafor's class."
+  }
+}
