@@ -6,6 +6,7 @@ import ../steps { StepHeading }
 import ../totals { Totals }
 import ./coolers { CoolersChapter }
 import ./pans { PansChapter }
+import ./roll { RollChapter }
 
 pub view SheetStep() {
   <div class="toolbar">
@@ -21,5 +22,6 @@ pub view SheetStep() {
     </header>
     <CoolersChapter number={1} plan={state.plan}/>
     <PansChapter number={2} plan={state.plan} menu={:ziti}/>
+    <RollChapter number={3} plan={state.plan}/>
   </div>
 }
