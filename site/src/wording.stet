@@ -2,6 +2,8 @@
 import ./rules/answers { Place }
 import ./rules/clock { spoken }
 import ./rules/day { Party }
+import ./rules/plan { Service }
+import ./rules/school
 
 pub fn party_name(party: Party) -> Text {
   match party {
@@ -16,6 +18,11 @@ pub fn place_name(place: Place) -> Text {
     :bus(bus) => "Sacks on the {spoken(bus.leaves)} bus"
     :away => "No lunch here"
   }
+}
+
+pub fn crowding(service: Service) -> Text {
+  starts = spoken(service.sitting.starts)
+  "The {starts} sitting has {service.seated()} children for {school.seats} seats."
 }
 
 // Joins names as a sentence does.

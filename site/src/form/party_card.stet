@@ -2,24 +2,30 @@
 import icons { Icon }
 import ../rules/day { Party }
 import ../state
-import ../wording { listed, party_name, place_name }
+import ../wording { crowding, listed, party_name, place_name }
 import ./head_counts { HeadCounts }
 import ./questions { Questions }
 
 pub view PartyCard(party: Party) {
   given = state.day.answers(party) else return
+  outcome = given.place(party.usual_sitting())
 
   <section class="party" tabindex="-1" aria-label={party_name(party)}>
     <header>
       <h3>{party_name(party)}</h3>
       <span class="muted">{listed(party.rooms().map(room => Text(room.teacher)))}</span>
-      if given.place(party.usual_sitting()) is some(place) {
+      if outcome is some(place) {
         <span class="outcome badge success">{place_name(place)}</span>
       } else {
         <span class="outcome badge warning">"Needs an answer"</span>
       }
     </header>
     <Questions party={party} given={given}/>
+    for service in state.plan.services {
+      if service.is_crowded() and outcome == :cafeteria(service.sitting) {
+        <p class="alert warning" role="alert">{crowding(service)}</p>
+      }
+    }
     if given.reason is not some(:no_lunch) {
       <HeadCounts rooms={party.rooms()} starts_open={given.reason is some(:head_count)}/>
     }

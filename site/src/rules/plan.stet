@@ -139,8 +139,13 @@ pub fn Plan.coolers_to_pack(self) -> List<Cooler> {
   @coolers.filter(cooler => cooler.order.meals() > 0)
 }
 
+pub fn Plan.pupils_without_meals(self) -> List<Pupil> {
+  Pupil.all.filter(pupil => not @orders.any(it => it.allergy_meals.has(pupil)))
+}
+
 pub fn Service.is_open(self) -> Bool { not @orders.is_empty() }
 pub fn Service.seated(self) -> Int { @orders.sum(it => it.present) }
+pub fn Service.is_crowded(self) -> Bool { @seated() > school.seats }
 
 // Allergy meals are made apart, so they take no portion from the pans.
 pub fn Service.batch(self, dish: Dish) -> Batch {

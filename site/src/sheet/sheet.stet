@@ -6,6 +6,7 @@ import ../steps { StepHeading }
 import ../totals { Totals }
 import ./coolers { CoolersChapter }
 import ./pans { PansChapter }
+import ./preface { Preface }
 import ./roll { RollChapter }
 
 pub view SheetStep() {
@@ -20,6 +21,7 @@ pub view SheetStep() {
       </div>
       <Totals plan={state.plan}/>
     </header>
+    <Preface day={state.day} plan={state.plan}/>
     <CoolersChapter number={1} plan={state.plan}/>
     <PansChapter number={2} plan={state.plan} menu={:ziti}/>
     <RollChapter number={3} plan={state.plan}/>

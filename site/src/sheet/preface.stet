@@ -1,0 +1,43 @@
+// What a cook should know before starting: what's different today, and what needs care.
+import icons { Icon }
+import ../rules/day { Day }
+import ../rules/plan { Plan }
+import ../steps
+import ../wording { crowding, listed, party_name, place_name }
+
+pub view Preface(day: Day, plan: Plan) {
+  <dl class="changes">
+    for party in day.parties() key party.first_room() {
+      place = day.answers(party)?.place(party.usual_sitting()) else continue
+      <div><dt class="caps">{party_name(party)}</dt><dd>{place_name(place)}</dd></div>
+    }
+  </dl>
+  if day.parties().is_empty() {
+    <Notice title="Note">"No classes are checked, so this is a normal day."</Notice>
+  }
+  if not day.unfinished().is_empty() {
+    <Notice title="Draft" is_warning={true}>
+      "Answers are missing for {listed(day.unfinished().map(party_name))}. "
+      "For now, those children are counted at their usual sitting. "
+      <button class="link" on.click={steps.go_to(:questions)}>"Finish the questions"</button>
+    </Notice>
+  }
+  for service in plan.services if service.is_crowded() {
+    <Notice title="Caution" is_warning={true}>{crowding(service)}</Notice>
+  }
+
+  skipped = plan.pupils_without_meals().map(pupil => "{pupil.label} ({pupil.room.label})")
+
+  if not skipped.is_empty() {
+    <Notice title="Note">"No allergy meal is needed for {listed(skipped)}."</Notice>
+  }
+}
+
+view Notice(title: Str, is_warning: Bool = false, children: view()) {
+  <div class="notice" class.is-warning={is_warning}>
+    <b class="caps">
+      <Icon name={if is_warning { icons.triangle_alert } else { icons.info }}/>{title}
+    </b>
+    <p>children()</p>
+  </div>
+}

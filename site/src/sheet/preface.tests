@@ -1,0 +1,56 @@
+import test_tabs { css, open_tab }
+import ../helpers { choose, open_questions, open_zoo_day_sheet, totals }
+
+with test_tabs
+
+test "the sheet begins with what's different" {
+  tab = open_zoo_day_sheet()
+  expect tab.texts(css(".changes :is(dt, dd)"))
+    == ["Third grade", "Sacks on the 8:45 am bus", "Fifth grade", "Late sitting, 1:00 pm"]
+  expect tab.count(css(".notice")) == 0
+}
+
+test "with nothing different, it says so" {
+  tab = open_tab("/?step=sheet")
+  expect tab.texts(css(".notice p")) == ["No classes are checked, so this is a normal day."]
+}
+
+test "a form that's left half filled makes the sheet a draft" {
+  tab = open_questions(["Third grade", "KB, Mr. Lindqvist"])
+  choose(tab, "Third grade", "Field trip")
+  expect tab.is_visible("Still to answer: Class KB and Third grade")
+  tab.click("See the kitchen sheet")
+  expect tab.has_text(css(".notice"), "Answers are missing for Class KB and Third grade.")
+  expect totals(tab) == "221 + 0 + 63"
+
+  tab.click("Finish the questions")
+  tab.click("10:30 am")
+  choose(tab, "Class KB", "No lunch")
+  tab.click("See the kitchen sheet")
+  expect tab.count(css(".notice")) == 0
+}
+
+test "a sitting with too few seats is flagged on the form and on the sheet" {
+  warning = "The 12:10 pm sitting has 131 children for 130 seats."
+  tab = open_questions(["3A, Ms. Okafor"])
+  for answer in ["New schedule", "Noon sitting"] { tab.click(answer) }
+  expect tab.texts(css(".party .alert")) == [warning]
+  tab.click("See the kitchen sheet")
+  expect tab.texts(css(".notice p")) == [warning]
+
+  tab.back()
+  tab.click(css("summary"))
+  tab.type("Absent in 3A", "1")
+  expect tab.count(css(".party .alert")) == 0
+}
+
+test "the sheet names each allergy meal that isn't to be made" {
+  tab = open_questions(["Kindergarten", "3B, Mr. Brennan"])
+  choose(tab, "Kindergarten", "No lunch")
+  choose(tab, "Class 3B", "Head count")
+  tab.type("Priya S.", "Absent")
+  tab.click("See the kitchen sheet")
+  expect tab.texts(css(".notice p"))
+    == ["No allergy meal is needed for Theo B. (KA) and Priya S. (3B)."]
+  expect tab.count(css("li.allergy")) == 6
+}
