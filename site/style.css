@@ -14,6 +14,7 @@
   --ink: light-dark(#26211b, #f1ebdf);
   --rule: light-dark(#d5cbb7, #48423a);
   --highlight: light-dark(#ffe9a3, #4d3f14);
+  --bus-yellow: #f7c531;
 
   /* Each kind of meal has one color everywhere. Kitchens already use purple for allergies. */
   --hot: light-dark(#c2441c, #f58a60);
@@ -26,14 +27,6 @@ body { background: var(--desk); color: var(--ink) }
 h1, h2, h3, h4 { font-family: var(--font-heading); font-weight: 700; letter-spacing: 0 }
 
 .page { max-width: 76rem; margin: 0 auto; padding: 1.5rem clamp(0.75rem, 3vw, 2rem) 4rem }
-
-.masthead { display: flex; align-items: center; gap: 0.9rem; margin-bottom: 1.25rem }
-.masthead h1 { margin: 0; font-size: clamp(1.4rem, 5vw, 2.1rem); line-height: 1; text-transform: uppercase }
-.masthead p { margin: 0.2rem 0 0; color: var(--muted-foreground) }
-.masthead > svg {
-  flex: none; width: 3.25rem; height: 3.25rem; padding: 0.65rem;
-  border-radius: 50%; background: #f7c531; color: #26211b;
-}
 
 .step-heading { margin: 0; font-size: 1.9rem; line-height: 1.1; outline: none }
 .lead { max-width: 42rem; margin: 0.4rem 0 1.25rem; color: var(--muted-foreground) }
@@ -69,5 +62,5 @@ html { scroll-padding-bottom: 5rem }
 @media print {
   body { background: white }
   .page { padding: 0 }
-  .masthead, .steps, .step-footer { display: none }
+  .steps, .step-footer { display: none }
 }

@@ -1,19 +1,52 @@
 // What the manager has entered, which is saved in the browser, and the plan that follows from it.
 import json { Json }
+import locale
 import storage
+import time
 import ./rules/answers { Answers }
 import ./rules/day { Day, Party }
 import ./rules/head_count { Attendance }
+import ./rules/menu { Menu }
 import ./rules/plan { Plan }
 import ./rules/school { Grade, Pupil, Room }
 
-data Saved { day: Day }
+data Saved { date: time.Date, menu: Menu, day: Day }
 Saved is Json
 
-live saved = storage.slot("odd-day", Saved { day: Day.normal() })
+var today = read_calendar()
+
+live saved = storage.slot("odd-day", blank(@today))
 
 pub live day = @saved.value.day
 pub live plan = Plan(@day)
+pub live date = @saved.value.date
+pub live menu = @saved.value.menu
+pub live is_past = @date < @today
+pub live is_unreadable = @saved.is_unreadable
+
+// The page may stay open on the kitchen's computer for days.
+task follow_calendar {
+  loop {
+    await sleep(10m)
+    @today = read_calendar()
+  }
+}
+
+fn read_calendar() -> time.Date {
+  locale.local_date(Clock.now()) else panic("the clock is outside the calendar")
+}
+
+fn blank(made_on: time.Date) -> Saved {
+  Saved { date: school.next_school_day(made_on), menu: :ziti, day: Day.normal() }
+}
+
+pub fn start_over() {
+  @today = read_calendar()
+  @saved.set(Saved { ..blank(@today), menu: @menu })
+}
+
+pub fn set_date(chosen: time.Date) { @saved.change(it => it.date = chosen) }
+pub fn set_menu(chosen: Menu) { @saved.change(it => it.menu = chosen) }
 
 pub fn set_affected(rooms: [Room], is_affected: Bool) {
   @saved.change(it => {

@@ -1,4 +1,5 @@
 // Larkspur Elementary on a normal day. The school and everyone in it are made up.
+import time
 import ./clock { Time, at }
 
 pub const name = "Larkspur Elementary"
@@ -83,10 +84,26 @@ pub fn Room.pupils(self) -> List<Pupil> { Pupil.all.filter(pupil => pupil.room =
 // How many of the class can eat the regular menu.
 pub fn Room.without_allergies(self) -> Int { @enrolled - @pupils().size }
 
+// The school is closed on weekends. Holidays are left to the manager, who can change the date.
+pub fn next_school_day(today: time.Date) -> time.Date {
+  days = match today.weekday() {
+    5 => 3
+    6 => 2
+    else => 1
+  }
+
+  today.plus_days(days) else panic("the calendar has run out")
+}
+
 expect enrollment == 284
 expect Room.three_b.pupils() == [:jonah, :priya]
 expect Room.three_b.without_allergies() == 22
 
 test "everyone has a seat on a normal day" (sitting: Sitting) {
   expect Room.all.filter(room => room.grade.sitting == sitting).sum(room => room.enrolled) <= seats
+}
+
+test "from Friday on, the next school day is Monday" {
+  (today, next) = each((4, 5), (5, 8), (6, 8), (7, 8))
+  expect time.Date.of(2027, 3, today).map(next_school_day) == time.Date.of(2027, 3, next)
 }

@@ -1,5 +1,6 @@
 // The last step is the sheet to pin up in the kitchen.
 import icons { Icon }
+import locale
 import ../rules/school
 import ../state
 import ../steps { StepHeading }
@@ -17,13 +18,15 @@ pub view SheetStep() {
     <div class="running-head caps"><span>{school.name}</span><span>"Kitchen manual"</span></div>
     <header>
       <div>
-        <StepHeading>"Lunch service"</StepHeading>
+        <span class="caps">"Lunch service for"</span>
+        <StepHeading>{locale.date(state.date, style: :full)}</StepHeading>
+        <i>{state.menu.label}</i>
       </div>
       <Totals plan={state.plan}/>
     </header>
     <Preface day={state.day} plan={state.plan}/>
     <CoolersChapter number={1} plan={state.plan}/>
-    <PansChapter number={2} plan={state.plan} menu={:ziti}/>
+    <PansChapter number={2} plan={state.plan} menu={state.menu}/>
     <RollChapter number={3} plan={state.plan}/>
   </div>
 }

@@ -1,0 +1,55 @@
+// The top of the page, with the settings that apply to the whole day.
+import icons { Icon }
+import locale
+import widgets/dialog
+import ./rules/menu { Menu }
+import ./rules/school
+import ./state
+import ./steps
+
+action start_over() {
+  skip if running
+
+  detail = "This clears every answer, and sets the date to the next school day."
+  if await dialog.confirm(
+    "Start a new day?",
+    detail: detail,
+    accept: "Clear the answers",
+    is_destructive: true,
+  ) {
+    state.start_over()
+    steps.go_to(:classes)
+  }
+}
+
+pub view Masthead() {
+  <header>
+    <div class="name">
+      <span class="logo"><Icon name={icons.bus}/></span>
+      <div>
+        <h1>"Odd Day Lunch Counts"</h1>
+        <p>"{school.name} kitchen"</p>
+      </div>
+    </div>
+    <div class="settings">
+      <input type="date" aria-label="Date" value={state.date} on.change={state.set_date(value)}/>
+      <select aria-label="Menu" value={state.menu} on.change={state.set_menu(value)}>
+        for choice in Menu.all { <option value={choice.name}>{choice.label}</option> }
+      </select>
+      <button class="ghost" on.click={start_over()}>
+        <Icon name={icons.rotate_ccw}/>"New day"
+      </button>
+    </div>
+    if state.is_past {
+      <p class="alert warning" role="alert">
+        "This plan was for {locale.date(state.date, style: :full)}. Start a new day, or change the date to use it again."
+      </p>
+    }
+    if state.is_unreadable {
+      <p class="alert warning" role="alert">
+        "The saved answers couldn't be read, so this is a normal day again."
+      </p>
+    }
+  </header>
+  <dialog.ConfirmDialog/>
+}

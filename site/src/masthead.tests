@@ -1,0 +1,62 @@
+import test_tabs { css, open_tab, role, wait }
+import ./helpers { job, open_zoo_day_sheet, totals }
+
+with test_tabs
+
+// The tests' clock starts on the morning of Monday, March 1, 2027.
+test "the sheet is for tomorrow, until she chooses another date" {
+  tab = open_zoo_day_sheet()
+  expect tab.is_visible("Tuesday, March 2, 2027")
+  tab.type("Date", "2027-03-05")
+  tab.press("enter")
+  tab.reload()
+  expect tab.is_visible("Friday, March 5, 2027") and totals(tab) == "182 + 39 + 63"
+
+  tab.type("Date", "")
+  tab.press("enter")
+  expect tab.is_visible("Friday, March 5, 2027")
+}
+
+test "another menu changes the pans, and not the count" {
+  tab = open_zoo_day_sheet()
+  tab.type("Menu", "Square pizza and broccoli")
+  expect job(tab, "2.1")[1..4] == [
+    "63 hot lunches for KA, KB, 1A and 1B.",
+    "Put 2 pans of roasted broccoli in the oven at 10:25 am. Serve 61, with 9 spare.",
+    "Put 4 pans of square pizza in the oven at 10:30 am. Serve 61, with 3 spare.",
+  ]
+}
+
+test "a plan is flagged once its day is over, and a new day clears it" {
+  tab = open_zoo_day_sheet()
+  wait(24h)
+  expect tab.count(role(:alert)) == 0
+  wait(24h)
+  expect tab.has_text(role(:alert), "This plan was for Tuesday, March 2, 2027.")
+
+  tab.click("New day")
+  tab.click("Clear the answers")
+  expect tab.count(role(:alert)) == 0 and tab.value("Date") == "2027-03-04"
+  expect not tab.is_checked("Third grade") and totals(tab) == "221 + 0 + 63"
+}
+
+test "backing out of a new day keeps the answers" {
+  tab = open_zoo_day_sheet()
+  tab.click("New day")
+  tab.press("escape")
+  expect totals(tab) == "182 + 39 + 63"
+}
+
+test "saved answers that would count a child twice are refused, and she's told" {
+  (good, bad) = each((`{"room":"ka"}`, `{"room":"three_a"}`), (`"absent":1`, `"absent":19`))
+  tab = open_tab("/")
+  for target in ["KA, Ms. Abara", "Questions", "Head count"] { tab.click(target) }
+  tab.type("Absent in KA", "1")
+  for target in ["Classes", "Third grade"] { tab.click(target) }
+
+  saved = tab.stored(:local, "odd-day") else ""
+  expect saved.contains(good)
+  tab.store(:local, "odd-day", saved.replace(good, bad))
+  tab.reload()
+  expect tab.has_text(role(:alert), "couldn't be read") and totals(tab) == "221 + 0 + 63"
+}
