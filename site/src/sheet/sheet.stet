@@ -9,6 +9,7 @@ import ./coolers { CoolersChapter }
 import ./pans { PansChapter }
 import ./preface { Preface }
 import ./roll { RollChapter }
+import ./tags { TagsChapter }
 
 pub view SheetStep() {
   <div class="toolbar">
@@ -28,5 +29,6 @@ pub view SheetStep() {
     <CoolersChapter number={1} plan={state.plan}/>
     <PansChapter number={2} plan={state.plan} menu={state.menu}/>
     <RollChapter number={3} plan={state.plan}/>
+    <TagsChapter number={4} coolers={state.plan.coolers_to_pack()}/>
   </div>
 }
