@@ -1,5 +1,5 @@
 import test_tabs { css, open_tab }
-import ./helpers { open_questions }
+import ./helpers { open_questions, totals }
 
 with test_tabs
 
@@ -21,5 +21,14 @@ test "going on moves the focus to the next step, and Back returns" {
 test "with no classes checked, the questions point back to the first step" {
   tab = open_questions([])
   tab.click("Choose classes")
-  expect tab.is_visible("No classes are checked yet.")
+  expect tab.is_visible("Try a zoo day")
+}
+
+test "the example fills in the form, and is only offered while there's nothing to lose" {
+  tab = open_tab("/")
+  tab.click("Try a zoo day")
+  expect tab.texts(css(".outcome")) == ["Sacks on the 8:45 am bus", "Late sitting, 1:00 pm"]
+  expect tab.is_visible("Nothing is left to answer.") and totals(tab) == "182 + 39 + 63"
+  tab.back()
+  expect not tab.is_visible("Try a zoo day")
 }

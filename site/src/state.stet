@@ -5,6 +5,7 @@ import storage
 import time
 import ./rules/answers { Answers }
 import ./rules/day { Day, Party }
+import ./rules/example
 import ./rules/head_count { Attendance }
 import ./rules/menu { Menu }
 import ./rules/plan { Plan }
@@ -45,6 +46,7 @@ pub fn start_over() {
   @saved.set(Saved { ..blank(@today), menu: @menu })
 }
 
+pub fn load_example() { @saved.change(it => it.day = example.zoo_day()) }
 pub fn set_date(chosen: time.Date) { @saved.change(it => it.date = chosen) }
 pub fn set_menu(chosen: Menu) { @saved.change(it => it.menu = chosen) }
 

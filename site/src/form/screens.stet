@@ -6,18 +6,29 @@ import ./board { Board }
 import ./class_picker { ClassPicker }
 import ./party_card { PartyCard }
 
+fn try_example() {
+  state.load_example()
+  steps.go_to(:questions)
+}
+
 pub view ClassesStep() {
   <BesideBoard>
     <StepHeading>"Which classes are having an odd day?"</StepHeading>
     <p class="lead">
-      "This is a normal day's lunch. Check every class that has a trip, exams or any other change."
+      "Here's a normal day. Check each class that has a trip, exams or another change, "
+      "answer a few questions, and get the pans to cook and the coolers to pack."
     </p>
     <ClassPicker/>
     <footer class="step-footer">
       names = state.day.parties().map(party_name)
-      <p>
-        if names.is_empty() { "No classes are checked yet." } else { {listed(names)} }
-      </p>
+      if names.is_empty() {
+        <p>
+          "No classes are checked. "
+          <button class="link" on.click={try_example()}>"Try a zoo day"</button>
+        </p>
+      } else {
+        <p>{listed(names)}</p>
+      }
       <NextButton step={:questions}>"On to the questions"</NextButton>
     </footer>
   </BesideBoard>
