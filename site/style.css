@@ -23,7 +23,7 @@
   --no-meal: light-dark(#756c5e, #a59c8d);
 }
 
-body { background: var(--desk); color: var(--ink) }
+html, body { background: var(--desk); color: var(--ink) }
 h1, h2, h3, h4 { font-family: var(--font-heading); font-weight: 700; letter-spacing: 0 }
 
 .page { max-width: 76rem; margin: 0 auto; padding: 1.5rem clamp(0.75rem, 3vw, 2rem) 4rem }
@@ -36,7 +36,7 @@ h1, h2, h3, h4 { font-family: var(--font-heading); font-weight: 700; letter-spac
 
 @media (min-width: 62rem) {
   .with-board { grid-template-columns: minmax(0, 1fr) 23.5rem }
-  .with-board > aside { position: sticky; top: 1rem }
+  .with-board > aside { position: sticky; top: 1rem; max-height: calc(100dvh - 2rem); overflow-y: auto }
 }
 
 .steps { margin-bottom: 1.25rem; counter-reset: step }
@@ -49,18 +49,24 @@ h1, h2, h3, h4 { font-family: var(--font-heading); font-weight: 700; letter-spac
 .steps [aria-selected="true"]::before { border-color: var(--ink); background: var(--ink); color: var(--paper) }
 [role="tabpanel"] { margin: 0; padding: 0 }
 
+@media (max-width: 30rem) {
+  .steps { justify-content: space-between; gap: 0.25rem }
+  .steps [role="tab"] { gap: 0.3rem; font-size: 1rem }
+}
+
 /* The way on stays in sight, and a field that gets the focus scrolls clear of it. */
 html { scroll-padding-bottom: 5rem }
 .step-footer {
   position: sticky; bottom: 0; display: flex; justify-content: space-between; align-items: center;
-  gap: 1rem; margin-top: 0.5rem; padding: 0.7rem 0; background: var(--desk);
+  gap: 1rem; margin-top: 0.9rem; padding: 0.7rem 0; border-top: 1px solid var(--rule); background: var(--desk);
 }
 
 .step-footer p { margin: 0; color: var(--muted-foreground); font-size: 0.9rem }
 .step-footer button { flex: none }
+.empty { border: 1px solid var(--rule); border-radius: var(--radius); background: var(--paper) }
 
 @media print {
-  body { background: white }
+  html, body { background: white }
   .page { padding: 0 }
   .steps, .step-footer { display: none }
 }

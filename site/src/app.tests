@@ -32,3 +32,24 @@ test "the example fills in the form, and is only offered while there's nothing t
   tab.back()
   expect not tab.is_visible("Try a zoo day")
 }
+
+test "every step fits a phone" {
+  tab = open_tab("/")
+  tab.resize(360, 740)
+  tab.click("Try a zoo day")
+  tab.type("Destination", "W".repeat(40))
+  for step in ["Classes", "Questions", "Kitchen sheet"] {
+    tab.click(step)
+    expect not tab.overflows_horizontally(css("html"))
+  }
+
+  expect not tab.overflows_horizontally(css(".roll"))
+}
+
+test "a printout has the sheet and none of the controls" {
+  tab = open_tab("/?step=sheet")
+  controls = ["Print", "New day", "Questions"]
+  expect controls.all(control => tab.is_visible(control))
+  tab.set_printing(true)
+  expect tab.is_visible("Kitchen manual") and not controls.any(control => tab.is_visible(control))
+}

@@ -1,4 +1,4 @@
-.sittings { display: grid; gap: 1.1rem }
+.sittings { display: grid; gap: 0.9rem }
 .sitting { display: grid; grid-template-columns: repeat(2, 1fr); gap: 0.4rem 0.9rem }
 .sitting h3 { grid-column: 1 / -1; margin: 0 }
 
@@ -17,7 +17,7 @@ label:hover { background: color-mix(in srgb, var(--highlight) 35%, transparent) 
 }
 
 .tile {
-  display: grid; grid-template-columns: auto 1fr; align-content: start; align-items: center;
+  display: grid; grid-template-columns: auto auto 1fr; align-content: start; align-items: center;
   gap: 0 0.5rem; padding: 0.55rem 0.75rem; font-weight: 400; line-height: 1.3;
 }
 
@@ -25,6 +25,7 @@ label:hover { background: color-mix(in srgb, var(--highlight) 35%, transparent) 
 .tile:has(:checked) { background: var(--highlight) }
 .tile strong { grid-column: 2; font: 700 1.4rem/1.2 var(--font-heading) }
 .tile span, .tile small { grid-column: 1 / -1 }
+.tile .size { grid-column: 3; font-size: 0.8rem; text-align: right }
 .tile .allergies { display: flex; align-items: center; gap: 0.25rem; color: var(--allergy) }
 .allergies :global(svg) { width: 0.8em; height: 0.8em; fill: currentColor }
 

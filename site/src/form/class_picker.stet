@@ -42,8 +42,8 @@ view RoomTile(room: Room) {
       on.change={state.set_affected([room], checked)}
     />
     <strong>{room.label}</strong>
+    <small class="size">"{room.enrolled} children"</small>
     <span>{room.teacher}</span>
-    <small>"{room.enrolled} children"</small>
     if not room.pupils().is_empty() {
       <small class="allergies">
         <Icon name={icons.diamond}/>

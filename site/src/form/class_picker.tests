@@ -7,10 +7,10 @@ test "the normal day lists each class under its sitting" {
   expect tab.texts(css(".sitting h3"))
     == ["10:50 am Early sitting", "11:30 am Middle sitting", "12:10 pm Noon sitting"]
   expect tab.texts(css(".sitting:nth-child(2) .tile")) == [
-    "2A Mr. Castillo 23 children 1 allergy meal",
-    "2B Ms. Whitlock 24 children",
-    "3A Ms. Okafor 25 children 1 allergy meal",
-    "3B Mr. Brennan 24 children 2 allergy meals",
+    "2A 23 children Mr. Castillo 1 allergy meal",
+    "2B 24 children Ms. Whitlock",
+    "3A 25 children Ms. Okafor 1 allergy meal",
+    "3B 24 children Mr. Brennan 2 allergy meals",
   ]
 }
 

@@ -21,6 +21,10 @@
 .time-field input { width: 9.5rem; margin-right: 0.25rem; font-weight: 600 }
 .time-field button { border-radius: 2rem }
 
+@container (max-width: 21rem) {
+  .choice { flex-flow: row wrap; justify-content: space-between; align-items: center }
+}
+
 @media (forced-colors: active) {
   .choice:has(:checked) { border: 3px solid Highlight }
 }

@@ -14,10 +14,9 @@ pub view HeadCounts(rooms: [Room], starts_open: Bool) {
 
   <details key={starts_open} open={starts_open}>
     <summary>
-      <b>"Head count: "</b>
       absent = @counts.sum(count => count.all_absent())
       from_home = @counts.sum(count => count.all_from_home())
-      "{absent} absent, {from_home} bringing lunch"
+      <span><b>"Head count:"</b> " {absent} absent, {from_home} bringing lunch"</span>
     </summary>
     <div class="rooms">
       for count in @counts key count.room { <RoomCount count={count}/> }

@@ -19,6 +19,10 @@ legend { margin-bottom: 0.5rem; padding: 0; font-size: 1rem; font-weight: 600 }
   .choices { grid-template-columns: repeat(2, 1fr) }
 }
 
+@container (max-width: 21rem) {
+  .choices { grid-template-columns: 1fr }
+}
+
 @media (prefers-reduced-motion: no-preference) {
   li + li { animation: unfold 0.25s ease-out }
 }

@@ -48,7 +48,7 @@ pub table Diet | label: Str  | tray: Str                           | sack: Str {
   no_dairy     | "No dairy"  | "Chicken, rice and peas, no butter" | "Turkey sandwich, no cheese, with soy milk"
   no_egg       | "No egg"    | "Bean and rice bowl"                | "Turkey on egg-free bread, no mayonnaise"
   no_gluten    | "No gluten" | "Chicken and a baked potato"        | "Turkey and cheese in a corn tortilla"
-  no_nuts      | "No nuts"   | "Sealed nut-free entrée"            | "Sealed nut-free sandwich, no granola bar"
+  no_nuts      | "No nuts"   | "Sealed nut-free entrée"            | "Turkey and cheese, with no granola bar"
 }
 
 // The children who have an allergy meal. They're the only ones that the kitchen counts by name, and

@@ -11,7 +11,7 @@ h3 span { display: inline-block; width: 1.4em; margin-right: 0.2em; background: 
 .job { display: grid; grid-template-columns: 1.15fr 1fr; gap: 0.75rem 2rem; align-items: start; padding: 1.1em 0; break-inside: avoid }
 .job + .job { border-top: 1px solid var(--rule) }
 h4 { margin: 0; font-size: 1.3em }
-.job :global(p) { margin: 0.2em 0 0.5em }
+.job :global(p) { margin: 0.2em 0 0.5em; overflow-wrap: anywhere }
 .job :global(ul) { margin: 0; padding: 0; list-style: none }
 .job :global(li) { position: relative; margin: 0.35em 0 0; padding-left: 1.5em }
 

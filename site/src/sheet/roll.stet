@@ -50,6 +50,6 @@ pub view RollChapter(number: Int, plan: Plan) {
     title="Check the count"
     summary="“No meal” is absent, away or bringing lunch"
   >
-    <data_table.Table table={@table} label="Count by class" class="roll"/>
+    <data_table.Table table={@table} label="Count by class" class="roll" cards={false}/>
   </Chapter>
 }

@@ -13,6 +13,9 @@ import ./tags { TagsChapter }
 
 pub view SheetStep() {
   <div class="toolbar">
+    <button class="ghost" on.click={steps.go_to(:questions)}>
+      <Icon name={icons.arrow_left}/>"Change an answer"
+    </button>
     <button class="primary" on.click={Window.print()}><Icon name={icons.printer}/>"Print"</button>
   </div>
   <div class="manual-page light">

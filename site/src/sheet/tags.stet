@@ -30,7 +30,7 @@ view Tag(cooler: Cooler) {
     <div>
       <p><b>"{order.room.teacher}, {order.meals().with_noun("sack", "sacks")}"</b></p>
       for pupil in order.allergy_meals {
-        <p class="named">"◆ One is for {pupil.label} " <b>{pupil.diet.label}</b></p>
+        <p class="named"><b>"◆ {pupil.diet.label}:"</b> " {pupil.label}"</p>
       }
       if order.allergy_meals.is_empty() { <p>"No allergy meals"</p> }
     </div>

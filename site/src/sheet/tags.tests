@@ -11,5 +11,5 @@ test "two buses that leave together each get their own tag" {
   expect tab.texts(css(".cooler-tag:first-child p"))
     == ["9:15 am bus", "2B", "Ms. Whitlock, 21 sacks", "No allergy meals"]
   expect tab.texts(css(".cooler-tag:last-child p"))
-    == ["9:15 am bus · Aquarium", "4B", "Mr. Haddad, 20 sacks", "◆ One is for Oscar L. No egg"]
+    == ["9:15 am bus · Aquarium", "4B", "Mr. Haddad, 20 sacks", "◆ No egg: Oscar L."]
 }
