@@ -1,15 +1,28 @@
 // What a cook should know before starting: what's different today, and what needs care.
 import icons { Icon }
-import ../rules/day { Day }
+import ../rules/answers { Place }
+import ../rules/day { Day, Party }
 import ../rules/plan { Plan }
 import ../steps
 import ../wording { crowding, listed, party_name, place_name }
+
+// If a party ends up at its usual sitting, all that can be different is how many it orders.
+fn difference(party: Party, place: Place, plan: Plan) -> Text {
+  if place != :cafeteria(party.usual_sitting()) { return place_name(place) }
+  meals = plan.orders.filter(order => party.rooms().has(order.room)).sum(order => order.meals())
+  usual = party.rooms().sum(room => room.enrolled - room.from_home)
+  if meals == usual {
+    "Usual sitting"
+  } else {
+    "Usual sitting, with {meals} hot in place of {usual}"
+  }
+}
 
 pub view Preface(day: Day, plan: Plan) {
   <dl class="changes">
     for party in day.parties() key party.first_room() {
       place = day.answers(party)?.place(party.usual_sitting()) else continue
-      <div><dt class="caps">{party_name(party)}</dt><dd>{place_name(place)}</dd></div>
+      <div><dt class="caps">{party_name(party)}</dt><dd>{difference(party, place, plan)}</dd></div>
     }
   </dl>
   if day.parties().is_empty() {

@@ -10,6 +10,16 @@ test "the sheet begins with what's different" {
   expect tab.count(css(".notice")) == 0
 }
 
+test "a class that keeps its sitting is compared with its usual count" {
+  tab = open_questions(["2B, Ms. Whitlock"])
+  for button in ["Head count", "See the kitchen sheet"] { tab.click(button) }
+  expect tab.texts(css(".changes dd")) == ["Usual sitting"]
+  tab.click("Change an answer")
+  tab.type("Absent in 2B", "9")
+  tab.click("See the kitchen sheet")
+  expect tab.texts(css(".changes dd")) == ["Usual sitting, with 12 hot in place of 21"]
+}
+
 test "with nothing different, it says so" {
   tab = open_tab("/?step=sheet")
   expect tab.texts(css(".notice p")) == ["No classes are checked, so this is a normal day."]
