@@ -52,12 +52,19 @@ fn Answers.trip_questions(self, usual: Sitting) -> List<Question> {
 pub fn Answers.place(self, usual: Sitting) -> Place? {
   // A class on a trip is never cooked for at a sitting that it would miss.
   claim if @reason is some(:trip) and result is some(:cafeteria(sitting)) {
-    @back is some(back) and back + 10 <= sitting.starts
+    @back is some(back) and back + school.wash_up_minutes <= sitting.starts
   }
 
   // Sacks are only packed if she chose them for a trip, and for the time that she gave.
   claim if result is some(:bus(bus)) {
     @reason is some(:trip) and @late_lunch is some(:sacks) and @leaves == bus.leaves
+  }
+
+  // A class that's out over lunch and asks for sacks does get them.
+  claim if @reason is some(:trip) and @late_lunch is some(:sacks) {
+    if @leaves is some(leaves) and @back is some(back) and back >= usual.starts {
+      (result is some(:bus(_))) == (earliest_departure <= leaves < back)
+    }
   }
 
   // A class only goes without lunch if she said so.

@@ -33,6 +33,10 @@ pub fn Plan.new(day: Day) -> Plan {
   claim result.orders.map(it => it.room) == Room.all
   claim result.hot() + result.sacks() + result.no_meal() == school.enrollment
 
+  // A sitting cooks for the classes that come to it, and for no others.
+  claim every it in result.orders { it.place == day.place(it.room) }
+  claim every it in result.services { it.meals == meals_at(it.sitting, result.orders) }
+
   // An allergy meal is made for the sitting that its class comes to, and for no other.
   claim result.services.map(it => it.sitting) == Sitting.all
   claim every pupil: Pupil {
@@ -68,6 +72,7 @@ fn orders_for(day: Day) -> List<Order> {
 
 fn services_for(orders: [Order]) -> List<Service> {
   claim result.map(service => service.sitting) == Sitting.all
+  claim every service in result { service.meals == meals_at(service.sitting, orders) }
   claim every service in result { has_allergy_meals_of(service, orders) }
   claim result.sum(service => service.meals) == orders.sum(it => it.hot())
 
