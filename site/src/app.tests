@@ -53,3 +53,31 @@ test "a printout has the sheet and none of the controls" {
   tab.set_printing(true)
   expect tab.is_visible("Kitchen manual") and not controls.any(control => tab.is_visible(control))
 }
+
+test "two tabs can fill in one form between them" {
+  office = open_questions(["Third grade"])
+  kitchen = open_tab("/?step=questions")
+  office.click("Field trip")
+  kitchen.click("2:00 pm")
+  office.click("Sack lunches")
+  kitchen.click("8:45 am")
+  expect totals(office) == "182 + 39 + 63" and totals(kitchen) == "182 + 39 + 63"
+}
+
+test "the form still works when the browser can't save" {
+  tab = open_tab("/")
+  tab.set_storage_full(true)
+  for target in ["Third grade", "Questions", "No lunch"] { tab.click(target) }
+  expect totals(tab) == "182 + 0 + 102"
+}
+
+test "clicking and typing at random never breaks the page or loses a child" {
+  set_time_limit(120s)
+  simulate(only: [], () => {
+    tab = open_tab("/")
+    tab.click("Try a zoo day")
+    tab.run_random_steps(40)
+    tab.visit("/")
+    expect tab.count(css("[data-mark]")) == 284 and not tab.screen().contains("couldn't be read")
+  })
+}

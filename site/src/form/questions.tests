@@ -91,3 +91,17 @@ test "each card keeps its own answers" {
   expect tab.texts(css(".outcome")) == ["Middle sitting, 11:30 am", "Late sitting, 1:00 pm"]
   expect tab.count(css(".choice input:checked")) == 4
 }
+
+test "deleting the hour keeps the minutes, and the answers that follow" {
+  tab = open_questions(["Third grade"])
+  send_with_sacks(tab, "Third grade", "08:45", "Zoo")
+  tab.click("12:45 pm")
+
+  // Only Chromium has the parts of a time field, and asking for its box moves the test there.
+  _ = tab.bounding_box("Back at school")
+  tab.press_in("Back at school", "backspace")
+  expect tab.texts(css(".outcome")) == ["Needs an answer"]
+  tab.press("2")
+  expect tab.value("Back at school") == "14:45"
+  expect tab.texts(css(".outcome")) == ["Sacks on the 8:45 am bus"]
+}

@@ -47,3 +47,31 @@ test "nothing is kept for a class that isn't affected" {
   day.recount(:ka, count => count.set_absent(3))
   expect day == Day.normal()
 }
+
+type Move =
+  | check(Room)
+  | uncheck(Room)
+  | split(Grade)
+  | share(Room)
+  | answer(Answers)
+  | mark_absent(school.Pupil)
+
+test "after any moves, each affected class is on one form, and the day can be saved" (
+  moves: List<Move>,
+) {
+  var day = fifth_grade_has_exams()
+  for move in moves {
+    match move {
+      :check(room) => day.add(room)
+      :uncheck(room) => day.remove(room)
+      :split(grade) => day.split(grade)
+      :share(room) => day.share_with_neighbor(room)
+      :answer(given) => if day.parties().first() is some(party) { day.set_answers(party, given) }
+      :mark_absent(pupil) => day.recount(pupil.room, count => count.mark(pupil, :absent))
+    }
+  }
+
+  expect day.parties().flat_map(party => party.rooms())
+    == Room.all.filter(room => day.is_affected(room))
+  expect json.try_decode<Day>(json.encode(day)) == day
+}
