@@ -48,3 +48,11 @@ test "each class moves to where it eats, and its allergy marks go with it" {
   expect marks_of(tab, :three_b) == [0, 16, 2, 6] and marks_of(tab, :ka) == [0, 0, 0, 20]
   expect tab.count(css("[data-mark]")) == 284
 }
+
+test "each departure has its own lane, earliest first" {
+  tab = open_questions(["2B, Ms. Whitlock", "4B, Mr. Haddad"])
+  send_with_sacks(tab, "Class 2B", "09:45", "Farm")
+  send_with_sacks(tab, "Class 4B", "08:15", "Aquarium")
+  expect top_to_bottom(tab)
+    .ends_with("closed, Bus at 8:15 am 20 sacks, 4B, Bus at 9:45 am 21 sacks, 2B")
+}

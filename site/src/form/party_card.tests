@@ -34,3 +34,11 @@ test "unchecking one class of a trip leaves the other on the bus" {
   tab.click("3A, Ms. Okafor")
   expect totals(tab) == "203 + 18 + 63"
 }
+
+test "only the classes at a crowded sitting are warned about it" {
+  tab = open_questions(["KA, Ms. Abara", "Fifth grade"])
+  choose(tab, "Class KA", "Head count")
+  choose(tab, "Fifth grade", "New schedule")
+  choose(tab, "Fifth grade", "Middle sitting")
+  expect tab.texts(css(".party .alert")) == ["The 11:30 am sitting has 151 children for 130 seats."]
+}

@@ -57,8 +57,9 @@ test "a cooler goes for one allergy meal, but not for none" {
   tab.click("See the kitchen sheet")
   if maya == "Absent" {
     expect tab.is_visible("Nobody in 3A needs a sack, so that class takes no cooler.")
-    expect job(tab, "1.1").is_empty()
+    expect job(tab, "1.1").is_empty() and tab.count(css(".cooler-tag")) == 0
   } else {
     expect job(tab, "1.1")[1] == "1 sack for Ms. Okafor's class."
+    expect tab.count(css(".cooler-tag")) == 1
   }
 }
