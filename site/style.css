@@ -30,13 +30,17 @@ h1, h2, h3, h4 { font-family: var(--font-heading); font-weight: 700; letter-spac
 
 .step-heading { margin: 0; font-size: 1.9rem; line-height: 1.1; outline: none }
 .lead { max-width: 42rem; margin: 0.4rem 0 1.25rem; color: var(--muted-foreground) }
-.caps { font: 700 0.9rem/1.2 var(--font-heading); letter-spacing: 0.06em; text-transform: uppercase }
+.caps {
+  font: 700 0.9rem/1.2 var(--font-heading); letter-spacing: 0.06em; text-transform: uppercase;
+}
 
 .with-board { display: grid; grid-template-columns: minmax(0, 1fr); gap: 2rem; align-items: start }
 
 @media (min-width: 62rem) {
   .with-board { grid-template-columns: minmax(0, 1fr) 23.5rem }
-  .with-board > aside { position: sticky; top: 1rem; max-height: calc(100dvh - 2rem); overflow-y: auto }
+  .with-board > aside {
+    position: sticky; top: 1rem; max-height: calc(100dvh - 2rem); overflow-y: auto;
+  }
 }
 
 .steps { margin-bottom: 1.25rem; counter-reset: step }
@@ -46,7 +50,9 @@ h1, h2, h3, h4 { font-family: var(--font-heading); font-weight: 700; letter-spac
   border: 1.5px solid; border-radius: 50%; font-size: 0.95rem;
 }
 
-.steps [aria-selected="true"]::before { border-color: var(--ink); background: var(--ink); color: var(--paper) }
+.steps [aria-selected="true"]::before {
+  border-color: var(--ink); background: var(--ink); color: var(--paper);
+}
 [role="tabpanel"] { margin: 0; padding: 0 }
 
 @media (max-width: 30rem) {

@@ -5,12 +5,16 @@
 }
 
 /* The radio button covers its tile, unseen, so that it keeps its clicks and its arrow keys. */
-.choice input { position: absolute; inset: 0; width: 100%; height: 100%; margin: 0; opacity: 0; cursor: inherit }
+.choice input {
+  position: absolute; inset: 0; width: 100%; height: 100%; margin: 0; opacity: 0; cursor: inherit;
+}
 .choice b { display: flex; align-items: center; gap: 0.4rem; font-size: 0.95rem; font-weight: 600 }
 .choice small { font-size: 0.82rem }
 .choice:hover { background: color-mix(in srgb, var(--highlight) 35%, transparent) }
 .choice:has(:focus-visible) { outline: 2px solid var(--ring); outline-offset: 2px }
-.choice:has(:disabled) { border-style: dashed; background: none; color: var(--muted-foreground); cursor: not-allowed }
+.choice:has(:disabled) {
+  border-style: dashed; background: none; color: var(--muted-foreground); cursor: not-allowed;
+}
 
 .choice:has(:checked), [aria-pressed="true"] {
   border-color: var(--ink); background: var(--highlight); color: var(--ink);

@@ -1,5 +1,8 @@
 .batch + .batch { margin-top: 0.7em }
-.sum { display: flex; flex-wrap: wrap; justify-content: space-between; align-items: baseline; gap: 0 0.5em; font-size: 0.9em }
+.sum {
+  display: flex; flex-wrap: wrap; justify-content: space-between; align-items: baseline;
+  gap: 0 0.5em; font-size: 0.9em;
+}
 .pans { display: grid; grid-template-columns: repeat(4, 1fr); gap: 0.35em; margin-top: 0.2em }
 .pan { display: block; width: 100%; stroke: var(--ink); stroke-width: 0.8 }
 .rim { fill: #e2e0da; stroke-width: 2 }

@@ -8,8 +8,13 @@
   box-shadow: 0 0 0 1px #0002, 0 0.5rem 2rem #3a2a1026;
 }
 
-.running-head { display: flex; justify-content: space-between; padding-bottom: 0.4rem; border-bottom: 6px solid }
-header { display: grid; grid-template-columns: 1fr 20rem; gap: 1rem 2rem; align-items: center; margin: 1.25rem 0 }
+.running-head {
+  display: flex; justify-content: space-between; padding-bottom: 0.4rem; border-bottom: 6px solid;
+}
+header {
+  display: grid; grid-template-columns: 1fr 20rem; gap: 1rem 2rem; align-items: center;
+  margin: 1.25rem 0;
+}
 
 @media screen and (max-width: 46rem) {
   header { grid-template-columns: 1fr }
@@ -17,5 +22,7 @@ header { display: grid; grid-template-columns: 1fr 20rem; gap: 1rem 2rem; align-
 
 @media print {
   .toolbar { display: none }
-  .manual-page { max-width: none; padding: 0; background: none; box-shadow: none; font-size: 10.5pt }
+  .manual-page {
+    max-width: none; padding: 0; background: none; box-shadow: none; font-size: 10.5pt;
+  }
 }

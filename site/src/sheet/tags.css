@@ -1,4 +1,7 @@
-.tags { display: grid; grid-template-columns: repeat(auto-fill, minmax(min(20em, 100%), 1fr)); gap: 1em; margin-top: 1.1em }
+.tags {
+  display: grid; grid-template-columns: repeat(auto-fill, minmax(min(20em, 100%), 1fr)); gap: 1em;
+  margin-top: 1.1em;
+}
 
 .cooler-tag {
   display: grid; grid-template: auto 1fr / auto 1fr; gap: 0.5em 1em; align-items: center;
