@@ -42,9 +42,10 @@ The files are in site/src/rules.
 
 All that the page draws and does: which questions it shows, the numbers as they're printed, the
 figures, the oven and loading times, the warnings, saving, two tabs at once, and the layout on a
-phone and in print. So are the edits to a head count, and the list of unfinished forms. The page
-tests compare what's shown with answers that were worked out by hand. Where a printout breaks
-between sheets of paper isn't tested.
+phone and in print. So are the edits to a head count, the list of unfinished forms, and looking up
+the form that covers a class, which the proofs above take as given. The page tests compare what's
+shown with answers that were worked out by hand. Where a printout breaks between sheets of paper
+isn't tested.
 
 ## Rules that the brief left open
 

@@ -54,6 +54,10 @@ pub fn Plan.new(day: Day) -> Plan {
   claim every cooler in result.coolers { day.place(cooler.order.room) == :bus(cooler.bus) }
   claim every cooler in result.coolers { has_own_allergy_meals(cooler.order, day) }
 
+  claim every i in 1..result.coolers.size {
+    result.coolers[i - 1].bus.leaves <= result.coolers[i].bus.leaves
+  }
+
   orders = orders_for(day)
   proof children_add_up(orders)
   Plan { orders, services: services_for(orders), coolers: coolers_for(orders) }
