@@ -45,6 +45,18 @@ test "a later sitting, or another reason, takes away the bus" {
   expect tab.texts(css(".outcome")) == ["No lunch here"] and totals(tab) == "182 + 0 + 102"
 }
 
+test "a late trip is sent to whichever later sitting she chooses" {
+  (choice, starts, lanes) = each(
+    ("Middle sitting", "11:30 am", "33 hot, 108 hot, 80 hot, closed"),
+    ("Noon sitting", "12:10 pm", "33 hot, 78 hot, 110 hot, closed"),
+    ("Late sitting", "1:00 pm", "33 hot, 78 hot, 80 hot, 30 hot"),
+  )
+  tab = open_questions(["Kindergarten"])
+  for answer in ["Field trip", "11:15 am", choice] { tab.click(answer) }
+  expect tab.is_checked(choice) and tab.texts(css(".outcome")) == ["{choice}, {starts}"]
+  expect tab.texts(css(".lane .note")).join(", ") == lanes
+}
+
 test "a sitting that they'd now miss has to be chosen again" {
   tab = open_questions(["Third grade"])
   for answer in ["Field trip", "12:00 pm", "Noon sitting", "12:45 pm"] { tab.click(answer) }

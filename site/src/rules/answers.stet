@@ -34,6 +34,15 @@ pub fn is_in_time(back: Time, sitting: Sitting) -> Bool {
 
 // The questions to show, in order, to a class that normally eats at `usual`.
 pub fn Answers.questions(self, usual: Sitting) -> List<Question> {
+  // A trip leads to its return, a late return to the choice of lunch, and sacks to the bus.
+  spec is_late = @back is some(back) and back > usual.starts - 10
+  claim result.first() == :reason
+  claim result.has(:back) == (@reason is some(:trip))
+  claim result.has(:late_lunch) == (result.has(:back) and is_late)
+  claim result.has(:leaves) == (result.has(:late_lunch) and @late_lunch is some(:sacks))
+  claim result.has(:destination) == result.has(:leaves)
+  claim result.has(:sitting) == (@reason is some(:new_schedule))
+
   match @reason {
     some(:trip) => @trip_questions(usual)
     some(:new_schedule) => [:reason, :sitting]
@@ -48,22 +57,50 @@ fn Answers.trip_questions(self, usual: Sitting) -> List<Question> {
   [:reason, :back, :late_lunch, :leaves, :destination]
 }
 
-// Returns none while an answer that's needed is missing, or can't be right.
+// Returns none while an answer that's needed is missing, or can't be right. The claims spell out
+// README.md's limits, so that a slip in a constant or in `is_in_time` can't change them too.
 pub fn Answers.place(self, usual: Sitting) -> Place? {
+  claim if @reason is none { result is none }
+  claim if @reason is some(:head_count) { result == :cafeteria(usual) }
+
+  // A class with a new schedule eats at the sitting that she chose.
+  claim if @reason is some(:new_schedule) {
+    if @sitting is some(chosen) { result == :cafeteria(chosen) } else { result is none }
+  }
+
+  // A trip keeps its sitting if it's back in time, and otherwise gets the later one that she chose.
+  claim if @reason is some(:trip) and @back is some(back) and back >= at(8, 0) {
+    every sitting: Sitting {
+      (result == :cafeteria(sitting))
+        == if back <= usual.starts - 10 {
+          sitting == usual
+        } else {
+          @late_lunch == :later(sitting) and back <= sitting.starts - 10
+        }
+    }
+  }
+
+  claim if @reason is some(:trip) and result is not none {
+    @back is some(back) and back >= at(8, 0)
+  }
+
   // A class on a trip is never cooked for at a sitting that it would miss.
   claim if @reason is some(:trip) and result is some(:cafeteria(sitting)) {
     @back is some(back) and back + school.wash_up_minutes <= sitting.starts
   }
 
-  // Sacks are only packed if she chose them for a trip, and for the time that she gave.
+  // Sacks are only packed if she chose them for a trip, and for the bus that she gave.
   claim if result is some(:bus(bus)) {
-    @reason is some(:trip) and @late_lunch is some(:sacks) and @leaves == bus.leaves
+    @reason is some(:trip)
+      and @late_lunch is some(:sacks)
+      and @leaves == bus.leaves
+      and @destination == bus.destination
   }
 
-  // A class that's out over lunch and asks for sacks does get them.
+  // A class that's too late for its sitting and asks for sacks does get them.
   claim if @reason is some(:trip) and @late_lunch is some(:sacks) {
-    if @leaves is some(leaves) and @back is some(back) and back >= usual.starts {
-      (result is some(:bus(_))) == (earliest_departure <= leaves < back)
+    if @leaves is some(leaves) and @back is some(back) and back > usual.starts - 10 {
+      (result is some(:bus(_))) == (at(5, 0) <= leaves < back)
     }
   }
 

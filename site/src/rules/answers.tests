@@ -52,3 +52,15 @@ test "another reason sets the whole trip aside" {
   expect exams.questions(:middle) == [:reason, :sitting] and exams.place(:middle) is none
   expect Answers { ..exams, sitting: :early }.place(:middle) == :cafeteria(:early)
 }
+
+test "a late trip eats at the sitting that she chose, even if an earlier one would do" {
+  chosen = each(Sitting.middle, Sitting.noon, Sitting.late)
+  answers = Answers { ..zoo, back: at(11, 15), late_lunch: :later(chosen) }
+  expect answers.place(:early) == :cafeteria(chosen)
+}
+
+test "the earliest departure is 5:00 am, and the earliest return is 8:00 am" {
+  expect Answers { ..zoo, leaves: at(5, 0) }.place(:middle) is some(:bus(_))
+  expect Answers { ..zoo, back: at(8, 0) }.place(:middle) == :cafeteria(:middle)
+  expect Answers { ..zoo, back: at(7, 59) }.place(:middle) is none
+}
