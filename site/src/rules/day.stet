@@ -7,7 +7,13 @@ import ./school { Grade, Room }
 // Who one form is about. A grade's two classes usually do the same thing, and can share a form.
 pub type Party = grade(Grade) | room(Room)
 
+pub spec fn covers(party: Party, room: Room) -> Bool {
+  party == :room(room) or party == :grade(room.grade)
+}
+
 pub fn Party.rooms(self) -> List<Room> {
+  claim every room: Room { result.has(room) == covers(self, room) }
+
   match self {
     :grade(grade) => grade.rooms()
     :room(room) => [room]
@@ -15,7 +21,12 @@ pub fn Party.rooms(self) -> List<Room> {
 }
 
 pub fn Party.first_room(self) -> Room { @rooms()[0] }
-pub fn Party.usual_sitting(self) -> school.Sitting { @first_room().grade.sitting }
+
+pub fn Party.usual_sitting(self) -> school.Sitting {
+  claim every room: Room { if covers(self, room) { result == room.grade.sitting } }
+
+  @first_room().grade.sitting
+}
 
 pub type Day { forms: Map<Party, Answers>, head_counts: Map<Room, HeadCount> }
   // No class is on two forms, which might disagree.
@@ -26,27 +37,69 @@ pub type Day { forms: Map<Party, Answers>, head_counts: Map<Room, HeadCount> }
 
 pub Day is Json
 
-pub fn Day.normal() -> Day { Day { forms: Map(), head_counts: Map() } }
+pub fn Day.normal() -> Day {
+  claim every room: Room { not result.is_affected(room) }
+
+  Day { forms: Map(), head_counts: Map() }
+}
 
 pub fn Day.answers(self, party: Party) -> Answers? { @forms.get(party) }
 
+// The answers on the form that covers a class, whether that's its own or its grade's.
 pub fn Day.answers_for(self, room: Room) -> Answers? {
+  claim (result is none) == every party: Party { not covers(party, room) or @answers(party) is none }
+  claim every party: Party {
+    if covers(party, room) and @answers(party) is some(given) { result == given }
+  }
+
   if @forms.has(:room(room)) { @answers(:room(room)) } else { @answers(:grade(room.grade)) }
 }
 
-pub fn Day.is_affected(self, room: Room) -> Bool { @answers_for(room) is not none }
+pub fn Day.is_affected(self, room: Room) -> Bool {
+  claim result == any party: Party { covers(party, room) and @answers(party) is not none }
+
+  @answers_for(room) is not none
+}
 
 // The parties that have a form, youngest first.
 pub fn Day.parties(self) -> List<Party> {
+  claim every party: Party { result.has(party) == (@answers(party) is not none) }
+
   @forms.keys().sorted_by(party => Int(party.first_room()))
 }
 
+// The forms with an answer that's missing or refused. Any one of them makes the sheet a draft.
 pub fn Day.unfinished(self) -> List<Party> {
+  claim every party: Party {
+    result.has(party)
+      == (@answers(party) is some(given) and given.place(party.usual_sitting()) is none)
+  }
+
+  // Unless the sheet is a draft, a class on a trip takes sacks, or is back before its lunch starts.
+  claim every room: Room {
+    if result.is_empty() and @answers_for(room) is some(given) and given.reason is some(:trip) {
+      match @place(room) {
+        :bus(bus) => given.leaves == bus.leaves
+        :cafeteria(sitting) => given.back is some(back) and back < sitting.starts
+        :away => false
+      }
+    }
+  }
+
   @parties().filter(party => @answers(party)?.place(party.usual_sitting()) is none)
 }
 
 // Until a class's form is finished, the class is counted at its usual sitting.
 pub fn Day.place(self, room: Room) -> Place {
+  claim if @answers_for(room) is some(given) and given.place(room.grade.sitting) is some(place) {
+    result == place
+  } else {
+    result == :cafeteria(room.grade.sitting)
+  }
+
+  // A class only goes without lunch if its own form says so.
+  claim (result is :away) == (@answers_for(room)?.reason is some(:no_lunch))
+
   usual = room.grade.sitting
   @answers_for(room)?.place(usual) else :cafeteria(usual)
 }

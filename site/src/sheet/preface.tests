@@ -1,5 +1,5 @@
 import test_tabs { css, open_tab }
-import ../helpers { choose, open_questions, open_zoo_day_sheet, totals }
+import ../helpers { choose, fill, open_questions, open_zoo_day_sheet, totals }
 
 with test_tabs
 
@@ -38,6 +38,18 @@ test "a form that's left half filled makes the sheet a draft" {
   choose(tab, "Class KB", "No lunch")
   tab.click("See the kitchen sheet")
   expect tab.count(css(".notice")) == 0
+}
+
+test "a time that's refused makes the sheet a draft, though every question has an answer" {
+  (field, time) =
+    each(("Bus leaves", "04:59"), ("Bus leaves", "14:00"), ("Back at school", "07:59"))
+  tab = open_zoo_day_sheet()
+  tab.back()
+  fill(tab, "Third grade", field, time)
+  expect tab.is_visible("Still to answer: Third grade")
+  tab.forward()
+  expect tab.texts(css(".notice b")) == ["Draft"] and tab.count(css(".cooler-tag")) == 0
+  expect tab.has_text(css(".notice"), "Answers are missing for Third grade.")
 }
 
 test "a sitting with too few seats is flagged on the form and on the sheet" {
