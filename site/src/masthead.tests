@@ -47,8 +47,12 @@ test "backing out of a new day keeps the answers" {
   expect totals(tab) == "182 + 39 + 63"
 }
 
-test "saved answers that would count a child twice are refused, and she's told" {
-  (good, bad) = each((`{"room":"ka"}`, `{"room":"three_a"}`), (`"absent":1`, `"absent":19`))
+test "saved answers that would count a child twice, or hide a head count, are refused, and she's told" {
+  (good, bad) = each(
+    (`{"room":"ka"}`, `{"room":"three_a"}`),
+    (`{"room":"ka"}`, `{"room":"kb"}`),
+    (`"absent":1`, `"absent":19`),
+  )
   tab = open_tab("/")
   for target in ["KA, Ms. Abara", "Questions", "Head count"] { tab.click(target) }
   tab.type("Absent in KA", "1")

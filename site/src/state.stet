@@ -65,14 +65,12 @@ pub fn answer(party: Party, given: Answers) {
 pub fn split(grade: Grade) { @saved.change(it => it.day.split(grade)) }
 pub fn share_with_neighbor(room: Room) { @saved.change(it => it.day.share_with_neighbor(room)) }
 
-pub fn set_absent(room: Room, absent: Int) {
-  @saved.change(it => it.day.recount(room, count => count.set_absent(absent)))
-}
+pub fn set_absent(room: Room, absent: Int) { @saved.change(it => it.day.set_absent(room, absent)) }
 
 pub fn set_from_home(room: Room, from_home: Int) {
-  @saved.change(it => it.day.recount(room, count => count.set_from_home(from_home)))
+  @saved.change(it => it.day.set_from_home(room, from_home))
 }
 
 pub fn mark(pupil: Pupil, attendance: Attendance) {
-  @saved.change(it => it.day.recount(pupil.room, count => count.mark(pupil, attendance)))
+  @saved.change(it => it.day.mark(pupil, attendance))
 }

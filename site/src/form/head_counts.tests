@@ -1,5 +1,5 @@
 import test_tabs { BrowserTab, css }
-import ../helpers { open_questions, totals }
+import ../helpers { choose, open_questions, totals }
 
 with test_tabs
 
@@ -41,4 +41,20 @@ test "unchecking a class forgets its head count" {
     tab.click("3B, Mr. Brennan")
     expect totals(tab) == "221 + 0 + 63"
   }
+}
+
+test "a class keeps its head count as its neighbor is checked, joined, parted and unchecked" {
+  tab = recount_3b()
+  for target in ["Classes", "3A, Ms. Okafor", "Questions"] { tab.click(target) }
+  choose(tab, "Class 3A", "Head count")
+  tab.type("Absent in 3A", "2")
+  expect totals(tab) == "213 + 0 + 71"
+
+  tab.click(each("Use 3A's answers for both", "Use 3B's answers for both"))
+  expect totals(tab) == "213 + 0 + 71"
+  if each(true, false) { tab.click("Answer for 3A and 3B separately") }
+  expect totals(tab) == "213 + 0 + 71"
+
+  for target in ["Classes", "3A, Ms. Okafor"] { tab.click(target) }
+  expect totals(tab) == "215 + 0 + 69"
 }

@@ -1,8 +1,8 @@
 // All that the manager has said about the odd day: which classes are affected, and her answers.
 import json { Json }
 import ./answers { Answers, Place }
-import ./head_count { HeadCount }
-import ./school { Grade, Room }
+import ./head_count { Attendance, HeadCount }
+import ./school { Grade, Pupil, Room }
 
 // Who one form is about. A grade's two classes usually do the same thing, and can share a form.
 pub type Party = grade(Grade) | room(Room)
@@ -23,7 +23,9 @@ pub fn Party.rooms(self) -> List<Room> {
 pub fn Party.first_room(self) -> Room { @rooms()[0] }
 
 pub fn Party.usual_sitting(self) -> school.Sitting {
-  claim every room: Room { if covers(self, room) { result == room.grade.sitting } }
+  claim every room: Room {
+    if covers(self, room) { result == room.grade.sitting }
+  }
 
   @first_room().grade.sitting
 }
@@ -34,6 +36,8 @@ pub type Day { forms: Map<Party, Answers>, head_counts: Map<Room, HeadCount> }
     not (@forms.has(:room(room)) and @forms.has(:grade(room.grade)))
   }
   claim every room, count in @head_counts { count.room == room }
+  // A class with no form has no head count, which would take off meals where she can't see it.
+  claim every room, _ in @head_counts { @forms.has(:room(room)) or @forms.has(:grade(room.grade)) }
 
 pub Day is Json
 
@@ -47,7 +51,8 @@ pub fn Day.answers(self, party: Party) -> Answers? { @forms.get(party) }
 
 // The answers on the form that covers a class, whether that's its own or its grade's.
 pub fn Day.answers_for(self, room: Room) -> Answers? {
-  claim (result is none) == every party: Party { not covers(party, room) or @answers(party) is none }
+  claim (result is none)
+    == every party: Party { not covers(party, room) or @answers(party) is none }
   claim every party: Party {
     if covers(party, room) and @answers(party) is some(given) { result == given }
   }
@@ -106,6 +111,7 @@ pub fn Day.place(self, room: Room) -> Place {
 
 pub fn Day.head_count(self, room: Room) -> HeadCount {
   claim result.room == room
+  claim @is_affected(room) or result == HeadCount.usual(room)
 
   @head_counts.get(room) else HeadCount.usual(room)
 }
@@ -113,6 +119,7 @@ pub fn Day.head_count(self, room: Room) -> HeadCount {
 // Marks a class as affected. It shares its neighbor's form only if that's still blank, so it never
 // takes on answers that weren't given for it.
 pub fn Day.add(edit self, room: Room) {
+  claim identical(@head_counts, old @head_counts)
   claim @answers_for(room) == (old @answers_for(room) else Answers {})
   claim every other: Room {
     other == room or @answers_for(other) == old @answers_for(other)
@@ -131,6 +138,10 @@ pub fn Day.add(edit self, room: Room) {
 pub fn Day.remove(edit self, room: Room) {
   claim not @is_affected(room) and @head_count(room) == HeadCount.usual(room)
   claim every other: Room {
+    other == room or @head_count(other) == old @head_count(other)
+  }
+
+  claim every other: Room {
     other == room or @answers_for(other) == old @answers_for(other)
   }
 
@@ -141,6 +152,7 @@ pub fn Day.remove(edit self, room: Room) {
 
 // Gives each of a grade's classes its own copy of the form that they shared.
 pub fn Day.split(edit self, grade: Grade) {
+  claim identical(@head_counts, old @head_counts)
   claim every room: Room { @answers_for(room) == old @answers_for(room) }
 
   shared = @forms.swap_remove(:grade(grade)) else return
@@ -148,8 +160,19 @@ pub fn Day.split(edit self, grade: Grade) {
   @forms[:room(grade.room_b)] = shared
 }
 
-// Makes a class's own form stand for its whole grade.
+// Makes a class's own form stand for its whole grade. Each class keeps its own head count.
 pub fn Day.share_with_neighbor(edit self, room: Room) {
+  claim identical(@head_counts, old @head_counts)
+  claim if old @answers(:room(room)) is some(given) {
+    @answers(:grade(room.grade)) == given
+  } else {
+    identical(self, old self)
+  }
+
+  claim every other: Room {
+    other.grade == room.grade or @answers_for(other) == old @answers_for(other)
+  }
+
   own = @forms.swap_remove(:room(room)) else return
   @forms.swap_remove(:room(room.neighbor()))
   @forms[:grade(room.grade)] = own
@@ -157,12 +180,87 @@ pub fn Day.share_with_neighbor(edit self, room: Room) {
 
 // Does nothing if the form has gone, as it may have in another tab.
 pub fn Day.set_answers(edit self, party: Party, take given: Answers) {
+  claim identical(@head_counts, old @head_counts)
+  claim every room: Room {
+    if covers(party, room) and old @answers(party) is not none {
+      @answers_for(room) == given
+    } else {
+      @answers_for(room) == old @answers_for(room)
+    }
+  }
+
   if @forms.has(party) { @forms[party] = given }
 }
 
-pub fn Day.recount(edit self, room: Room, change: fn(edit HeadCount)) {
+pub fn Day.set_absent(edit self, room: Room, absent: Int) {
+  require 0 <= absent <= room.without_allergies()
+  claim only_recounts(room, old self, self)
+  claim if @is_affected(room) {
+    sets_absent(absent, old @head_count(room), @head_count(room))
+  }
+
+  @recount(room, count => count.set_absent(absent))
+}
+
+pub fn Day.set_from_home(edit self, room: Room, from_home: Int) {
+  require from_home >= 0
+  claim only_recounts(room, old self, self)
+  claim if @is_affected(room) {
+    sets_from_home(from_home, old @head_count(room), @head_count(room))
+  }
+
+  @recount(room, count => count.set_from_home(from_home))
+}
+
+pub fn Day.mark(edit self, pupil: Pupil, attendance: Attendance) {
+  claim only_recounts(pupil.room, old self, self)
+  claim if @is_affected(pupil.room) {
+    marks(pupil, attendance, old @head_count(pupil.room), @head_count(pupil.room))
+  }
+
+  @recount(pupil.room, count => count.mark(pupil, attendance))
+}
+
+// Does nothing if the class has been unchecked. Its three callers claim what it does.
+fn Day.recount(edit self, room: Room, change: fn(edit HeadCount)) {
   if not @is_affected(room) { return }
   var count = @head_count(room)
   change(edit count)
   @head_counts[count.room] = count
+}
+
+// The rest of this file is only for the proofs above.
+
+spec fn only_recounts(room: Room, before: Day, after: Day) -> Bool {
+  identical(after.forms, before.forms) and every other: Room {
+    other == room or after.head_count(other) == before.head_count(other)
+  }
+}
+
+// A number never cancels an allergy meal, or brings one back.
+spec fn keeps_pupils(before: HeadCount, after: HeadCount) -> Bool {
+  every pupil: Pupil { after.attendance(pupil) == before.attendance(pupil) }
+}
+
+spec fn sets_absent(absent: Int, before: HeadCount, after: HeadCount) -> Bool {
+  at_school = before.room.without_allergies() - absent
+  after.absent == absent
+    and after.from_home == min(before.from_home, at_school)
+    and keeps_pupils(before, after)
+}
+
+spec fn sets_from_home(from_home: Int, before: HeadCount, after: HeadCount) -> Bool {
+  at_school = before.room.without_allergies() - before.absent
+  after.absent == before.absent
+    and after.from_home == min(from_home, at_school)
+    and keeps_pupils(before, after)
+}
+
+spec fn marks(pupil: Pupil, attendance: Attendance, before: HeadCount, after: HeadCount) -> Bool {
+  after.absent == before.absent
+    and after.from_home == before.from_home
+    and after.attendance(pupil) == attendance
+    and every other: Pupil {
+      other == pupil or after.attendance(other) == before.attendance(other)
+    }
 }

@@ -44,7 +44,7 @@ test "a grade's classes can be answered apart, and then together again" {
 test "nothing is kept for a class that isn't affected" {
   var day = Day.normal()
   day.set_answers(:room(:ka), exams)
-  day.recount(:ka, count => count.set_absent(3))
+  day.set_absent(:ka, 3)
   expect day == Day.normal()
 }
 
@@ -67,7 +67,7 @@ test "after any moves, each affected class is on one form, and the day can be sa
       :split(grade) => day.split(grade)
       :share(room) => day.share_with_neighbor(room)
       :answer(given) => if day.parties().first() is some(party) { day.set_answers(party, given) }
-      :mark_absent(pupil) => day.recount(pupil.room, count => count.mark(pupil, :absent))
+      :mark_absent(pupil) => day.mark(pupil, :absent)
     }
   }
 

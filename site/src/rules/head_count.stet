@@ -16,7 +16,7 @@ pub type HeadCount {
 pub HeadCount is Json
 
 pub fn HeadCount.usual(room: Room) -> HeadCount {
-  claim result.room == room
+  claim result.room == room and result.absent == 0 and result.from_home == room.from_home
   claim every pupil: Pupil { result.attendance(pupil) == :needs_meal }
 
   HeadCount { room, absent: 0, from_home: room.from_home, pupils: Map() }

@@ -52,7 +52,7 @@ test "an allergy meal is made once if it's needed, and otherwise never" (
 ) {
   var day = day_with(forms + on_trips.map(room => (room, sack_trip(at(9, 0)))))
   day.add(pupil.room)
-  day.recount(pupil.room, count => count.mark(pupil, attendance))
+  day.mark(pupil, attendance)
 
   plan = Plan(day)
   made = plan.services.flat_map(it => it.allergy_meals)
