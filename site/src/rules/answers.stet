@@ -130,7 +130,7 @@ fn Answers.place_on_trip(self, usual: Sitting) -> Place? {
   }
 }
 
-spec fn agree_on(question: Question, a: Answers, b: Answers) -> Bool {
+pub spec fn agree_on(question: Question, a: Answers, b: Answers) -> Bool {
   match question {
     :reason => a.reason == b.reason
     :back => a.back == b.back

@@ -29,6 +29,19 @@ pub fn Order.new(day: Day, room: Room) -> Order {
   }
 
   claim every pupil: Pupil { result.allergy_meals.count(it => it == pupil) <= 1 }
+  claim result.allergy_meals
+    == Pupil.all.filter(pupil => pupil.room == room and needs_meal(day, pupil))
+
+  // Everyone who isn't absent needs a seat, even with a lunch from home.
+  spec absent_by_name = Pupil.all.count(
+    pupil => pupil.room == room and day.head_count(room).attendance(pupil) == :absent
+  )
+  claim result.present
+    == if result.place is :away {
+      0
+    } else {
+      room.enrolled - day.head_count(room).absent - absent_by_name
+    }
 
   (place, count) = (day.place(room), day.head_count(room))
   if place is :away {

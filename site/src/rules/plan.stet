@@ -1,5 +1,5 @@
 // The kitchen's plan for a day: what to cook for each sitting, and what to pack for each bus.
-import ./answers { Bus }
+import ./answers { Bus, agree_on }
 import ./clock { Time }
 import ./day { Day }
 import ./menu { Batch, Dish }
@@ -64,6 +64,7 @@ pub fn Plan.new(day: Day) -> Plan {
 }
 
 fn orders_for(day: Day) -> List<Order> {
+  claim result == Room.all.map(room => Order(day, room))
   claim result.map(it => it.room) == Room.all
   claim result.sum(it => it.room.enrolled) == school.enrollment
   claim every room: Room { result.any(it => it.room == room) }
@@ -193,4 +194,48 @@ proof fn sittings_add_up(orders: [Order]) {
   claim Sitting.all.sum(sitting => meals_at(sitting, orders)) == orders.sum(it => it.hot())
 
   if orders.size > 0 { sittings_add_up(orders[..orders.size - 1]) }
+}
+
+// Two days that agree on every question that's asked have the same plan, down to the last pan and
+// cooler, whatever is left over from the questions that no longer apply.
+pub proof fn only_asked_questions_shape_the_plan(a: Day, b: Day) {
+  require every room: Room { look_alike(room, a, b) }
+  claim Plan(a) == Plan(b)
+
+  prove every room: Room { identical(Order(a, room), Order(b, room)) } by {
+    orders_agree(room, a, b)
+  }
+
+  prove identical(orders_for(a), orders_for(b))
+}
+
+proof fn orders_agree(room: Room, a: Day, b: Day) {
+  require look_alike(room, a, b)
+  claim identical(Order(a, room), Order(b, room))
+
+  if a.answers_for(room) is some(given) and b.answers_for(room) is some(other) {
+    answers.only_asked_questions_count(given, other, room.grade.sitting)
+  }
+
+  prove a.place(room) == b.place(room)
+  prove every pupil: Pupil {
+    pupil.room != room or needs_meal(a, pupil) == needs_meal(b, pupil)
+  }
+
+  prove Order(a, room).allergy_meals == Order(b, room).allergy_meals
+  prove Order(a, room).regular_meals == Order(b, room).regular_meals
+  prove every pupil: Pupil {
+    a.place(room) is :away
+      or a.head_count(room).attendance(pupil) == b.head_count(room).attendance(pupil)
+  }
+
+  prove Order(a, room).present == Order(b, room).present
+}
+
+// The head count is a question too, and isn't asked of a class that has no lunch.
+spec fn look_alike(room: Room, a: Day, b: Day) -> Bool {
+  given = a.answers_for(room) else return not b.is_affected(room)
+  other = b.answers_for(room) else return false
+  given.questions(room.grade.sitting).all(question => agree_on(question, given, other))
+    and (given.reason is some(:no_lunch) or a.head_count(room) == b.head_count(room))
 }
