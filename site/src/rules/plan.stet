@@ -16,6 +16,7 @@ pub type Service {
   pub readonly allergy_meals: List<Pupil>,
 }
   claim @meals == @orders.sum(it => it.regular_meals) + @allergy_meals.size
+  claim @allergy_meals == @orders.flat_map(it => it.allergy_meals)
 
 // Each class on a trip has a cooler to itself, so two buses that leave together never share one.
 pub data Cooler { bus: Bus, order: Order }
@@ -27,15 +28,21 @@ pub type Plan {
   pub readonly services: List<Service>,
   pub readonly coolers: List<Cooler>,
 }
+  claim is_by_departure(@coolers)
 
 pub fn Plan.new(day: Day) -> Plan {
+  claim never panics
+  claim terminates
+
   // Every child is counted exactly once.
   claim result.orders.map(it => it.room) == Room.all
+  claim result.orders == Room.all.map(room => Order(day, room))
   claim result.hot() + result.sacks() + result.no_meal() == school.enrollment
 
   // A sitting cooks for the classes that come to it, and for no others.
   claim every it in result.orders { it.place == day.place(it.room) }
   claim every it in result.services { it.meals == meals_at(it.sitting, result.orders) }
+  claim every it in result.services { it.orders == orders_at(it.sitting, result.orders) }
 
   // An allergy meal is made for the sitting that its class comes to, and for no other.
   claim result.services.map(it => it.sitting) == Sitting.all
@@ -54,9 +61,9 @@ pub fn Plan.new(day: Day) -> Plan {
   claim every cooler in result.coolers { day.place(cooler.order.room) == :bus(cooler.bus) }
   claim every cooler in result.coolers { has_own_allergy_meals(cooler.order, day) }
 
-  claim every i in 1..result.coolers.size {
-    result.coolers[i - 1].bus.leaves <= result.coolers[i].bus.leaves
-  }
+  // A class has only one cooler, which holds its whole order.
+  claim every cooler in result.coolers { result.orders.has(cooler.order) }
+  claim every room: Room { result.coolers.count(it => it.order.room == room) <= 1 }
 
   orders = orders_for(day)
   proof children_add_up(orders)
@@ -68,6 +75,7 @@ fn orders_for(day: Day) -> List<Order> {
   claim result.map(it => it.room) == Room.all
   claim result.sum(it => it.room.enrolled) == school.enrollment
   claim every room: Room { result.any(it => it.room == room) }
+  claim every room: Room { result.count(it => it.room == room) == 1 }
   claim every it in result {
     it.place == day.place(it.room) and has_own_allergy_meals(it, day)
   }
@@ -78,6 +86,7 @@ fn orders_for(day: Day) -> List<Order> {
 fn services_for(orders: [Order]) -> List<Service> {
   claim result.map(service => service.sitting) == Sitting.all
   claim every service in result { service.meals == meals_at(service.sitting, orders) }
+  claim every service in result { service.orders == orders_at(service.sitting, orders) }
   claim every service in result { has_allergy_meals_of(service, orders) }
   claim result.sum(service => service.meals) == orders.sum(it => it.hot())
 
@@ -87,6 +96,7 @@ fn services_for(orders: [Order]) -> List<Service> {
 
 fn service_for(sitting: Sitting, orders: [Order]) -> Service {
   claim result.sitting == sitting and result.meals == meals_at(sitting, orders)
+  claim result.orders == orders_at(sitting, orders)
   claim has_allergy_meals_of(result, orders)
 
   var here = List<Order>(), meals = 0, allergy_meals = List<Pupil>()
@@ -111,7 +121,11 @@ fn coolers_for(orders: [Order]) -> List<Cooler> {
     it.place is not :bus(_) or result.any(cooler => cooler.order.room == it.room)
   }
 
-  claim every i in 1..result.size { result[i - 1].bus.leaves <= result[i].bus.leaves }
+  claim every room: Room {
+    result.count(it => it.order.room == room) <= orders.count(it => it.room == room)
+  }
+
+  claim is_by_departure(result)
 
   var coolers = List<Cooler>()
   for order in orders {
@@ -145,6 +159,13 @@ pub fn Plan.coolers_leaving(self, time: Time) -> List<Cooler> {
 // A class in which everyone brings their own lunch has nothing to put in its cooler.
 pub fn Plan.coolers_to_pack(self) -> List<Cooler> {
   claim result.sum(cooler => cooler.order.meals()) == @sacks()
+  claim every cooler in @coolers {
+    result.has(cooler)
+      == (cooler.order.regular_meals > 0 or not cooler.order.allergy_meals.is_empty())
+  }
+
+  claim every cooler in result { @coolers.has(cooler) }
+  claim is_by_departure(result)
 
   @coolers.filter(cooler => cooler.order.meals() > 0)
 }
@@ -153,7 +174,13 @@ pub fn Plan.pupils_without_meals(self) -> List<Pupil> {
   Pupil.all.filter(pupil => not @orders.any(it => it.allergy_meals.has(pupil)))
 }
 
-pub fn Service.is_open(self) -> Bool { not @orders.is_empty() }
+pub fn Service.is_open(self) -> Bool {
+  // The sheet leaves out a closed sitting, so no meal may be waiting there.
+  claim result or (@meals == 0 and @allergy_meals.is_empty())
+
+  not @orders.is_empty()
+}
+
 pub fn Service.seated(self) -> Int { @orders.sum(it => it.present) }
 pub fn Service.is_crowded(self) -> Bool { @seated() > school.seats }
 
@@ -165,6 +192,16 @@ pub fn Service.batch(self, dish: Dish) -> Batch {
 }
 
 // The rest of this file is only for the proofs above.
+
+spec fn is_by_departure(coolers: [Cooler]) -> Bool {
+  every later in 0..coolers.size {
+    every earlier in 0..later { coolers[earlier].bus.leaves <= coolers[later].bus.leaves }
+  }
+}
+
+spec fn orders_at(sitting: Sitting, orders: [Order]) -> [Order] {
+  orders.filter(it => it.place == :cafeteria(sitting))
+}
 
 spec fn has_own_allergy_meals(order: Order, day: Day) -> Bool {
   every pupil: Pupil {
