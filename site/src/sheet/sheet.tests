@@ -1,0 +1,203 @@
+// Fills in the form for a generated day, and compares the whole sheet with a plain model. The model
+// shares only the school's tables and `spoken` with the page. Keep it from calling any other rule.
+import test_tabs { BrowserTab, css, open_tab }
+import ../helpers { choose, fill, send_with_sacks, totals }
+import ../rules/clock { Time, at, spoken }
+import ../rules/menu { Menu }
+import ../rules/school { Pupil, Room, Sitting }
+
+with test_tabs
+
+// There are only a few departures, so that buses often leave together.
+table Departure | field: Str | time: Time {
+  earliest      | "05:00"    | at(5, 0)
+  morning       | "08:45"    | at(8, 45)
+  latest        | "13:59"    | at(13, 59)
+}
+
+type Lunch = hot(Sitting) | sacks(Departure) | away | refused_departure
+type Few = Int where 0 <= it <= 9
+
+// What she says about one class. `excused` is the first child with an allergy, if there is one.
+type Excuse = absent | from_home
+data Entry { room: Room, lunch: Lunch, absent: Few, from_home: Few, excused: Excuse? = none }
+type Entries = List<Entry> where it.size <= 4
+
+fn plain_entry(room: Room, lunch: Lunch) -> Entry {
+  Entry { room, lunch, absent: 0, from_home: room.from_home }
+}
+
+fn pupils_in(room: Room) -> List<Pupil> { Pupil.all.filter(pupil => pupil.room == room) }
+
+fn Entry.excused_pupil(self) -> Pupil? {
+  if @excused is none { none } else { pupils_in(@room).first() }
+}
+
+fn Entry.allergy_meals(self) -> List<Pupil> {
+  pupils_in(@room).filter(pupil => @lunch != :away and @excused_pupil() != pupil)
+}
+
+fn Entry.meals(self) -> Int {
+  if @lunch is :away { return 0 }
+  @room.enrolled - @absent - @from_home - if @excused_pupil() is none { 0 } else { 1 }
+}
+
+fn Entry.sitting(self) -> Sitting? {
+  match @lunch {
+    :hot(sitting) => sitting
+    :refused_departure => @room.grade.sitting
+    :sacks(_) | :away => none
+  }
+}
+
+// Each dish's name and its portions to a pan, in the order that they go into the oven.
+fn dishes_of(menu: Menu) -> List<(Text, Int)> {
+  match menu {
+    :ziti => [("Baked ziti", 24), ("Green beans", 40)]
+    :enchiladas => [("Enchilada bake", 20), ("Roasted corn", 45)]
+    :pizza => [("Roasted broccoli", 35), ("Square pizza", 16)]
+  }
+}
+
+// Every class is first sent on a trip with sacks, so that most forms have answers left over.
+fn enter(tab: BrowserTab, entry: Entry) {
+  room = entry.room
+  party = "Class {room.label}"
+  for target in ["Classes", "{room.label}, {room.teacher}", "Questions"] { tab.click(target) }
+
+  choose(tab, party, "Head count")
+  tab.type("Absent in {room.label}", "{entry.absent}")
+  tab.type("Bringing lunch in {room.label}", "{entry.from_home}")
+  if entry.excused_pupil() is some(pupil) {
+    tab.type(pupil.label, if entry.excused == :absent { "Absent" } else { "Brings lunch" })
+  }
+
+  send_with_sacks(tab, party, "09:30", "Farm {room.label}")
+  match entry.lunch {
+    :hot(sitting) => for label in ["New schedule", sitting.label] { choose(tab, party, label) }
+    :sacks(departure) => fill(tab, party, "Bus leaves", departure.field)
+    :away => choose(tab, party, "No lunch")
+    :refused_departure => fill(tab, party, "Bus leaves", "04:59")
+  }
+}
+
+fn expect_coolers(tab: BrowserTab, classes: [Entry]) {
+  var number = 0
+  for departure in Departure.all {
+    for entry in classes.filter(it => it.lunch == :sacks(departure)) {
+      number += 1
+      (room, pupils, leaves) = (entry.room, entry.allergy_meals(), spoken(departure.time))
+      sacks = entry.meals().with_noun("sack", "sacks")
+
+      job = "[data-job='1.{number}']"
+      expect tab.texts(css("{job} :is(h4, p)")) == [
+        "1.{number} Cooler {room.label}, for the {leaves} bus",
+        "{sacks} for {room.teacher}'s class. Destination: Farm {room.label}",
+      ]
+      expect tab.texts(css("{job} li b"))
+        == pupils.map(it => "{it.diet.label}: seal and label 1 sack for {it.label}, {room.label}.")
+          + [
+            (entry.meals() - pupils.size).with_noun("regular sack", "regular sacks"),
+            "{spoken(departure.time - 15)}.",
+          ]
+
+      tag = ".cooler-tag:nth-child({number})"
+      expect tab.texts(css("{tag} p"))[..3]
+        == ["{leaves} bus · Farm {room.label}", "{room.label}", "{room.teacher}, {sacks}"]
+      expect tab.texts(css("{tag} .named")) == pupils.map(it => "◆ {it.diet.label}: {it.label}")
+      expect tab.has_text(css(tag), "No allergy meals") == pupils.is_empty()
+    }
+  }
+
+  expect tab.count(css("[data-job^='1.']")) == number and tab.count(css(".cooler-tag")) == number
+}
+
+fn expect_pans(tab: BrowserTab, classes: [Entry], menu: Menu) {
+  var number = 0, pans_in_all = [0, 0]
+  for sitting in Sitting.all {
+    here = classes.filter(it => it.sitting() == sitting)
+    if here.is_empty() { continue }
+    number += 1
+    (meals, pupils) = (here.sum(it => it.meals()), here.flat_map(it => it.allergy_meals()))
+
+    job = "[data-job='2.{number}']"
+    expect tab.texts(css("{job} :is(h4, .who b)")) == [
+      "2.{number} {sitting.label}, {spoken(sitting.starts)}",
+      meals.with_noun("hot lunch", "hot lunches"),
+    ]
+    who = tab.texts(css("{job} .who"))[0]
+    expect classes.filter(it => who.contains(it.room.label)) == here
+    expect tab.texts(css("{job} .allergy b"))
+      == pupils.map(it => "{it.diet.label}: plate 1 tray for {it.label}, {it.room.label}.")
+
+    portions = meals - pupils.size
+    var sums = List<Text>()
+    for i, (name, per_pan) in dishes_of(menu) {
+      var pans = 0
+      while pans * per_pan < portions { pans += 1 }
+      sums.push("{name} {pans} × {per_pan} = {portions} + {pans * per_pan - portions} spare")
+      pans_in_all[i] += pans
+    }
+
+    expect tab.texts(css("{job} .sum")) == sums
+  }
+
+  expect tab.count(css("[data-job^='2.']")) == number
+  summary = tab.texts(css("[aria-label='Cook the pans'] .summary"))[0]
+  expect summary.words().list().filter_map(word => word.to_int()) == pans_in_all
+}
+
+fn expect_count(tab: BrowserTab, classes: [Entry]) {
+  rows = tab.texts(css(".roll td")).chunks(6).map(cells => cells[2..5].join(" + "))
+  var all_hot = 0, all_sacks = 0
+  for i, entry in classes {
+    (hot, sacks) = if entry.lunch is :sacks(_) { (0, entry.meals()) } else { (entry.meals(), 0) }
+    expect rows[i] == "{hot} + {sacks} + {entry.room.enrolled - entry.meals()}"
+    all_hot += hot
+    all_sacks += sacks
+  }
+
+  expect totals(tab) == "{all_hot} + {all_sacks} + {284 - all_hot - all_sacks}"
+  expect rows[classes.size..] == [totals(tab)]
+}
+
+fn expect_notices(tab: BrowserTab, classes: [Entry]) {
+  notices = tab.texts(css(".notice p")).join(" ")
+  expect tab.is_visible("Draft") == classes.any(it => it.lunch is :refused_departure)
+  for entry in classes {
+    expect notices.contains("Class {entry.room.label}") == (entry.lunch is :refused_departure)
+    for pupil in pupils_in(entry.room) {
+      expect notices.contains(pupil.label) != entry.allergy_meals().has(pupil)
+    }
+  }
+}
+
+// If a class has several entries, only the first counts.
+fn expect_sheet(entries: [Entry], menu: Menu) {
+  tab = open_tab("/")
+  tab.type("Menu", menu.label)
+  var entered = Map<Room, Entry>()
+  for entry in entries {
+    if entered.has(entry.room) { continue }
+    enter(tab, entry)
+    entered[entry.room] = entry
+  }
+
+  tab.click("Kitchen sheet")
+  classes = Room.all.map(room => entered.get(room) else plain_entry(room, :hot(room.grade.sitting)))
+  expect_coolers(tab, classes)
+  expect_pans(tab, classes, menu)
+  expect_count(tab, classes)
+  expect_notices(tab, classes)
+}
+
+test "the sheet agrees with a plain model of the day" (entries: Entries, menu: Menu) {
+  set_time_limit(120s)
+  expect_sheet(entries, menu)
+}
+
+test "the sheet is right when the whole school does the same thing" {
+  set_time_limit(120s)
+  lunch = each(Lunch.sacks(:morning), Lunch.hot(:late), Lunch.away, Lunch.refused_departure)
+  expect_sheet(Room.all.map(room => plain_entry(room, lunch)), :enchiladas)
+}
