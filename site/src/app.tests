@@ -54,6 +54,25 @@ test "a printout has the sheet and none of the controls" {
   expect tab.is_visible("Kitchen manual") and not controls.any(control => tab.is_visible(control))
 }
 
+test "a printout keeps its draft notice, its allergy meals and its spare portions" {
+  tab = open_tab("/")
+  for target in ["Try a zoo day", "Classes", "KA, Ms. Abara", "Kitchen sheet"] { tab.click(target) }
+  tab.set_printing(true)
+  printed = tab.screen()
+  for line in [
+    "Answers are missing for Class KA.",
+    "No dairy: seal and label 1 sack for Priya S., 3B.",
+    "No gluten: plate 1 tray for Wren T., 5A.",
+    "Serve 40, with 8 spare.",
+    "Whole school",
+    "◆ No dairy: Priya S.",
+  ] {
+    expect printed.contains(line)
+  }
+
+  expect not printed.contains("Change an answer")
+}
+
 test "two tabs can fill in one form between them" {
   office = open_questions(["Third grade"])
   kitchen = open_tab("/?step=questions")
