@@ -45,6 +45,21 @@ test "a later sitting, or another reason, takes away the bus" {
   expect tab.texts(css(".outcome")) == ["No lunch here"] and totals(tab) == "182 + 0 + 102"
 }
 
+test "every answer is remembered through a visit to each of the form's other branches" {
+  tab = open_questions(["Third grade"])
+  for answer in ["New schedule", "Early sitting"] { tab.click(answer) }
+  send_with_sacks(tab, "Third grade", "08:45", "Zoo")
+  for answer in ["9:15 am", "12:45 pm", "Late sitting", "No lunch", "Head count", "New schedule"] {
+    tab.click(answer)
+  }
+
+  expect tab.is_checked("Early sitting")
+  tab.click("Field trip")
+  expect tab.value("Back at school") == "12:45" and tab.is_checked("Late sitting")
+  tab.click("Sack lunches")
+  expect tab.value("Bus leaves") == "09:15" and tab.value("Destination") == "Zoo"
+}
+
 test "a late trip is sent to whichever later sitting she chooses" {
   (choice, starts, lanes) = each(
     ("Middle sitting", "11:30 am", "33 hot, 108 hot, 80 hot, closed"),
