@@ -21,31 +21,51 @@ It's written in Stet, whose pages are experimental. It has only been tried in Ch
 
 ## What's proved
 
-These hold for every set of answers, whenever the code returns. That it never panics isn't proved.
-The files are in site/src/rules.
+These hold for every set of answers, whenever the code returns. Working out the classes' orders, the
+sittings and the coolers is also proved to end and never to panic. The rest of the code isn't. The
+files are in site/src/rules.
 
 - **Every child is counted exactly once.** In each class, the meals and the children with no meal
   add up to the class. The sittings' hot lunches, the coolers' sacks and the children with no meal
   add up to the school. A child only goes without if the class has "No lunch", or the head count
   says so. (order.stet, plan.stet)
-- **A question that no longer applies has no effect.** Two forms that agree on the questions that
-  are asked put a class in the same place, whatever else was once answered. Unchecking a class
-  forgets its answers and head count, and changes no other class's answers. (answers.stet, day.stet)
+- **A class eats where its form says.** That's the sitting that she chose, or the bus that she gave,
+  or its usual sitting if it's back in time or its form is unfinished. Each question applies just
+  when the answers before it call for it. (answers.stet, day.stet, plan.stet)
+- **A question that no longer applies has no effect.** Two days that agree on the questions that
+  are asked have the same plan, whatever else was once answered. That includes the head count of a
+  class with "No lunch". (answers.stet, plan.stet)
+- **An edit changes only what it's about.** An answer or a head count is kept for the classes that
+  it was given for, and changes no other's. Unchecking a class forgets its own answers and head
+  count, and nobody else's. Checking a class, or parting or joining a grade's forms, changes no head
+  count. A number never cancels an allergy meal. (day.stet)
 - **Allergy meals travel with their class.** One that's needed is at its class's sitting, or in its
-  class's cooler on its class's bus, and at no other sitting or class's cooler. (plan.stet)
+  class's one cooler on its class's bus, and at no other sitting or class's cooler. (plan.stet)
 - **Pans round up.** A sitting has a portion for each hot lunch that isn't an allergy tray. Its pans
   hold just those portions and the spare, which is less than one pan. (menu.stet, plan.stet)
-- **A finished form never cooks for a trip that isn't back yet,** and coolers are listed in order of
-  departure. (answers.stet, plan.stet)
+- **A form counts as unfinished just when an answer that it needs is missing or refused.** If none
+  is unfinished, every class on a trip takes sacks, or is back before its lunch starts.
+  (answers.stet, day.stet)
+- **The coolers to pack are all those with a meal in them,** in order of departure, and a sitting
+  with a meal to serve never counts as closed. (plan.stet)
 
 ## What's only tested
 
-All that the page draws and does: which questions it shows, the numbers as they're printed, the
-figures, the oven and loading times, the warnings, saving, two tabs at once, and the layout on a
-phone and in print. So are the edits to a head count, the list of unfinished forms, and looking up
-the form that covers a class, which the proofs above take as given. The page tests compare what's
-shown with answers that were worked out by hand. Where a printout breaks between sheets of paper
-isn't tested.
+The proofs stop at the values that the page is given. So all that it draws and does is only tested:
+that each control makes the right edit, which questions it shows, the numbers and names as they're
+printed, the tags, the "Draft" notice and the other warnings, the figures, the oven and loading
+times, saving, two tabs at once, and the layout on a phone and in print. So are the dishes of a
+menu, the portions in a pan and the day's total of pans. The school's tables are taken as given.
+
+The page tests compare what's shown with answers that were worked out by hand. sheet/sheet.tests
+also fills in the form for generated days, and compares the coolers, tags, pans and counts with a
+plain model. Where a printout breaks between sheets of paper isn't tested.
+
+## What's checked as it runs
+
+Saved answers are checked whenever they're read. If they put a class on two forms, take off more
+children than a class has, or have a head count for a class that isn't checked, the page says so and
+starts from a normal day.
 
 ## Rules that the brief left open
 
