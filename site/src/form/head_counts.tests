@@ -28,6 +28,14 @@ test "more absences leave fewer to bring lunch" {
   expect tab.value("Bringing lunch in 3B") == "1" and totals(tab) == "204 + 0 + 80"
 }
 
+test "correcting too many absences brings back the lunches from home" {
+  tab = recount_3b()
+  tab.type("Absent in 3B", "22")
+  if each(false, true) { tab.reload() }
+  tab.type("Absent in 3B", "3")
+  expect tab.value("Bringing lunch in 3B") == "8" and totals(tab) == "215 + 0 + 69"
+}
+
 test "there's no head count for a class that has no lunch" {
   tab = recount_3b()
   tab.click("No lunch")
