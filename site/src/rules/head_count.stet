@@ -58,6 +58,39 @@ pub fn HeadCount.mark(edit self, pupil: Pupil, attendance: Attendance) {
   @pupils[pupil] = attendance
 }
 
+// One answer to one of a head count's questions. It's only for the proof below.
+pub type Entry = absent(Size) | from_home(Size) | pupil(Pupil, Attendance)
+
+fn HeadCount.after(take self, entry: Entry) -> HeadCount {
+  most = @room.without_allergies()
+  match entry {
+    :absent(number) => @set_absent(min(number, most))
+    :from_home(number) => @set_from_home(min(number, most))
+    :pupil(pupil, attendance) => @mark(pupil, attendance)
+  }
+
+  self
+}
+
+spec fn answer_the_same_question(a: Entry, b: Entry) -> Bool {
+  match a {
+    :absent(_) => b is :absent(_)
+    :from_home(_) => b is :from_home(_)
+    :pupil(pupil, _) => b is :pupil(other, _) and other == pupil
+  }
+}
+
+// Once a slip has been corrected, the class orders what it would have without the slip.
+pub proof fn a_corrected_slip_leaves_no_trace(count: HeadCount, slip: Entry, meant: Entry) {
+  require answer_the_same_question(slip, meant)
+
+  spec corrected = count.after(slip).after(meant)
+  claim corrected.regular_meals() == count.after(meant).regular_meals()
+  claim every pupil: Pupil {
+    corrected.attendance(pupil) == count.after(meant).attendance(pupil)
+  }
+}
+
 test "absent children and home lunches come off the regular meals" {
   var count = HeadCount.usual(:three_b)
   expect count.regular_meals() == 16
