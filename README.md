@@ -71,6 +71,8 @@ starts from a normal day.
 
 - A class whose form is unfinished is counted at its usual sitting, and the sheet is marked as a draft.
 - An answer that stops applying is remembered, and shows again if its question comes back.
+- Absences can leave too few children for the lunches from home. That number then comes down, and
+  goes back up if the absences are lowered.
 - A class makes a sitting if it's back ten minutes before that starts.
 - A return before 8:00 am or a departure before 5:00 am is taken for a slip of am for pm, and isn't
   accepted. Nor is a bus that doesn't leave before it's back.

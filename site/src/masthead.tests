@@ -51,7 +51,8 @@ test "saved answers that would count a child twice, or hide a head count, are re
   (good, bad) = each(
     (`{"room":"ka"}`, `{"room":"three_a"}`),
     (`{"room":"ka"}`, `{"room":"kb"}`),
-    (`"absent":1`, `"absent":19`),
+    (`"absent":1`, `"absent":20`),
+    (`"from_home":5`, `"from_home":20`),
   )
   tab = open_tab("/")
   for target in ["KA, Ms. Abara", "Questions", "Head count"] { tab.click(target) }

@@ -43,7 +43,7 @@ view RoomCount(count: HeadCount) {
     <NumberPicker
       label="Bringing lunch"
       room={room}
-      number={count.from_home}
+      number={count.from_home()}
       most={room.without_allergies() - count.absent}
       on.pick={state.set_from_home(room, value)}
     />

@@ -203,7 +203,7 @@ pub fn Day.set_absent(edit self, room: Room, absent: Int) {
 }
 
 pub fn Day.set_from_home(edit self, room: Room, from_home: Int) {
-  require from_home >= 0
+  require 0 <= from_home <= room.without_allergies()
   claim only_recounts(room, old self, self)
   claim if @is_affected(room) {
     sets_from_home(from_home, old @head_count(room), @head_count(room))
@@ -243,22 +243,20 @@ spec fn keeps_pupils(before: HeadCount, after: HeadCount) -> Bool {
 }
 
 spec fn sets_absent(absent: Int, before: HeadCount, after: HeadCount) -> Bool {
-  at_school = before.room.without_allergies() - absent
   after.absent == absent
-    and after.from_home == min(before.from_home, at_school)
+    and after.given_from_home == before.given_from_home
     and keeps_pupils(before, after)
 }
 
 spec fn sets_from_home(from_home: Int, before: HeadCount, after: HeadCount) -> Bool {
-  at_school = before.room.without_allergies() - before.absent
   after.absent == before.absent
-    and after.from_home == min(from_home, at_school)
+    and after.given_from_home == from_home
     and keeps_pupils(before, after)
 }
 
 spec fn marks(pupil: Pupil, attendance: Attendance, before: HeadCount, after: HeadCount) -> Bool {
   after.absent == before.absent
-    and after.from_home == before.from_home
+    and after.given_from_home == before.given_from_home
     and after.attendance(pupil) == attendance
     and every other: Pupil {
       other == pupil or after.attendance(other) == before.attendance(other)

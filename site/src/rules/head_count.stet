@@ -9,17 +9,17 @@ pub type Attendance = needs_meal | from_home | absent
 pub type HeadCount {
   pub readonly room: Room,
   pub readonly absent: Int,
-  pub readonly from_home: Int,
+  pub readonly given_from_home: Int,
   pupils: Map<Pupil, Attendance>,
-} where absent >= 0 and from_home >= 0 and absent <= room.without_allergies() - from_home
+} where 0 <= absent <= room.without_allergies() and 0 <= given_from_home <= room.without_allergies()
 
-pub HeadCount is Json
+pub HeadCount is Json { given_from_home as "from_home" }
 
 pub fn HeadCount.usual(room: Room) -> HeadCount {
-  claim result.room == room and result.absent == 0 and result.from_home == room.from_home
+  claim result.room == room and result.absent == 0 and result.from_home() == room.from_home
   claim every pupil: Pupil { result.attendance(pupil) == :needs_meal }
 
-  HeadCount { room, absent: 0, from_home: room.from_home, pupils: Map() }
+  HeadCount { room, absent: 0, given_from_home: room.from_home, pupils: Map() }
 }
 
 pub fn HeadCount.attendance(self, pupil: Pupil) -> Attendance {
@@ -30,28 +30,28 @@ pub fn HeadCount.pupils_marked(self, attendance: Attendance) -> List<Pupil> {
   @room.pupils().filter(pupil => @attendance(pupil) == attendance)
 }
 
-pub fn HeadCount.regular_meals(self) -> Int { @room.without_allergies() - @absent - @from_home }
+// Only a child who is at school can bring a lunch. The number that she gave is kept as it was, so
+// that it counts in full again if she lowers the absences.
+pub fn HeadCount.from_home(self) -> Int {
+  min(@given_from_home, @room.without_allergies() - @absent)
+}
+
+pub fn HeadCount.regular_meals(self) -> Int { @room.without_allergies() - @absent - @from_home() }
 
 pub fn HeadCount.all_absent(self) -> Int { @absent + @pupils_marked(:absent).size }
 
-pub fn HeadCount.all_from_home(self) -> Int { @from_home + @pupils_marked(:from_home).size }
+pub fn HeadCount.all_from_home(self) -> Int { @from_home() + @pupils_marked(:from_home).size }
 
-// If so many are absent that too few are left to bring their own lunch, that number comes down.
 pub fn HeadCount.set_absent(edit self, absent: Int) {
   require 0 <= absent <= @room.without_allergies()
 
-  self = HeadCount {
-    ..self,
-    absent,
-    from_home: min(@from_home, @room.without_allergies() - absent),
-  }
+  @absent = absent
 }
 
-// Only the children who are at school can bring a lunch, so a larger number means all of them.
 pub fn HeadCount.set_from_home(edit self, from_home: Int) {
-  require from_home >= 0
+  require 0 <= from_home <= @room.without_allergies()
 
-  @from_home = min(from_home, @room.without_allergies() - @absent)
+  @given_from_home = from_home
 }
 
 pub fn HeadCount.mark(edit self, pupil: Pupil, attendance: Attendance) {
@@ -103,9 +103,9 @@ test "absent children and home lunches come off the regular meals" {
 test "no child is both absent and eating a lunch from home" {
   var count = HeadCount.usual(:three_b)
   count.set_absent(20)
-  expect (count.from_home, count.regular_meals()) == (2, 0)
+  expect (count.from_home(), count.regular_meals()) == (2, 0)
   count.set_from_home(5)
-  expect (count.from_home, count.regular_meals()) == (2, 0)
+  expect (count.from_home(), count.regular_meals()) == (2, 0)
 }
 
 test "a child with an allergy is taken off by name" {

@@ -21,9 +21,10 @@ pub fn Order.new(day: Day, room: Room) -> Order {
   claim result.room == room and result.place == day.place(room)
 
   // A child only goes without a meal if the class is away, or the head count says so.
-  spec excused = day.head_count(room).absent + day.head_count(room).from_home
+  spec excused = day.head_count(room).absent + day.head_count(room).given_from_home
   spec with_allergies = Pupil.all.count(pupil => pupil.room == room)
-  claim result.place is :away or result.regular_meals == room.enrolled - with_allergies - excused
+  claim result.place is :away
+    or result.regular_meals == max(0, room.enrolled - with_allergies - excused)
   claim every pupil: Pupil {
     result.allergy_meals.has(pupil) == (pupil.room == room and needs_meal(day, pupil))
   }
