@@ -1,5 +1,5 @@
-import test_tabs { css, open_tab }
-import ./helpers { open_questions, totals }
+import test_tabs { BrowserTab, css, open_blank_tab, open_tab }
+import ./helpers { open_questions, send_with_sacks, totals }
 
 with test_tabs
 
@@ -81,6 +81,30 @@ test "two tabs can fill in one form between them" {
   office.click("Sack lunches")
   kitchen.click("8:45 am")
   expect totals(office) == "182 + 39 + 63" and totals(kitchen) == "182 + 39 + 63"
+}
+
+// Takes some steps in a second tab, whose saves `tab` doesn't hear of.
+fn unheard_by(tab: BrowserTab, steps: fn(BrowserTab)) {
+  other = open_blank_tab(browser: "other")
+  other.store(:local, "odd-day", tab.stored(:local, "odd-day"))
+  other.visit(tab.address())
+  steps(other)
+  tab.store(:local, "odd-day", other.stored(:local, "odd-day"), is_heard: false)
+}
+
+test "a tab that's behind doesn't put back the old time of the bus" {
+  tab = open_questions(["Third grade"])
+  send_with_sacks(tab, "Third grade", "08:45", "Zoo")
+  unheard_by(tab, other => other.click("8:15 am"))
+  tab.type("Destination", "Farm")
+  expect tab.texts(css(".outcome")) == ["Sacks on the 8:15 am bus"]
+}
+
+test "a tab that's behind doesn't replace a real day with the example" {
+  tab = open_tab("/")
+  unheard_by(tab, other => other.click("KA, Ms. Abara"))
+  tab.click("Try a zoo day")
+  expect tab.texts(css(".party h3")) == ["Class KA"]
 }
 
 test "the form still works when the browser can't save" {
