@@ -1,5 +1,5 @@
 import test_tabs { BrowserTab, css, open_blank_tab, open_tab }
-import ./helpers { open_questions, send_with_sacks, totals }
+import ./helpers { choose, fill, open_questions, send_with_sacks, totals }
 
 with test_tabs
 
@@ -105,6 +105,57 @@ test "a tab that's behind doesn't replace a real day with the example" {
   unheard_by(tab, other => other.click("KA, Ms. Abara"))
   tab.click("Try a zoo day")
   expect tab.texts(css(".party h3")) == ["Class KA"]
+}
+
+// Changes something in each part of the zoo day.
+fn change_plans(tab: BrowserTab) {
+  for label in ["New schedule", "Early sitting", "Field trip"] { choose(tab, "Third grade", label) }
+  for time in ["12:45 pm", "8:15 am"] { tab.click(time) }
+  tab.type("Destination", "Farm")
+
+  choose(tab, "Fifth grade", "Head count")
+  for field in ["Absent in 5A", "Bringing lunch in 5A"] { tab.type(field, "1") }
+  tab.type("Wren T.", "Absent")
+  choose(tab, "Fifth grade", "Field trip")
+  fill(tab, "Fifth grade", "Back at school", "10:00")
+  choose(tab, "Fifth grade", "New schedule")
+
+  tab.type("Menu", "Enchilada bake and corn")
+  tab.type("Date", "2027-03-04")
+  tab.press("enter")
+}
+
+test "each control saves the same day, whether or not its tab is behind" {
+  set_time_limit(120s)
+  (target, text) = each(
+    (css("[aria-label='Third grade'] [aria-label='No lunch']"), ""),
+    ("12:00 pm", ""),
+    (css("[aria-label='Third grade'] [aria-label='Late sitting']"), ""),
+    ("9:15 am", ""),
+    ("Destination", "Museum"),
+    (css("[aria-label='Fifth grade'] [aria-label='Early sitting']"), ""),
+    ("Absent in 5A", "2"),
+    ("Bringing lunch in 5A", "2"),
+    ("Wren T.", "Brings lunch"),
+    ("Answer for 3A and 3B separately", ""),
+    ("Menu", "Square pizza and broccoli"),
+    ("Date", "2027-03-05"),
+  )
+
+  saves = ["behind", "up to date"].map(browser => {
+    tab = open_tab("/", browser: browser)
+    tab.click("Try a zoo day")
+    tab.type("Back at school", "12:30")
+    unheard_by(tab, change_plans)
+    if browser == "up to date" { tab.reload() }
+
+    tab.click(css("[aria-label='Fifth grade'] summary"))
+    if text.is_empty() { tab.click(target) } else { tab.type(target, text) }
+    tab.focus("New day")
+    tab.stored(:local, "odd-day")
+  })
+
+  expect saves[0] == saves[1]
 }
 
 test "the form still works when the browser can't save" {
