@@ -3,7 +3,7 @@ import json { Json }
 import locale
 import storage
 import time
-import ./rules/answers { Answers }
+import ./rules/answers { Answer }
 import ./rules/day { Day, Party }
 import ./rules/example
 import ./rules/head_count { Attendance }
@@ -46,7 +46,11 @@ pub fn start_over() {
   @saved.set(Saved { ..blank(@today), menu: @menu })
 }
 
-pub fn load_example() { @saved.change(it => it.day = example.zoo_day()) }
+// Another tab may have started a real day since the example was offered.
+pub fn load_example() {
+  @saved.change(it => if it.day.parties().is_empty() { it.day = example.zoo_day() })
+}
+
 pub fn set_date(chosen: time.Date) { @saved.change(it => it.date = chosen) }
 pub fn set_menu(chosen: Menu) { @saved.change(it => it.menu = chosen) }
 
@@ -58,9 +62,7 @@ pub fn set_affected(rooms: [Room], is_affected: Bool) {
   })
 }
 
-pub fn answer(party: Party, given: Answers) {
-  @saved.change(it => it.day.set_answers(party, given))
-}
+pub fn answer(party: Party, given: Answer) { @saved.change(it => it.day.answer(party, given)) }
 
 pub fn split(grade: Grade) { @saved.change(it => it.day.split(grade)) }
 pub fn share_with_neighbor(room: Room) { @saved.change(it => it.day.share_with_neighbor(room)) }

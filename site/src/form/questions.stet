@@ -58,7 +58,7 @@ view AskReason(party: Party, given: Answers) {
         hint={hint}
         icon={icon}
         is_chosen={given.reason == reason}
-        on.choose={state.answer(party, Answers { ..given, reason })}
+        on.choose={state.answer(party, :reason(reason))}
       />
     }
   </div>
@@ -69,7 +69,7 @@ view AskReturn(party: Party, given: Answers) {
     label="Back at school"
     time={given.back}
     likely={likely_returns}
-    on.set={state.answer(party, Answers { ..given, back: value })}
+    on.set={state.answer(party, :back(value))}
   />
 
   back = given.back else return
@@ -92,7 +92,7 @@ view AskLateLunch(party: Party, given: Answers) {
       hint="In a cooler on the bus"
       icon={icons.shopping_bag}
       is_chosen={given.late_lunch is some(:sacks)}
-      on.choose={state.answer(party, Answers { ..given, late_lunch: :sacks })}
+      on.choose={state.answer(party, :late_lunch(:sacks))}
     />
     for sitting in Sitting.all if sitting.starts > party.usual_sitting().starts {
       can_come = is_in_time(back, sitting)
@@ -105,7 +105,7 @@ view AskLateLunch(party: Party, given: Answers) {
         icon={icons.utensils}
         is_chosen={can_come and given.late_lunch == :later(sitting)}
         is_disabled={not can_come}
-        on.choose={state.answer(party, Answers { ..given, late_lunch: :later(sitting) })}
+        on.choose={state.answer(party, :late_lunch(:later(sitting)))}
       />
     }
   </div>
@@ -122,7 +122,7 @@ view AskDeparture(party: Party, given: Answers) {
     label="Bus leaves"
     time={given.leaves}
     likely={likely_departures}
-    on.set={state.answer(party, Answers { ..given, leaves: value })}
+    on.set={state.answer(party, :leaves(value))}
   />
 
   leaves = given.leaves else return
@@ -147,7 +147,7 @@ view AskDestination(party: Party, given: Answers) {
     placeholder="Optional, for the cooler's tag"
     maxlength="40"
     value={given.destination}
-    on.input={state.answer(party, Answers { ..given, destination: value })}
+    on.input={state.answer(party, :destination(value))}
   />
 }
 
@@ -160,7 +160,7 @@ view AskSitting(party: Party, given: Answers) {
         hint="{spoken(sitting.starts)}{if sitting == party.usual_sitting() { ", as usual" } else { "" }}"
         icon={icons.utensils}
         is_chosen={given.sitting == sitting}
-        on.choose={state.answer(party, Answers { ..given, sitting })}
+        on.choose={state.answer(party, :sitting(sitting))}
       />
     }
   </div>

@@ -23,6 +23,16 @@ pub data Answers {
 
 pub type Question = reason | back | late_lunch | leaves | destination | sitting
 
+// What one control says. The page saves these one at a time, since the rest of the form that it drew
+// may have been changed in another tab.
+pub type Answer =
+  | reason(Reason)
+  | back(Time?)
+  | late_lunch(LateLunch)
+  | leaves(Time?)
+  | destination(Text)
+  | sitting(Sitting)
+
 pub data Bus { leaves: Time, destination: Text } where leaves >= earliest_departure
 
 // Where a class is at lunchtime. One that's `away` needs nothing from the kitchen.
@@ -30,6 +40,22 @@ pub type Place = cafeteria(Sitting) | bus(Bus) | away
 
 pub fn is_in_time(back: Time, sitting: Sitting) -> Bool {
   back + school.wash_up_minutes <= sitting.starts
+}
+
+pub fn Answers.after(self, answer: Answer) -> Answers {
+  // The answer is kept, and so is every other, even to a question that no longer applies.
+  claim says(result, answer)
+  claim Question.all.count(question => not agree_on(question, self, result))
+    == if says(self, answer) { 0 } else { 1 }
+
+  match answer {
+    :reason(reason) => Answers { ..self, reason }
+    :back(back) => Answers { ..self, back }
+    :late_lunch(late_lunch) => Answers { ..self, late_lunch }
+    :leaves(leaves) => Answers { ..self, leaves }
+    :destination(destination) => Answers { ..self, destination }
+    :sitting(sitting) => Answers { ..self, sitting }
+  }
 }
 
 // The questions to show, in order, to a class that normally eats at `usual`.
@@ -127,6 +153,17 @@ fn Answers.place_on_trip(self, usual: Sitting) -> Place? {
       if not (earliest_departure <= leaves < back) { return none }
       :bus(Bus { leaves, destination: @destination })
     }
+  }
+}
+
+spec fn says(given: Answers, answer: Answer) -> Bool {
+  match answer {
+    :reason(reason) => given.reason == reason
+    :back(back) => given.back == back
+    :late_lunch(late_lunch) => given.late_lunch == late_lunch
+    :leaves(leaves) => given.leaves == leaves
+    :destination(destination) => given.destination == destination
+    :sitting(sitting) => given.sitting == sitting
   }
 }
 

@@ -1,6 +1,6 @@
 // All that the manager has said about the odd day: which classes are affected, and her answers.
 import json { Json }
-import ./answers { Answers, Place }
+import ./answers { Answer, Answers, Place }
 import ./head_count { Attendance, HeadCount }
 import ./school { Grade, Pupil, Room }
 
@@ -179,6 +179,20 @@ pub fn Day.share_with_neighbor(edit self, room: Room) {
 }
 
 // Does nothing if the form has gone, as it may have in another tab.
+pub fn Day.answer(edit self, party: Party, answer: Answer) {
+  claim identical(@head_counts, old @head_counts)
+  claim every room: Room {
+    if covers(party, room) and old @answers(party) is some(before) {
+      @answers_for(room) == before.after(answer)
+    } else {
+      @answers_for(room) == old @answers_for(room)
+    }
+  }
+
+  if @answers(party) is some(given) { @set_answers(party, given.after(answer)) }
+}
+
+// Replaces a whole form, as the example does.
 pub fn Day.set_answers(edit self, party: Party, take given: Answers) {
   claim identical(@head_counts, old @head_counts)
   claim every room: Room {
