@@ -42,3 +42,24 @@ test "only the classes at a crowded sitting are warned about it" {
   choose(tab, "Fifth grade", "Middle sitting")
   expect tab.texts(css(".party .alert")) == ["The 11:30 am sitting has 151 children for 130 seats."]
 }
+
+test "a stray click on a class doesn't cost it its bus" {
+  tab = open_questions(["Third grade"])
+  send_with_sacks(tab, "Third grade", "08:45", "Zoo")
+  tab.back()
+  box = each("3B, Mr. Brennan", "Third grade")
+  tab.click(box)
+  tab.press("escape")
+  if not tab.is_checked(box) { tab.click(box) }
+  expect totals(tab) == "182 + 39 + 63"
+}
+
+test "a stray click doesn't replace a finished form with its neighbor's" {
+  tab = open_questions(["Third grade"])
+  tab.click("Answer for 3A and 3B separately")
+  choose(tab, "Class 3A", "Field trip")
+  send_with_sacks(tab, "Class 3B", "08:45", "Zoo")
+  tab.click("Use 3A's answers for both")
+  tab.press("escape")
+  expect tab.texts(css(".outcome")) == ["Needs an answer", "Sacks on the 8:45 am bus"]
+}
