@@ -1,5 +1,8 @@
+import json { Json }
 import test_tabs { BrowserTab, css, open_blank_tab, open_tab }
 import ./helpers { choose, fill, open_questions, send_with_sacks, totals }
+import ./rules/day { Day }
+import ./rules/school { Room }
 
 with test_tabs
 
@@ -163,6 +166,44 @@ test "the form still works when the browser can't save" {
   tab.set_storage_full(true)
   for target in ["Third grade", "Questions", "No lunch"] { tab.click(target) }
   expect totals(tab) == "182 + 0 + 102"
+}
+
+data Stored { day: Day }
+Stored is Json
+
+fn stored_day(tab: BrowserTab) -> Day {
+  json.decode<Stored>(tab.stored(:local, "odd-day") else "").day
+}
+
+// A click on one of a step's boxes and buttons, other than those that answer a question.
+data StrayClick { is_on_classes: Bool, position: u8 }
+type StrayClicks = List<StrayClick> where it.size <= 6
+
+fn StrayClick.make(self, tab: BrowserTab) {
+  tab.click(if @is_on_classes { "Classes" } else { "Questions" })
+  controls = "header button, .whole-grade, .tile strong, .party > button"
+  labels = tab.texts(css(controls))
+  tab.click(css(controls, text: labels[@position % labels.size]))
+}
+
+test "no clicks lose what she has entered, unless she agrees to that" (clicks: StrayClicks) {
+  set_time_limit(120s)
+  tab = open_tab("/")
+  for target in ["Try a zoo day", "Answer for 3A and 3B separately"] { tab.click(target) }
+  choose(tab, "Class 3B", "Head count")
+  tab.type("Jonah K.", "Absent")
+  before = stored_day(tab)
+
+  for click in clicks {
+    click.make(tab)
+    tab.press("escape")
+  }
+
+  after = stored_day(tab)
+  for room in [Room.three_a, :three_b, :five_a, :five_b] {
+    expect after.answers_for(room) == before.answers_for(room)
+    expect after.head_count(room) == before.head_count(room)
+  }
 }
 
 test "clicking and typing at random never breaks the page or loses a child" {
