@@ -4,7 +4,7 @@ import locale
 import storage
 import time
 import ./rules/answers { Answer }
-import ./rules/day { Day, Party }
+import ./rules/day { Day, Discard, Party }
 import ./rules/example
 import ./rules/head_count { Attendance }
 import ./rules/menu { Menu }
@@ -54,18 +54,20 @@ pub fn load_example() {
 pub fn set_date(chosen: time.Date) { @saved.change(it => it.date = chosen) }
 pub fn set_menu(chosen: Menu) { @saved.change(it => it.menu = chosen) }
 
-pub fn set_affected(rooms: [Room], is_affected: Bool) {
+pub fn add(party: Party) {
   @saved.change(it => {
-    for room in rooms {
-      if is_affected { it.day.add(room) } else { it.day.remove(room) }
-    }
+    for room in party.rooms() { it.day.add(room) }
   })
+}
+
+// Returns the classes to ask her about, if it wasn't done.
+pub fn discard(chosen: Discard, agreed: [Room]) -> List<Room> {
+  @saved.change(it => it.day.discard(chosen, agreed))
 }
 
 pub fn answer(party: Party, given: Answer) { @saved.change(it => it.day.answer(party, given)) }
 
 pub fn split(grade: Grade) { @saved.change(it => it.day.split(grade)) }
-pub fn share_with_neighbor(room: Room) { @saved.change(it => it.day.share_with_neighbor(room)) }
 
 pub fn set_absent(room: Room, absent: Int) { @saved.change(it => it.day.set_absent(room, absent)) }
 

@@ -1,8 +1,14 @@
 // The first step shows the normal day, on which she checks the classes that are affected.
 import icons { Icon }
 import ../rules/clock { spoken }
+import ../rules/day { Party }
 import ../rules/school { Grade, Room, Sitting }
 import ../state
+import ./discard
+
+fn set_checked(party: Party, is_checked: Bool) {
+  if is_checked { state.add(party) } else { discard.request(:uncheck(party)) }
+}
 
 pub view ClassPicker() {
   <div class="sittings">
@@ -22,11 +28,7 @@ view GradePicker(grade: Grade) {
 
   <div class="grade">
     <label class="whole-grade">
-      <input
-        type="checkbox"
-        checked={@is_checked}
-        on.change={state.set_affected(grade.rooms(), checked)}
-      />
+      <input type="checkbox" checked={@is_checked} on.change={set_checked(:grade(grade), checked)}/>
       {grade.label}
     </label>
     for room in grade.rooms() { <RoomTile room={room}/> }
@@ -39,7 +41,7 @@ view RoomTile(room: Room) {
       type="checkbox"
       aria-label="{room.label}, {room.teacher}"
       checked={state.day.is_affected(room)}
-      on.change={state.set_affected([room], checked)}
+      on.change={set_checked(:room(room), checked)}
     />
     <strong>{room.label}</strong>
     <small class="size">"{room.enrolled} children"</small>

@@ -45,8 +45,9 @@ test "there's no head count for a class that has no lunch" {
 test "unchecking a class forgets its head count" {
   tab = recount_3b()
   tab.back()
-  for _ in 0..2 {
-    tab.click("3B, Mr. Brennan")
+  tab.click("3B, Mr. Brennan")
+  for target in ["Forget them", "3B, Mr. Brennan"] {
+    tab.click(target)
     expect totals(tab) == "221 + 0 + 63"
   }
 }
@@ -63,6 +64,6 @@ test "a class keeps its head count as its neighbor is checked, joined, parted an
   if each(true, false) { tab.click("Answer for 3A and 3B separately") }
   expect totals(tab) == "213 + 0 + 71"
 
-  for target in ["Classes", "3A, Ms. Okafor"] { tab.click(target) }
+  for target in ["Classes", "3A, Ms. Okafor", "Forget them"] { tab.click(target) }
   expect totals(tab) == "215 + 0 + 69"
 }

@@ -3,6 +3,7 @@ import icons { Icon }
 import ../rules/day { Party }
 import ../state
 import ../wording { crowding, listed, party_name, place_name }
+import ./discard
 import ./head_counts { HeadCounts }
 import ./questions { Questions }
 
@@ -44,7 +45,7 @@ view SplitOrJoin(party: Party) {
     :room(room) => {
       neighbor = room.neighbor()
       if state.day.answers_for(neighbor)?.reason is none { return }
-      <button class="ghost small" on.click={state.share_with_neighbor(neighbor)}>
+      <button class="ghost small" on.click={discard.request(:share_with_neighbor(neighbor))}>
         <Icon name={icons.merge}/>
         "Use {neighbor.label}'s answers for both"
       </button>

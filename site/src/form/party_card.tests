@@ -12,6 +12,7 @@ test "a grade's classes can part ways, and join up again" {
   expect totals(tab) == "182 + 18 + 84"
 
   tab.click("Use 3B's answers for both")
+  tab.click("Forget them")
   expect tab.texts(css(".party h3")) == ["Third grade"] and tab.is_checked("Field trip")
   expect totals(tab) == "182 + 39 + 63"
 }
@@ -32,6 +33,7 @@ test "unchecking one class of a trip leaves the other on the bus" {
   send_with_sacks(tab, "Third grade", "08:45", "Zoo")
   tab.back()
   tab.click("3A, Ms. Okafor")
+  tab.click("Forget them")
   expect totals(tab) == "203 + 18 + 63"
 }
 
@@ -50,8 +52,7 @@ test "a stray click on a class doesn't cost it its bus" {
   box = each("3B, Mr. Brennan", "Third grade")
   tab.click(box)
   tab.press("escape")
-  if not tab.is_checked(box) { tab.click(box) }
-  expect totals(tab) == "182 + 39 + 63"
+  expect tab.is_checked(box) and totals(tab) == "182 + 39 + 63"
 }
 
 test "a stray click doesn't replace a finished form with its neighbor's" {

@@ -135,7 +135,7 @@ view AskDeparture(party: Party, given: Answers) {
     <p class="problem" role="alert">"The bus has to leave before it's back, at {spoken(back)}."</p>
   } else if leaves >= party.usual_sitting().starts + school.sitting_minutes {
     <p class="remark">
-      "Their usual sitting is over by then. If they'll eat it before they go, uncheck them in step 1."
+      "Their usual sitting is over by then. If they'll eat it before they go, choose “Head count”."
     </p>
   }
 }

@@ -23,8 +23,8 @@ pub data Answers {
 
 pub type Question = reason | back | late_lunch | leaves | destination | sitting
 
-// What one control says. The page saves these one at a time, since the rest of the form that it drew
-// may have been changed in another tab.
+// What one control says. The page saves these one at a time, since the rest of the form that it
+// drew may have been changed in another tab.
 pub type Answer =
   | reason(Reason)
   | back(Time?)

@@ -135,7 +135,7 @@ pub fn Day.add(edit self, room: Room) {
 }
 
 // Puts a class back to its normal day.
-pub fn Day.remove(edit self, room: Room) {
+fn Day.remove(edit self, room: Room) {
   claim not @is_affected(room) and @head_count(room) == HeadCount.usual(room)
   claim every other: Room {
     other == room or @head_count(other) == old @head_count(other)
@@ -161,7 +161,7 @@ pub fn Day.split(edit self, grade: Grade) {
 }
 
 // Makes a class's own form stand for its whole grade. Each class keeps its own head count.
-pub fn Day.share_with_neighbor(edit self, room: Room) {
+fn Day.share_with_neighbor(edit self, room: Room) {
   claim identical(@head_counts, old @head_counts)
   claim if old @answers(:room(room)) is some(given) {
     @answers(:grade(room.grade)) == given
@@ -176,6 +176,56 @@ pub fn Day.share_with_neighbor(edit self, room: Room) {
   own = @forms.swap_remove(:room(room)) else return
   @forms.swap_remove(:room(room.neighbor()))
   @forms[:grade(room.grade)] = own
+}
+
+// The edits that can throw away what she has entered for a class.
+pub type Discard = uncheck(Party) | share_with_neighbor(Room)
+
+// Makes the edit, unless a class that she hasn't `agreed` to would lose something. Then it returns
+// all the classes that would, so that she can be asked about them.
+pub fn Day.discard(edit self, discard: Discard, agreed: [Room]) -> List<Room> {
+  // A class keeps its head count and every answer, unless she has agreed otherwise.
+  claim every room: Room {
+    agreed.has(room) or @head_count(room) == old @head_count(room)
+  }
+
+  claim every room: Room {
+    if old @answers_for(room) is some(given) and given != (Answers {}) {
+      agreed.has(room) or @answers_for(room) == given
+    }
+  }
+
+  claim result.is_empty()
+    or (identical(self, old self) and result.any(room => not agreed.has(room)))
+  claim if result.is_empty() { carries_out(discard, old self, self) }
+
+  edited = @after(discard)
+  losers = Room.all.filter(room => loses_entries(room, self, edited))
+  if losers.any(room => not agreed.has(room)) { return losers }
+  self = edited
+  []
+}
+
+fn Day.after(self, discard: Discard) -> Day {
+  claim carries_out(discard, self, result)
+
+  var day = self
+  match discard {
+    :uncheck(:room(room)) => day.remove(room)
+    :uncheck(:grade(grade)) => {
+      day.remove(grade.room_a)
+      day.remove(grade.room_b)
+    }
+    :share_with_neighbor(room) => day.share_with_neighbor(room)
+  }
+
+  day
+}
+
+fn loses_entries(room: Room, before: Day, after: Day) -> Bool {
+  given = before.answers_for(room) else Answers {}
+  (given != (Answers {}) and after.answers_for(room) != given)
+    or after.head_count(room) != before.head_count(room)
 }
 
 // Does nothing if the form has gone, as it may have in another tab.
@@ -244,6 +294,27 @@ fn Day.recount(edit self, room: Room, change: fn(edit HeadCount)) {
 }
 
 // The rest of this file is only for the proofs above.
+
+spec fn carries_out(discard: Discard, before: Day, after: Day) -> Bool {
+  match discard {
+    :uncheck(party) => every room: Room {
+      if covers(party, room) {
+        not after.is_affected(room)
+      } else {
+        after.answers_for(room) == before.answers_for(room)
+          and after.head_count(room) == before.head_count(room)
+      }
+    }
+    :share_with_neighbor(giver) => identical(after.head_counts, before.head_counts)
+      and every room: Room {
+        if room.grade == giver.grade and before.answers(:room(giver)) is some(given) {
+          after.answers_for(room) == given
+        } else {
+          after.answers_for(room) == before.answers_for(room)
+        }
+      }
+  }
+}
 
 spec fn only_recounts(room: Room, before: Day, after: Day) -> Bool {
   identical(after.forms, before.forms) and every other: Room {
