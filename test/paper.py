@@ -1,11 +1,12 @@
 #!/usr/bin/env python3
 """Checks what lands on each sheet of paper, which a page test can't see."""
-import os, pathlib, shutil, signal, sys
+import itertools, os, pathlib, re, shutil, signal, sys
 
 sys.dont_write_bytecode = True
 from support.printer import open_printer
 
-LETTER = (8.5, 11)
+LETTER, A4 = (8.5, 11), (8.27, 11.69)
+GRADES = ["first", "second", "third", "fourth", "fifth"]
 SACKS = {"reason": "trip", "back": 840, "late_lunch": "sacks"}
 
 
@@ -20,6 +21,25 @@ def a_draft_says_so_on_the_page_with_the_pans(printer):
     assert "draft" in page, page
 
 
+def each_page_stands_alone(printer, trips, is_draft, paper):
+    forms = [[{"grade": grade}, {**SACKS, "leaves": 525}] for grade in GRADES[:trips]]
+    if is_draft:
+        forms.append([{"room": "ka"}, SACKS])
+    pages = printer.print_sheet(saved(forms), paper)
+    assert len(pages) > 1 and "".join(pages).count("fig.1.") == 2 * trips
+
+    for number, page in enumerate(pages, 1):
+        where = f"page {number} with {trips=}, {is_draft=}, {paper=}"
+        # No job is parted from its figure, and the count by class is in one piece.
+        jobs = re.findall(r"(1\.\d+)cooler\w\w,for|(2\.\d)[a-z]+sitting,", page)
+        assert ["".join(job) for job in jobs] == re.findall(r"fig\.(\d\.\d+)", page), where
+        assert page.count("addicepacks") == page.count("fig.1."), where
+        assert ("3checkthecount" in page) == ("wholeschool" in page), where
+
+        assert "march2,2027" in page, f"no date on {where}"
+        assert ("draft" in page) == is_draft, where
+
+
 chromium = shutil.which("chromium")
 if not chromium:
     pathlib.Path(os.environ["SKIP_FILE"]).write_text("chromium isn't on the PATH")
@@ -29,3 +49,5 @@ signal.signal(signal.SIGALRM, lambda *_: sys.exit("Chromium took over five minut
 signal.alarm(300)
 with open_printer(chromium, os.environ["SITE"]) as printer:
     a_draft_says_so_on_the_page_with_the_pans(printer)
+    for trips, is_draft, paper in itertools.product(range(6), [False, True], [LETTER, A4]):
+        each_page_stands_alone(printer, trips, is_draft, paper)
