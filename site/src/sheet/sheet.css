@@ -8,9 +8,13 @@
   box-shadow: 0 0 0 1px #0002, 0 0.5rem 2rem #3a2a1026;
 }
 
-.running-head {
-  display: flex; justify-content: space-between; padding-bottom: 0.4rem; border-bottom: 6px solid;
+.running-head p {
+  display: flex; justify-content: space-between; margin: 0; padding-bottom: 0.4rem;
+  border-bottom: 6px solid;
 }
+.running-head b { padding: 0 0.6em; background: var(--bus-yellow); outline: 1.5px solid }
+.on-paper { display: none }
+
 header {
   display: grid; grid-template-columns: 1fr 20rem; gap: 1rem 2rem; align-items: center;
   margin: 1.25rem 0;
@@ -22,7 +26,13 @@ header {
 
 @media print {
   .toolbar { display: none }
+  .on-paper { display: block }
   .manual-page {
     max-width: none; padding: 0; background: none; box-shadow: none; font-size: 10.5pt;
   }
+
+  /* Chromium repeats a table's heading on each page. */
+  .manual-page { display: table; table-layout: fixed; width: 100% }
+  .running-head { display: table-header-group; break-inside: avoid }
+  .running-head p { margin-block: 2px 0.5rem }
 }

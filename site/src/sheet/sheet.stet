@@ -19,7 +19,7 @@ pub view SheetStep() {
     <button class="primary" on.click={Window.print()}><Icon name={icons.printer}/>"Print"</button>
   </div>
   <div class="manual-page light">
-    <div class="running-head caps"><span>{school.name}</span><span>"Kitchen manual"</span></div>
+    <RunningHead/>
     <header>
       <div>
         <span class="caps">"Lunch service for"</span>
@@ -33,5 +33,17 @@ pub view SheetStep() {
     <PansChapter number={2} plan={state.plan} menu={state.menu}/>
     <RollChapter number={3} plan={state.plan}/>
     <TagsChapter number={4} coolers={state.plan.coolers_to_pack()}/>
+  </div>
+}
+
+// It tops each sheet of paper, since the packers and the cooks may each have only their own.
+view RunningHead() {
+  <div class="running-head caps">
+    <p>
+      <span>{school.name}</span>
+      <span class="on-paper">{locale.date(state.date, style: :full)}</span>
+      if not state.day.unfinished().is_empty() { <b class="on-paper">"Draft"</b> }
+      <span>"Kitchen manual"</span>
+    </p>
   </div>
 }
