@@ -15,9 +15,28 @@ The answers are saved in the browser until you choose "New day". There's no serv
     stet run --watch    # serves it at http://127.0.0.1:8080, with Node 22.15 or later
     stet prove          # proves the claims
     stet test           # runs the tests, a few of which need Chromium
+    stet test --scripts # also prints the sheet to PDFs and reads them, with Python and Chromium
     stet release        # writes the site to site/dist
 
 It's written in Stet, whose pages are experimental. It has only been tried in Chromium.
+
+## Open questions for the owner
+
+The brief doesn't settle these. The first four can leave a child without a lunch.
+
+1. **Should a new date clear the head counts?** It keeps them, so that a wrong date can be corrected.
+   But if she reuses a plan, a child who was marked absent gets no allergy meal on the new day
+   either. Only a note on the sheet names the child.
+2. **Should a return as early as 8:30 am be queried?** It's accepted, so an evening return that's
+   typed as am packs no sacks, and the sheet isn't a draft.
+3. **Should sacks be packed before the bus has a time?** Until it has, the class is counted as eating
+   hot and has no cooler. The sheet is marked as a draft, but it can be printed.
+4. **Should "No lunch" keep a class's allergy meals?** It cancels them, and the sheet names each
+   child. At a class party, that child may not be able to eat what's served.
+5. **Should a trip that leaves after lunch have its own branch?** Sacks are packed for it. A remark
+   tells her to choose "Head count" if the class eats before it goes.
+6. **Is one day's plan enough?** Planning tomorrow replaces today's. The plan is only in this
+   browser, which can lose the last minute's answers if it's killed.
 
 ## What's proved
 
@@ -38,7 +57,13 @@ files are in site/src/rules.
 - **An edit changes only what it's about.** An answer or a head count is kept for the classes that
   it was given for, and changes no other's. Unchecking a class forgets its own answers and head
   count, and nobody else's. Checking a class, or parting or joining a grade's forms, changes no head
-  count. A number never cancels an allergy meal. (day.stet)
+  count. An answer changes no other answer on its form, and a number never cancels an allergy meal.
+  (answers.stet, day.stet)
+- **Unchecking a class or joining two forms loses nothing unless she agrees.** Each class keeps its
+  answers and its head count, except those that she has agreed to. Asking her is only tested.
+  (day.stet)
+- **A slip in a head count leaves no trace.** If her next entry corrects it, the class needs the
+  meals that it would have without the slip. (head_count.stet)
 - **Allergy meals travel with their class.** One that's needed is at its class's sitting, or in its
   class's one cooler on its class's bus, and at no other sitting or class's cooler. (plan.stet)
 - **Pans round up.** A sitting has a portion for each hot lunch that isn't an allergy tray. Its pans
@@ -55,22 +80,26 @@ The proofs stop at the values that the page is given. So all that it draws and d
 that each control makes the right edit, which questions it shows, the numbers and names as they're
 printed, the tags, the "Draft" notice and the other warnings, the figures, the oven and loading
 times, saving, two tabs at once, and the layout on a phone and in print. So are the dishes of a
-menu, the portions in a pan and the day's total of pans. The school's tables are taken as given.
+menu, the portions in a pan, the day's total of pans, the list of children who need no allergy meal,
+that an empty sitting is closed, and that parting a grade gives each class a form. The school's
+tables are taken as given.
 
 The page tests compare what's shown with answers that were worked out by hand. sheet/sheet.tests
 also fills in the form for generated days, and compares the coolers, tags, pans and counts with a
-plain model. Where a printout breaks between sheets of paper isn't tested.
+plain model. test/paper.py prints it on Letter and A4, and checks that each page has the date, says
+if it's a draft, and doesn't split a job or the count by class.
 
 ## What's checked as it runs
 
-Saved answers are checked whenever they're read. If they put a class on two forms, take off more
-children than a class has, or have a head count for a class that isn't checked, the page says so and
-starts from a normal day.
+Saved answers are checked whenever they're read. If they put a class on two forms, give a class more
+absences or more lunches from home than it has children, or have a head count for a class that isn't
+checked, the page says so and starts from a normal day.
 
 ## Rules that the brief left open
 
 - A class whose form is unfinished is counted at its usual sitting, and the sheet is marked as a draft.
 - An answer that stops applying is remembered, and shows again if its question comes back.
+- Unchecking a class, or giving it its neighbor's answers, asks first if anything would be lost.
 - Absences can leave too few children for the lunches from home. That number then comes down, and
   goes back up if the absences are lowered.
 - A class makes a sitting if it's back ten minutes before that starts.
@@ -89,4 +118,4 @@ steps and sheet/ draws the last. The school is in rules/school.stet, and the men
 The page uses Stet's look, icons, tabs, dialog and data table. It leaves out the combobox's
 MultiSelect, since the classes' checkboxes also show the normal day, and tooltips, since each hint
 is written on its choice. It leaves out toasts and extra/undo too: an answer can simply be changed
-back, and "New day" asks first.
+back, and whatever throws answers away asks first.
