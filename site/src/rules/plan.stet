@@ -260,6 +260,8 @@ proof fn orders_agree(room: Room, a: Day, b: Day) {
   }
 
   prove Order(a, room).allergy_meals == Order(b, room).allergy_meals
+
+  // The head counts agree, or the class is away and orders nothing.
   prove Order(a, room).regular_meals == Order(b, room).regular_meals
   prove every pupil: Pupil {
     a.place(room) is :away
