@@ -20,24 +20,6 @@ The answers are saved in the browser until you choose "New day". There's no serv
 
 It's written in Stet, whose pages are experimental. It has only been tried in Chromium.
 
-## Open questions for the owner
-
-The brief doesn't settle these. The first four can leave a child without a lunch.
-
-1. **Should a new date clear the head counts?** It keeps them, so that a wrong date can be corrected.
-   But if she reuses a plan, a child who was marked absent gets no allergy meal on the new day
-   either. Only a note on the sheet names the child.
-2. **Should a return as early as 8:30 am be queried?** It's accepted, so an evening return that's
-   typed as am packs no sacks, and the sheet isn't a draft.
-3. **Should sacks be packed before the bus has a time?** Until it has, the class is counted as eating
-   hot and has no cooler. The sheet is marked as a draft, but it can be printed.
-4. **Should "No lunch" keep a class's allergy meals?** It cancels them, and the sheet names each
-   child. At a class party, that child may not be able to eat what's served.
-5. **Should a trip that leaves after lunch have its own branch?** Sacks are packed for it. A remark
-   tells her to choose "Head count" if the class eats before it goes.
-6. **Is one day's plan enough?** Planning tomorrow replaces today's. The plan is only in this
-   browser, which can lose the last minute's answers if it's killed.
-
 ## What's proved
 
 These hold for every set of answers, whenever the code returns. Working out the classes' orders, the
@@ -97,14 +79,36 @@ checked, the page says so and starts from a normal day.
 
 ## Rules that the brief left open
 
-- A class whose form is unfinished is counted at its usual sitting, and the sheet is marked as a draft.
+- Changing the date asks whether to clear the head counts or keep them, unless all are as usual,
+  remembered ones included. Clearing puts every number and every mark by name back to the usual. It
+  leaves the other answers alone, among them those under "No lunch". Backing out changes nothing,
+  not even the date.
+- A return before 10:00 am is taken for a slip of am for pm, and isn't accepted. A class that's really
+  back so early eats as usual, so "Head count" will do. A later slip, such as 10:30 am for 10:30 pm,
+  can't be caught.
+- A departure before 5:00 am isn't accepted either. Nor is a bus that doesn't leave before it's back.
+- While "Sack lunches" is chosen and its question applies, the class is counted as sacks and has its
+  cooler, allergy meals included, even if the departure is missing or refused. Such coolers come
+  before all the others, in class order, and say that the bus time is missing. The form is still
+  unfinished.
+- Any other class whose form is unfinished is counted at its usual sitting. An unfinished form makes
+  the sheet a draft, whose notice says where each such class is counted.
+- "No lunch" asks by name whether each child with an allergy still needs a meal. It starts at yes,
+  also in a plan that was saved before the question was added. That child counts as eating hot. The
+  tray is plated at the class's usual sitting and sent to the classroom. It takes no portion and no
+  seat, and keeps that sitting open. The rest of the class has no meal, and its head count, marks
+  included, has no effect.
+- That answer has no effect under any other reason. Like a head count, it stays with the child's
+  class when forms are parted or joined, and is forgotten when the class is unchecked.
+- A trip that leaves after lunch gets sacks, and a remark that "Head count" will do if the class eats
+  before it goes.
+- The page holds one day's plan, in one browser. Planning tomorrow replaces today's, and a browser
+  that's killed can lose the last minute's answers.
 - An answer that stops applying is remembered, and shows again if its question comes back.
 - Unchecking a class, or giving it its neighbor's answers, asks first if anything would be lost.
 - Absences can leave too few children for the lunches from home. That number then comes down, and
   goes back up if the absences are lowered.
 - A class makes a sitting if it's back ten minutes before that starts.
-- A return before 8:00 am or a departure before 5:00 am is taken for a slip of am for pm, and isn't
-  accepted. Nor is a bus that doesn't leave before it's back.
 - Children with allergies are marked absent by name, so a number never cancels their meal.
 - Each class on a trip has its own cooler, so two buses never share one.
 - One sitting's spare portions aren't carried over to the next.
