@@ -64,3 +64,10 @@ test "a stray click doesn't replace a finished form with its neighbor's" {
   tab.press("escape")
   expect tab.texts(css(".outcome")) == ["Needs an answer", "Sacks on the 8:45 am bus"]
 }
+
+test "joining two forms by keyboard leaves the focus on the joined form, from either card" {
+  tab = open_questions(["Third grade"])
+  for target in ["Head count", "Answer for 3A and 3B separately"] { tab.click(target) }
+  tab.press_in(each("Use 3B's answers for both", "Use 3A's answers for both"), "enter")
+  expect tab.is_focused(css(".party[aria-label='Third grade']"))
+}
