@@ -1,4 +1,4 @@
-import test_tabs { css }
+import test_tabs { BrowserTab, css }
 import ../helpers { choose, open_questions, send_with_sacks, totals }
 
 with test_tabs
@@ -70,4 +70,26 @@ test "joining two forms by keyboard leaves the focus on the joined form, from ei
   for target in ["Head count", "Answer for 3A and 3B separately"] { tab.click(target) }
   tab.press_in(each("Use 3B's answers for both", "Use 3A's answers for both"), "enter")
   expect tab.is_focused(css(".party[aria-label='Third grade']"))
+}
+
+// The third grade is parted between two other cards, so a lost focus can't land on it by luck.
+fn open_parted_forms(reason_for_3b: Str) -> BrowserTab {
+  tab = open_questions(["KA, Ms. Abara", "Third grade", "Fifth grade"])
+  send_with_sacks(tab, "Third grade", "08:45", "Zoo")
+  tab.click("Answer for 3A and 3B separately")
+  choose(tab, "Class 3B", reason_for_3b)
+  tab
+}
+
+test "whichever of a card's buttons she presses, the focus stays on that class's form" {
+  tab = open_parted_forms(each("Field trip", "No lunch"))
+  buttons = tab.texts(css(".party > button"))
+  button = buttons[each(0..buttons.size)]
+  tab.focus(button)
+  [teachers] = tab.texts(css(".party:focus-within header .muted")) else panic("it's on no card")
+
+  tab.press("enter")
+  if tab.is_visible("Forget them") { tab.press_in(each("Forget them", "Cancel"), "enter") }
+  expect tab.texts(css(".party:focus-within header .muted"))
+    .any(now => now.contains(teachers) or teachers.contains(now))
 }
