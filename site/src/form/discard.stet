@@ -4,6 +4,7 @@ import ../rules/day { Discard }
 import ../rules/school { Room }
 import ../state
 import ../wording { listed }
+import ./party_card { card_id }
 
 fn consequence(chosen: Discard) -> Text {
   match chosen {
@@ -19,7 +20,7 @@ pub action request(chosen: Discard) {
   var agreed = List<Room>()
   loop {
     at_stake = state.discard(chosen, agreed)
-    if at_stake.is_empty() { return }
+    if at_stake.is_empty() { break }
     is_agreed = await dialog.confirm(
       "Forget the answers for {listed(at_stake.map(room => Text(room.label)))}?",
       detail: consequence(chosen),
@@ -29,4 +30,7 @@ pub action request(chosen: Discard) {
     if not is_agreed { return }
     agreed = at_stake
   }
+
+  // The button that she pressed has gone, and its card may have too.
+  if chosen is :share_with_neighbor(room) { Window.focus(card_id(:grade(room.grade))) }
 }

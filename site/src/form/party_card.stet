@@ -7,11 +7,13 @@ import ./discard
 import ./head_counts { HeadCounts }
 import ./questions { Questions }
 
+pub fn card_id(party: Party) -> HtmlName { "form-{party.first_room().name}" }
+
 pub view PartyCard(party: Party) {
   given = state.day.answers(party) else return
   outcome = given.place(party.usual_sitting())
 
-  <section class="party" tabindex="-1" aria-label={party_name(party)}>
+  <section id={card_id(party)} class="party" tabindex="-1" aria-label={party_name(party)}>
     <header>
       <h3>{party_name(party)}</h3>
       <span class="muted">{listed(party.rooms().map(room => Text(room.teacher)))}</span>
