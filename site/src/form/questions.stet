@@ -76,7 +76,10 @@ view AskReturn(party: Party, given: Answers) {
   usual = party.usual_sitting()
 
   if back < earliest_return {
-    <p class="problem" role="alert">"{spoken(back)} is before school starts. Did you mean pm?"</p>
+    <p class="problem" role="alert">
+      "{spoken(back)} is too early for a return. Did you mean pm? "
+      "A class that's really back before {spoken(earliest_return)} eats as usual, so “Head count” will do."
+    </p>
   } else if is_in_time(back, usual) {
     <p class="remark">"That leaves time to wash up and eat at {spoken(usual.starts)} as usual."</p>
   }

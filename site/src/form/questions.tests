@@ -81,9 +81,28 @@ test "a sitting that they'd now miss has to be chosen again" {
   expect tab.texts(css(".outcome")) == ["Needs an answer"]
 }
 
+const too_early = "is too early for a return. Did you mean pm? "
+  + "A class that's really back before 10:00 am eats as usual, so “Head count” will do."
+
+test "an evening return that's typed as am makes the sheet a draft" {
+  (back, problems, expected) = each<(Str, List<Text>, Str)>(
+    ("08:30", ["8:30 am {too_early}"], "221 + 0 + 63"),
+    ("09:59", ["9:59 am {too_early}"], "221 + 0 + 63"),
+    ("10:00", [], "221 + 0 + 63"),
+    ("20:30", [], "180 + 41 + 63"),
+  )
+  tab = open_questions(["Fifth grade"])
+  send_with_sacks(tab, "Fifth grade", "07:00", "")
+  tab.type("Back at school", back)
+  expect tab.texts(css(".problem")) == problems
+
+  tab.click("See the kitchen sheet")
+  expect totals(tab) == expected and tab.is_visible("Draft") != problems.is_empty()
+}
+
 test "a time that can't be right is explained, and packs nothing" {
   (field, time, problem) = each(
-    ("Back at school", "02:00", "2:00 am is before school starts. Did you mean pm?"),
+    ("Back at school", "02:00", "2:00 am {too_early}"),
     ("Bus leaves", "14:00", "The bus has to leave before it's back, at 2:00 pm."),
     ("Bus leaves", "00:15", "The kitchen can't pack for a bus before 5:00 am. Did you mean pm?"),
   )

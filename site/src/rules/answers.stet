@@ -3,9 +3,12 @@ import ./clock { Time, at }
 import ./school { Sitting }
 
 // A time before these is nearly always a slip of am for pm. It isn't accepted, since a class that's
-// "back at 2:00 am" would count as in time for lunch, and would leave with no food.
+// "back at 8:30 am" would count as in time for lunch, and would leave with no food.
 pub const earliest_departure = at(5, 0)
-pub const earliest_return = at(8, 0)
+pub const earliest_return = at(10, 0)
+
+// A class that's really back too early to be accepted can be left at its usual sitting.
+claim every sitting: Sitting { is_in_time(earliest_return, sitting) }
 
 pub type Reason = trip | new_schedule | no_lunch | head_count
 pub type LateLunch = sacks | later(Sitting)
@@ -95,7 +98,7 @@ pub fn Answers.place(self, usual: Sitting) -> Place? {
   }
 
   // A trip keeps its sitting if it's back in time, and otherwise gets the later one that she chose.
-  claim if @reason is some(:trip) and @back is some(back) and back >= at(8, 0) {
+  claim if @reason is some(:trip) and @back is some(back) and back >= at(10, 0) {
     every sitting: Sitting {
       (result == :cafeteria(sitting))
         == if back <= usual.starts - 10 {
@@ -107,7 +110,7 @@ pub fn Answers.place(self, usual: Sitting) -> Place? {
   }
 
   claim if @reason is some(:trip) and result is not none {
-    @back is some(back) and back >= at(8, 0)
+    @back is some(back) and back >= at(10, 0)
   }
 
   // A class on a trip is never cooked for at a sitting that it would miss.

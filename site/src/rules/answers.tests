@@ -59,8 +59,8 @@ test "a late trip eats at the sitting that she chose, even if an earlier one wou
   expect answers.place(:early) == :cafeteria(chosen)
 }
 
-test "the earliest departure is 5:00 am, and the earliest return is 8:00 am" {
+test "the earliest departure is 5:00 am, and the earliest return is 10:00 am" {
   expect Answers { ..zoo, leaves: at(5, 0) }.place(:middle) is some(:bus(_))
-  expect Answers { ..zoo, back: at(8, 0) }.place(:middle) == :cafeteria(:middle)
-  expect Answers { ..zoo, back: at(7, 59) }.place(:middle) is none
+  expect Answers { ..zoo, back: at(10, 0) }.place(:middle) == :cafeteria(:middle)
+  expect Answers { ..zoo, back: at(9, 59) }.place(:middle) is none
 }
