@@ -15,8 +15,8 @@ def saved(forms):
 
 
 def a_draft_says_so_on_the_page_with_the_pans(printer):
-    # KA's bus has no time yet, so Theo's meal is down as a tray, though he'll be on the trip.
-    forms = [[{"grade": "third"}, {**SACKS, "leaves": 525}], [{"room": "ka"}, SACKS]]
+    # KA's trip has no return yet, so Theo's meal is down as a tray, though he may be away.
+    forms = [[{"grade": "third"}, {**SACKS, "leaves": 525}], [{"room": "ka"}, {"reason": "trip"}]]
     [page] = [page for page in printer.print_sheet(saved(forms), LETTER) if "trayfortheo" in page]
     assert "draft" in page, page
 
@@ -26,12 +26,13 @@ def each_page_stands_alone(printer, trips, is_draft, paper):
     if is_draft:
         forms.append([{"room": "ka"}, SACKS])
     pages = printer.print_sheet(saved(forms), paper)
-    assert len(pages) > 1 and "".join(pages).count("fig.1.") == 2 * trips
+    assert len(pages) > 1 and "".join(pages).count("fig.1.") == 2 * trips + is_draft
+    assert ("1.1coolerka,bustimemissing" in pages[0]) == is_draft
 
     for number, page in enumerate(pages, 1):
         where = f"page {number} with {trips=}, {is_draft=}, {paper=}"
         # No job is parted from its figure, and the count by class is in one piece.
-        jobs = re.findall(r"(1\.\d+)cooler\w\w,for|(2\.\d)[a-z]+sitting,", page)
+        jobs = re.findall(r"(1\.\d+)cooler\w\w,(?:for|bustime)|(2\.\d)[a-z]+sitting,", page)
         assert ["".join(job) for job in jobs] == re.findall(r"fig\.(\d\.\d+)", page), where
         assert page.count("addicepacks") == page.count("fig.1."), where
         assert ("3checkthecount" in page) == ("wholeschool" in page), where

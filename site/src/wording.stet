@@ -15,7 +15,8 @@ pub fn party_name(party: Party) -> Text {
 pub fn place_name(place: Place) -> Text {
   match place {
     :cafeteria(sitting) => "{sitting.label}, {spoken(sitting.starts)}"
-    :bus(bus) => "Sacks on the {spoken(bus.leaves)} bus"
+    :bus(bus) if bus.leaves is some(leaves) => "Sacks on the {spoken(leaves)} bus"
+    :bus(_) => "Sacks, bus time missing"
     :away => "No lunch here"
   }
 }

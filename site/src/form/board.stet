@@ -32,7 +32,8 @@ fn lay_out(plan: Plan) -> List<Lane> {
   for leaves in plan.departures() {
     orders = plan.coolers_leaving(leaves).map(cooler => cooler.order)
     sacks = orders.sum(order => order.sacks()).with_noun("sack", "sacks")
-    lanes.push(lane("Bus at {spoken(leaves)}", sacks, orders))
+    title = if leaves is some(time) { "Bus at {spoken(time)}" } else { "Bus time missing" }
+    lanes.push(lane(title, sacks, orders))
   }
 
   away = plan.orders.filter(order => order.place is :away)

@@ -56,3 +56,13 @@ test "each departure has its own lane, earliest first" {
   expect top_to_bottom(tab)
     .ends_with("closed, Bus at 8:15 am 20 sacks, 4B, Bus at 9:45 am 21 sacks, 2B")
 }
+
+test "the classes whose bus has no time share a lane, ahead of the other buses" {
+  tab = open_questions(["KA, Ms. Abara", "2B, Ms. Whitlock", "4B, Mr. Haddad"])
+  send_with_sacks(tab, "Class KA", "", "")
+  send_with_sacks(tab, "Class 2B", "05:00", "")
+  send_with_sacks(tab, "Class 4B", "14:00", "")
+  expect top_to_bottom(tab)
+    .ends_with("closed, Bus time missing 35 sacks, KA, 4B, Bus at 5:00 am 21 sacks, 2B")
+  expect marks_of(tab, :ka) == [0, 14, 1, 5]
+}

@@ -17,7 +17,7 @@ pub view PartyCard(party: Party) {
     <header>
       <h3>{party_name(party)}</h3>
       <span class="muted">{listed(party.rooms().map(room => Text(room.teacher)))}</span>
-      if outcome is some(place) {
+      if given.is_finished(party.usual_sitting()) and outcome is some(place) {
         <span class="outcome badge success">{place_name(place)}</span>
       } else {
         <span class="outcome badge warning">"Needs an answer"</span>

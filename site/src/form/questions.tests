@@ -3,13 +3,14 @@ import ../helpers { choose, open_questions, send_with_sacks, totals }
 
 with test_tabs
 
-test "a trip unfolds a question at a time, and counts once it's finished" {
+test "a trip unfolds a question at a time, and counts once she has chosen sacks" {
   tab = open_questions(["Third grade"])
   for answer in ["Field trip", "2:00 pm", "Sack lunches"] {
     asked = tab.count(css("legend"))
     tab.click(answer)
     expect tab.count(css("legend")) > asked
-    expect tab.texts(css(".outcome")) == ["Needs an answer"] and totals(tab) == "221 + 0 + 63"
+    expect tab.texts(css(".outcome")) == ["Needs an answer"]
+    expect totals(tab) == if answer == "Sack lunches" { "182 + 39 + 63" } else { "221 + 0 + 63" }
   }
 
   tab.click("8:45 am")
@@ -100,7 +101,7 @@ test "an evening return that's typed as am makes the sheet a draft" {
   expect totals(tab) == expected and tab.is_visible("Draft") != problems.is_empty()
 }
 
-test "a time that can't be right is explained, and packs nothing" {
+test "a time that can't be right is explained, and only a return takes away the sacks" {
   (field, time, problem) = each(
     ("Back at school", "02:00", "2:00 am {too_early}"),
     ("Bus leaves", "14:00", "The bus has to leave before it's back, at 2:00 pm."),
@@ -110,14 +111,16 @@ test "a time that can't be right is explained, and packs nothing" {
   send_with_sacks(tab, "Third grade", "08:45", "Zoo")
   tab.type(field, time)
   expect tab.texts(css(".problem")) == [problem]
-  expect tab.texts(css(".outcome")) == ["Needs an answer"] and totals(tab) == "221 + 0 + 63"
+  expect tab.texts(css(".outcome")) == ["Needs an answer"]
+  expect totals(tab) == if field == "Bus leaves" { "182 + 39 + 63" } else { "221 + 0 + 63" }
 }
 
 test "a time that's cleared is unanswered again" {
   tab = open_questions(["Third grade"])
   send_with_sacks(tab, "Third grade", "08:45", "Zoo")
-  tab.type(each("Back at school", "Bus leaves"), "")
-  expect tab.texts(css(".outcome")) == ["Needs an answer"] and totals(tab) == "221 + 0 + 63"
+  (field, expected) = each(("Back at school", "221 + 0 + 63"), ("Bus leaves", "182 + 39 + 63"))
+  tab.type(field, "")
+  expect tab.texts(css(".outcome")) == ["Needs an answer"] and totals(tab) == expected
 }
 
 test "she's told if the bus doesn't leave until their lunch is over" {

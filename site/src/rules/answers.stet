@@ -36,7 +36,9 @@ pub type Answer =
   | destination(Text)
   | sitting(Sitting)
 
-pub data Bus { leaves: Time, destination: Text } where leaves >= earliest_departure
+// `leaves` is none while the departure is missing or refused.
+pub data Bus { leaves: Time?, destination: Text }
+  where if leaves is some(time) { time >= earliest_departure } else { true }
 
 // Where a class is at lunchtime. One that's `away` needs nothing from the kitchen.
 pub type Place = cafeteria(Sitting) | bus(Bus) | away
@@ -86,8 +88,9 @@ fn Answers.trip_questions(self, usual: Sitting) -> List<Question> {
   [:reason, :back, :late_lunch, :leaves, :destination]
 }
 
-// Returns none while an answer that's needed is missing, or can't be right. The claims spell out
-// README.md's limits, so that a slip in a constant or in `is_in_time` can't change them too.
+// Returns none while an answer that's needed is missing, or can't be right. Sacks don't wait for
+// the bus's time, so a form can have a place and not be finished. The claims spell out README.md's
+// limits, so that a slip in a constant or in `is_in_time` can't change them too.
 pub fn Answers.place(self, usual: Sitting) -> Place? {
   claim if @reason is none { result is none }
   claim if @reason is some(:head_count) { result == :cafeteria(usual) }
@@ -122,14 +125,16 @@ pub fn Answers.place(self, usual: Sitting) -> Place? {
   claim if result is some(:bus(bus)) {
     @reason is some(:trip)
       and @late_lunch is some(:sacks)
-      and @leaves == bus.leaves
+      and (bus.leaves is none or bus.leaves == @leaves)
       and @destination == bus.destination
   }
 
-  // A class that's too late for its sitting and asks for sacks does get them.
+  // A class that's too late for its sitting and asks for sacks does get them. Its bus has a time
+  // just when she has given one that can be right.
   claim if @reason is some(:trip) and @late_lunch is some(:sacks) {
-    if @leaves is some(leaves) and @back is some(back) and back > usual.starts - 10 {
-      (result is some(:bus(_))) == (at(5, 0) <= leaves < back)
+    if @back is some(back) and back > usual.starts - 10 {
+      result is some(:bus(bus))
+        and (bus.leaves is not none) == (@leaves is some(leaves) and at(5, 0) <= leaves < back)
     }
   }
 
@@ -152,10 +157,17 @@ fn Answers.place_on_trip(self, usual: Sitting) -> Place? {
   match try @late_lunch {
     :later(sitting) => if is_in_time(back, sitting) { :cafeteria(sitting) } else { none }
     :sacks => {
-      leaves = try @leaves
-      if not (earliest_departure <= leaves < back) { return none }
-      :bus(Bus { leaves, destination: @destination })
+      is_accepted = @leaves is some(leaves) and earliest_departure <= leaves < back
+      :bus(Bus { leaves: if is_accepted { @leaves } else { none }, destination: @destination })
     }
+  }
+}
+
+pub fn Answers.is_finished(self, usual: Sitting) -> Bool {
+  match @place(usual) {
+    some(:bus(bus)) => bus.leaves is not none
+    some(:cafeteria(_)) | some(:away) => true
+    none => false
   }
 }
 

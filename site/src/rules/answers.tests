@@ -19,10 +19,12 @@ test "each answer about a trip leads to the next question" {
 
   answers.late_lunch = :sacks
   expect answers.questions(:middle) == [:reason, :back, :late_lunch, :leaves, :destination]
-  expect answers.place(:middle) is none
+  expect answers.place(:middle) == :bus(Bus { leaves: none, destination: "" })
+  expect not answers.is_finished(:middle)
 
   answers.leaves = at(8, 45)
   expect answers.place(:middle) == :bus(Bus { leaves: at(8, 45), destination: "" })
+  expect answers.is_finished(:middle)
 }
 
 test "a class is in time if it has ten minutes to wash up, and its sacks are forgotten" {
@@ -40,8 +42,10 @@ test "a later sitting stops counting once the class would miss it" {
 
 test "times that can't be right leave the form unfinished" {
   expect Answers { ..zoo, back: at(2, 0) }.place(:middle) is none
-  expect Answers { ..zoo, leaves: at(4, 59) }.place(:middle) is none
-  expect Answers { ..zoo, leaves: at(14, 0) }.place(:middle) is none
+
+  refused = Answers { ..zoo, leaves: each(at(4, 59), at(14, 0)) }
+  expect refused.place(:middle) == :bus(Bus { leaves: none, destination: "Zoo" })
+  expect not refused.is_finished(:middle)
 }
 
 test "another reason sets the whole trip aside" {
@@ -60,7 +64,8 @@ test "a late trip eats at the sitting that she chose, even if an earlier one wou
 }
 
 test "the earliest departure is 5:00 am, and the earliest return is 10:00 am" {
-  expect Answers { ..zoo, leaves: at(5, 0) }.place(:middle) is some(:bus(_))
+  expect Answers { ..zoo, leaves: at(5, 0) }.place(:middle)
+    == :bus(Bus { leaves: at(5, 0), destination: "Zoo" })
   expect Answers { ..zoo, back: at(10, 0) }.place(:middle) == :cafeteria(:middle)
   expect Answers { ..zoo, back: at(9, 59) }.place(:middle) is none
 }

@@ -76,25 +76,24 @@ pub fn Day.parties(self) -> List<Party> {
 // The forms with an answer that's missing or refused. Any one of them makes the sheet a draft.
 pub fn Day.unfinished(self) -> List<Party> {
   claim every party: Party {
-    result.has(party)
-      == (@answers(party) is some(given) and given.place(party.usual_sitting()) is none)
+    result.has(party) == (@answers(party) is some(given) and lacks_an_answer(party, given))
   }
 
   // Unless the sheet is a draft, a class on a trip takes sacks, or is back before its lunch starts.
   claim every room: Room {
     if result.is_empty() and @answers_for(room) is some(given) and given.reason is some(:trip) {
       match @place(room) {
-        :bus(bus) => given.leaves == bus.leaves
+        :bus(bus) => bus.leaves is some(leaves) and given.leaves == leaves
         :cafeteria(sitting) => given.back is some(back) and back < sitting.starts
         :away => false
       }
     }
   }
 
-  @parties().filter(party => @answers(party)?.place(party.usual_sitting()) is none)
+  @parties().filter(party => @answers(party)?.is_finished(party.usual_sitting()) == false)
 }
 
-// Until a class's form is finished, the class is counted at its usual sitting.
+// Until its form gives it a place, a class is counted at its usual sitting.
 pub fn Day.place(self, room: Room) -> Place {
   claim if @answers_for(room) is some(given) and given.place(room.grade.sitting) is some(place) {
     result == place
@@ -104,6 +103,12 @@ pub fn Day.place(self, room: Room) -> Place {
 
   // A class only goes without lunch if its own form says so.
   claim (result is :away) == (@answers_for(room)?.reason is some(:no_lunch))
+
+  // It's on a bus just while her choice of sacks applies, whatever she has said of the departure.
+  claim (result is :bus(_))
+    == (@answers_for(room) is some(given)
+      and given.questions(room.grade.sitting).has(:late_lunch)
+      and given.late_lunch is some(:sacks))
 
   usual = room.grade.sitting
   @answers_for(room)?.place(usual) else :cafeteria(usual)
@@ -294,6 +299,11 @@ fn Day.recount(edit self, room: Room, change: fn(edit HeadCount)) {
 }
 
 // The rest of this file is only for the proofs above.
+
+spec fn lacks_an_answer(party: Party, given: Answers) -> Bool {
+  place = given.place(party.usual_sitting()) else return true
+  place is :bus(bus) and bus.leaves is none
+}
 
 spec fn carries_out(discard: Discard, before: Day, after: Day) -> Bool {
   match discard {

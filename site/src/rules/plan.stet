@@ -132,7 +132,8 @@ fn coolers_for(orders: [Order]) -> List<Cooler> {
     if order.place is :bus(bus) { coolers.push(Cooler { bus, order }) }
   }
 
-  coolers.sorted_by(cooler => cooler.bus.leaves)
+  // A bus with no time yet may turn out to be the first to leave.
+  coolers.sorted_by(cooler => (cooler.bus.leaves else 0, Int(cooler.order.room)))
 }
 
 pub fn Plan.hot(self) -> Int { @services.sum(service => service.meals) }
@@ -142,9 +143,9 @@ pub fn Plan.no_meal(self) -> Int { @orders.sum(it => it.no_meal) }
 // Each sitting gets fresh pans, so one's spare portions aren't counted toward the next.
 pub fn Plan.pans(self, dish: Dish) -> Int { @services.sum(service => service.batch(dish).pans) }
 
-// The times at which a bus leaves, earliest first.
-pub fn Plan.departures(self) -> List<Time> {
-  var times = List<Time>()
+// The times at which a bus leaves, earliest first, after none if a bus has no time yet.
+pub fn Plan.departures(self) -> List<Time?> {
+  var times = List<Time?>()
   for cooler in @coolers {
     if not times.has(cooler.bus.leaves) { times.push(cooler.bus.leaves) }
   }
@@ -152,7 +153,7 @@ pub fn Plan.departures(self) -> List<Time> {
   times
 }
 
-pub fn Plan.coolers_leaving(self, time: Time) -> List<Cooler> {
+pub fn Plan.coolers_leaving(self, time: Time?) -> List<Cooler> {
   @coolers.filter(cooler => cooler.bus.leaves == time)
 }
 
@@ -195,7 +196,17 @@ pub fn Service.batch(self, dish: Dish) -> Batch {
 
 spec fn is_by_departure(coolers: [Cooler]) -> Bool {
   every later in 0..coolers.size {
-    every earlier in 0..later { coolers[earlier].bus.leaves <= coolers[later].bus.leaves }
+    every earlier in 0..later { may_come_before(coolers[earlier], coolers[later]) }
+  }
+}
+
+// The coolers whose bus has no time come before all the others, in class order.
+spec fn may_come_before(a: Cooler, b: Cooler) -> Bool {
+  match (a.bus.leaves, b.bus.leaves) {
+    (some(first), some(second)) => first <= second
+    (some(_), none) => false
+    (none, some(_)) => true
+    (none, none) => Int(a.order.room) <= Int(b.order.room)
   }
 }
 

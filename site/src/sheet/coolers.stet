@@ -32,10 +32,11 @@ pub view CoolersChapter(number: Int, plan: Plan) {
 
 view CoolerJob(number: Str, cooler: Cooler) {
   (order, bus) = (cooler.order, cooler.bus)
+  departure = bus.leaves.map(time => "for the {spoken(time)} bus") else "bus time missing"
 
   <Job
     number={number}
-    title="Cooler {order.room.label}, for the {spoken(bus.leaves)} bus"
+    title="Cooler {order.room.label}, {departure}"
     caption="Cooler {order.room.label} with its lid off."
   >
     view drawing() { <CoolerDrawing order={order}/> }
@@ -56,8 +57,12 @@ view CoolerJob(number: Str, cooler: Cooler) {
         </li>
       }
       <li>
-        "Add ice packs, and hand it to {order.room.teacher} by "
-        <b>"{spoken(bus.leaves - loading_minutes)}."</b>
+        "Add ice packs, and hand it to {order.room.teacher} "
+        if bus.leaves is some(leaves) {
+          "by " <b>"{spoken(leaves - loading_minutes)}."</b>
+        } else {
+          <b>"before the bus leaves."</b>
+        }
       </li>
     </ul>
   </Job>

@@ -1,5 +1,5 @@
-import test_tabs { css }
-import ../helpers { choose, fill, job, open_questions, open_zoo_day_sheet, send_with_sacks }
+import test_tabs { BrowserTab, css }
+import ../helpers { choose, fill, job, open_questions, open_zoo_day_sheet, send_with_sacks, totals }
 
 with test_tabs
 
@@ -62,4 +62,63 @@ test "a cooler goes for one allergy meal, but not for none" {
     expect job(tab, "1.1")[1] == "1 sack for Ms. Okafor's class."
     expect tab.count(css(".cooler-tag")) == 1
   }
+}
+
+fn open_zoo_day_with_ka_on_a_bus_with_no_time() -> BrowserTab {
+  tab = open_zoo_day_sheet()
+  for target in ["Classes", "KA, Ms. Abara", "Questions"] { tab.click(target) }
+  send_with_sacks(tab, "Class KA", "", "Farm")
+  tab.click("Kitchen sheet")
+  tab
+}
+
+fn change_ka(tab: BrowserTab, field: Str, time: Str) {
+  tab.click("Questions")
+  fill(tab, "Class KA", field, time)
+  tab.click("Kitchen sheet")
+}
+
+test "sacks are packed first if their bus has no time, on a draft" {
+  tab = open_zoo_day_with_ka_on_a_bus_with_no_time()
+  expect tab.is_visible("Draft") and totals(tab) == "167 + 54 + 63"
+  expect tab.texts(css(".cooler-tag .room")) == ["KA", "3A", "3B"]
+  expect job(tab, "1.1") == [
+    "1.1 Cooler KA, bus time missing",
+    "15 sacks for Ms. Abara's class. Destination: Farm",
+    "No egg: seal and label 1 sack for Theo B., KA. Turkey on egg-free bread, no mayonnaise.",
+    "Pack 14 regular sacks. Turkey and cheese sandwich, apple, granola bar and milk.",
+    "Add ice packs, and hand it to Ms. Abara before the bus leaves.",
+  ]
+  expect tab.texts(css(".cooler-tag:first-child p"))
+    == ["Bus time missing · Farm", "KA", "Ms. Abara, 15 sacks", "◆ No egg: Theo B."]
+  expect tab.texts(css(".roll td"))[..6].join(" | ")
+    == "KA, Ms. Abara | Sacks, bus time missing | 0 | 15 | 5 | 20"
+
+  expect job(tab, "2.1")[1..3] == [
+    "48 hot lunches for KB, 1A and 1B.",
+    "Put 2 pans of baked ziti in the oven at 10:05 am. Serve 47, with 1 spare.",
+  ]
+  expect tab.texts(css("[data-job='2.1'] .allergy b"))
+    == ["No nuts: plate 1 tray for Amara J., 1B."]
+}
+
+test "a departure that's refused gives the same sheet as none" {
+  tab = open_zoo_day_with_ka_on_a_bus_with_no_time()
+  with_none = tab.texts(css(".manual-page"))
+  change_ka(tab, "Bus leaves", each("04:30", "14:00"))
+  expect tab.texts(css(".manual-page")) == with_none
+}
+
+test "once its bus has a time, a cooler takes its turn" {
+  tab = open_zoo_day_with_ka_on_a_bus_with_no_time()
+  change_ka(tab, "Bus leaves", "09:15")
+  expect tab.texts(css(".cooler-tag .room")) == ["3A", "3B", "KA"] and not tab.is_visible("Draft")
+}
+
+test "a class that's back in time needs no cooler, and no time for its bus" {
+  tab = open_zoo_day_with_ka_on_a_bus_with_no_time()
+  change_ka(tab, "Back at school", "10:30")
+  expect totals(tab) == "182 + 39 + 63" and not tab.is_visible("Draft")
+  expect tab.texts(css(".cooler-tag .room")) == ["3A", "3B"]
+  expect tab.is_visible("No egg: plate 1 tray for Theo B., KA.")
 }

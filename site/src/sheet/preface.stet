@@ -18,6 +18,20 @@ fn difference(party: Party, place: Place, plan: Plan) -> Text {
   }
 }
 
+// Says where the sheet has put each party whose form is unfinished.
+fn where_counted(day: Day) -> Text {
+  var with_sacks = List<Text>(), as_usual = List<Text>()
+  for party in day.unfinished() {
+    edit names = if day.place(party.first_room()) is :bus(_) { with_sacks } else { as_usual }
+    names.push(party_name(party))
+  }
+
+  var phrases = List<Text>()
+  if not with_sacks.is_empty() { phrases.push("{listed(with_sacks)} as sacks") }
+  if not as_usual.is_empty() { phrases.push("{listed(as_usual)} at their usual sitting") }
+  phrases.join(", and ")
+}
+
 pub view Preface(day: Day, plan: Plan) {
   <dl class="changes">
     for party in day.parties() key party.first_room() {
@@ -31,7 +45,7 @@ pub view Preface(day: Day, plan: Plan) {
   if not day.unfinished().is_empty() {
     <Notice title="Draft" is_warning={true}>
       "Answers are missing for {listed(day.unfinished().map(party_name))}. "
-      "For now, those children are counted at their usual sitting. "
+      "For now, this sheet counts {where_counted(day)}. "
       <button class="link" on.click={steps.go_to(:questions)}>"Finish the questions"</button>
     </Notice>
   }

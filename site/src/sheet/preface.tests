@@ -1,5 +1,5 @@
 import test_tabs { css, open_tab }
-import ../helpers { choose, fill, open_questions, open_zoo_day_sheet, totals }
+import ../helpers { choose, fill, open_questions, open_zoo_day_sheet, send_with_sacks, totals }
 
 with test_tabs
 
@@ -41,15 +41,30 @@ test "a form that's left half filled makes the sheet a draft" {
 }
 
 test "a time that's refused makes the sheet a draft, though every question has an answer" {
-  (field, time) =
-    each(("Bus leaves", "04:59"), ("Bus leaves", "14:00"), ("Back at school", "07:59"))
+  (field, time, coolers) =
+    each(("Bus leaves", "04:59", 2), ("Bus leaves", "14:00", 2), ("Back at school", "07:59", 0))
   tab = open_zoo_day_sheet()
   tab.back()
   fill(tab, "Third grade", field, time)
   expect tab.is_visible("Still to answer: Third grade")
   tab.forward()
-  expect tab.texts(css(".notice b")) == ["Draft"] and tab.count(css(".cooler-tag")) == 0
+  expect tab.texts(css(".notice b")) == ["Draft"] and tab.count(css(".cooler-tag")) == coolers
   expect tab.has_text(css(".notice"), "Answers are missing for Third grade.")
+}
+
+test "the draft's notice says where each unfinished class is counted" {
+  (with_sacks, counted) = each<(List<Text>, Str)>(
+    ([], "Class KB and Third grade at their usual sitting"),
+    (["Third grade"], "Third grade as sacks, and Class KB at their usual sitting"),
+    (["Class KB", "Third grade"], "Class KB and Third grade as sacks"),
+  )
+  tab = open_questions(["Third grade", "KB, Mr. Lindqvist"])
+  for party in with_sacks { send_with_sacks(tab, party, "", "") }
+  tab.click("See the kitchen sheet")
+  expect tab.texts(css(".notice p")) == [
+    "Answers are missing for Class KB and Third grade. "
+      + "For now, this sheet counts {counted}. Finish the questions",
+  ]
 }
 
 test "a sitting with too few seats is flagged on the form and on the sheet" {

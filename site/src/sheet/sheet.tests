@@ -9,13 +9,16 @@ import ../rules/school { Pupil, Room, Sitting }
 with test_tabs
 
 // There are only a few departures, so that buses often leave together.
-table Departure | field: Str | time: Time {
+table Departure | field: Str | time: Time? {
+  missing       | ""         | none
+  too_early     | "04:59"    | none
   earliest      | "05:00"    | at(5, 0)
   morning       | "08:45"    | at(8, 45)
   latest        | "13:59"    | at(13, 59)
+  too_late      | "14:00"    | none
 }
 
-type Lunch = hot(Sitting) | sacks(Departure) | away | refused_departure
+type Lunch = hot(Sitting) | sacks(Departure) | away | refused_return
 type Few = Int where 0 <= it <= 9
 
 // What she says about one class. `excused` is the first child with an allergy, if there is one.
@@ -45,9 +48,13 @@ fn Entry.meals(self) -> Int {
 fn Entry.sitting(self) -> Sitting? {
   match @lunch {
     :hot(sitting) => sitting
-    :refused_departure => @room.grade.sitting
+    :refused_return => @room.grade.sitting
     :sacks(_) | :away => none
   }
+}
+
+fn Entry.is_unfinished(self) -> Bool {
+  @lunch is :refused_return or (@lunch is :sacks(departure) and departure.time is none)
 }
 
 // Each dish's name and its portions to a pan, in the order that they go into the oven.
@@ -77,33 +84,36 @@ fn enter(tab: BrowserTab, entry: Entry) {
     :hot(sitting) => for label in ["New schedule", sitting.label] { choose(tab, party, label) }
     :sacks(departure) => fill(tab, party, "Bus leaves", departure.field)
     :away => choose(tab, party, "No lunch")
-    :refused_departure => fill(tab, party, "Bus leaves", "04:59")
+    :refused_return => fill(tab, party, "Back at school", "09:59")
   }
 }
 
 fn expect_coolers(tab: BrowserTab, classes: [Entry]) {
   var number = 0
-  for departure in Departure.all {
-    for entry in classes.filter(it => it.lunch == :sacks(departure)) {
+  for time in [none, some(at(5, 0)), some(at(8, 45)), some(at(13, 59))] {
+    (in_job, loading, on_tag) = if time is some(leaves) {
+      ("for the {spoken(leaves)} bus", "{spoken(leaves - 15)}.", "{spoken(leaves)} bus")
+    } else {
+      ("bus time missing", "before the bus leaves.", "Bus time missing")
+    }
+
+    for entry in classes.filter(it => it.lunch is :sacks(departure) and departure.time == time) {
       number += 1
-      (room, pupils, leaves) = (entry.room, entry.allergy_meals(), spoken(departure.time))
+      (room, pupils) = (entry.room, entry.allergy_meals())
       sacks = entry.meals().with_noun("sack", "sacks")
 
       job = "[data-job='1.{number}']"
       expect tab.texts(css("{job} :is(h4, p)")) == [
-        "1.{number} Cooler {room.label}, for the {leaves} bus",
+        "1.{number} Cooler {room.label}, {in_job}",
         "{sacks} for {room.teacher}'s class. Destination: Farm {room.label}",
       ]
       expect tab.texts(css("{job} li b"))
         == pupils.map(it => "{it.diet.label}: seal and label 1 sack for {it.label}, {room.label}.")
-          + [
-            (entry.meals() - pupils.size).with_noun("regular sack", "regular sacks"),
-            "{spoken(departure.time - 15)}.",
-          ]
+          + [(entry.meals() - pupils.size).with_noun("regular sack", "regular sacks"), loading]
 
       tag = ".cooler-tag:nth-child({number})"
       expect tab.texts(css("{tag} p"))[..3]
-        == ["{leaves} bus · Farm {room.label}", "{room.label}", "{room.teacher}, {sacks}"]
+        == ["{on_tag} · Farm {room.label}", "{room.label}", "{room.teacher}, {sacks}"]
       expect tab.texts(css("{tag} .named")) == pupils.map(it => "◆ {it.diet.label}: {it.label}")
       expect tab.has_text(css(tag), "No allergy meals") == pupils.is_empty()
     }
@@ -163,9 +173,9 @@ fn expect_count(tab: BrowserTab, classes: [Entry]) {
 
 fn expect_notices(tab: BrowserTab, classes: [Entry]) {
   notices = tab.texts(css(".notice p")).join(" ")
-  expect tab.is_visible("Draft") == classes.any(it => it.lunch is :refused_departure)
+  expect tab.is_visible("Draft") == classes.any(it => it.is_unfinished())
   for entry in classes {
-    expect notices.contains("Class {entry.room.label}") == (entry.lunch is :refused_departure)
+    expect notices.contains("Class {entry.room.label}") == entry.is_unfinished()
     for pupil in pupils_in(entry.room) {
       expect notices.contains(pupil.label) != entry.allergy_meals().has(pupil)
     }
@@ -198,6 +208,12 @@ test "the sheet agrees with a plain model of the day" (entries: Entries, menu: M
 
 test "the sheet is right when the whole school does the same thing" {
   set_time_limit(120s)
-  lunch = each(Lunch.sacks(:morning), Lunch.hot(:late), Lunch.away, Lunch.refused_departure)
+  lunch = each(
+    Lunch.sacks(:morning),
+    Lunch.hot(:late),
+    Lunch.away,
+    Lunch.sacks(:too_early),
+    Lunch.refused_return,
+  )
   expect_sheet(Room.all.map(room => plain_entry(room, lunch)), :enchiladas)
 }

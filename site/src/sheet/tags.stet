@@ -23,7 +23,7 @@ view Tag(cooler: Cooler) {
   <div class="cooler-tag">
     <p class="bus">
       <Icon name={icons.bus}/>
-      "{spoken(bus.leaves)} bus"
+      if bus.leaves is some(leaves) { "{spoken(leaves)} bus" } else { "Bus time missing" }
       if not bus.destination.is_blank() { " · {bus.destination}" }
     </p>
     <p class="room">{order.room.label}</p>
