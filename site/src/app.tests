@@ -165,7 +165,7 @@ test "the form still works when the browser can't save" {
   tab = open_tab("/")
   tab.set_storage_full(true)
   for target in ["Third grade", "Questions", "No lunch"] { tab.click(target) }
-  expect totals(tab) == "182 + 0 + 102"
+  expect totals(tab) == "185 + 0 + 99"
 }
 
 data Stored { day: Day }

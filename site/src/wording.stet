@@ -2,6 +2,7 @@
 import ./rules/answers { Place }
 import ./rules/clock { spoken }
 import ./rules/day { Party }
+import ./rules/order { Order }
 import ./rules/plan { Service }
 import ./rules/school
 
@@ -12,11 +13,14 @@ pub fn party_name(party: Party) -> Text {
   }
 }
 
-pub fn place_name(place: Place) -> Text {
+// `orders` are those of the classes that are at this place.
+pub fn place_name(place: Place, orders: [Order]) -> Text {
+  trays = orders.sum(order => order.allergy_meals.size)
   match place {
     :cafeteria(sitting) => "{sitting.label}, {spoken(sitting.starts)}"
     :bus(bus) if bus.leaves is some(leaves) => "Sacks on the {spoken(leaves)} bus"
     :bus(_) => "Sacks, bus time missing"
+    :away if trays > 0 => "Only {trays.with_noun("allergy tray", "allergy trays")}, to the classroom"
     :away => "No lunch here"
   }
 }

@@ -1,7 +1,7 @@
 // A picture of lunchtime with a mark for every child, which follows the answers as they're given.
 import ../rules/clock { spoken }
 import ../rules/order { Order }
-import ../rules/plan { Plan }
+import ../rules/plan { Plan, Service }
 import ../rules/school { Room }
 import ../totals { Totals }
 
@@ -20,10 +20,16 @@ fn lane(title: Str, note: Str, orders: [Order]) -> Lane {
   Lane { title, note, rooms: orders.map(order => order.room) }
 }
 
+fn sitting_note(service: Service) -> Text {
+  if not service.is_open() { return "closed" }
+  sent = service.trays_to_send().size
+  if sent == 0 { "{service.meals} hot" } else { "{service.meals} hot ({sent} sent to class)" }
+}
+
 fn lay_out(plan: Plan) -> List<Lane> {
   var lanes = List<Lane>()
   for service in plan.services {
-    note = if service.is_open() { "{service.meals} hot" } else { "closed" }
+    note = sitting_note(service)
     lanes.push(
       lane("{spoken(service.sitting.starts)} {service.sitting.label}", note, service.orders)
     )
@@ -36,7 +42,7 @@ fn lay_out(plan: Plan) -> List<Lane> {
     lanes.push(lane(title, sacks, orders))
   }
 
-  away = plan.orders.filter(order => order.place is :away)
+  away = plan.orders.filter(order => order.place is :away and order.sitting() is none)
   if not away.is_empty() { lanes.push(lane("No lunch here", "", away)) }
 
   for i in 1..lanes.size { lanes[i].top = lanes[i - 1].top + lanes[i - 1].height() }

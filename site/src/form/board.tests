@@ -31,21 +31,22 @@ fn top_to_bottom(tab: BrowserTab) -> Text {
 }
 
 test "each class moves to where it eats, and its allergy marks go with it" {
-  tab = open_questions(["KA, Ms. Abara", "Third grade", "Fifth grade"])
-  choose(tab, "Class KA", "No lunch")
+  tab = open_questions(["Kindergarten", "Third grade", "Fifth grade"])
+  choose(tab, "Kindergarten", "No lunch")
   send_with_sacks(tab, "Third grade", "08:45", "Zoo")
   choose(tab, "Fifth grade", "New schedule")
   choose(tab, "Fifth grade", "Late sitting")
   expect top_to_bottom(tab)
     == [
-      "10:50 am Early sitting 48 hot, KB, 1A, 1B",
+      "10:50 am Early sitting 34 hot (1 sent to class), KA, 1A, 1B",
       "11:30 am Middle sitting 39 hot, 2A, 2B",
       "12:10 pm Noon sitting 39 hot, 4A, 4B",
       "1:00 pm Late sitting 41 hot, 5A, 5B",
       "Bus at 8:45 am 39 sacks, 3A, 3B",
-      "No lunch here, KA",
+      "No lunch here, KB",
     ].join(", ")
-  expect marks_of(tab, :three_b) == [0, 16, 2, 6] and marks_of(tab, :ka) == [0, 0, 0, 20]
+  expect marks_of(tab, :three_b) == [0, 16, 2, 6] and marks_of(tab, :ka) == [0, 0, 1, 19]
+  expect marks_of(tab, :kb) == [0, 0, 0, 19]
   expect tab.count(css("[data-mark]")) == 284
 }
 

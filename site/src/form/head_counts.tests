@@ -39,7 +39,7 @@ test "correcting too many absences brings back the lunches from home" {
 test "there's no head count for a class that has no lunch" {
   tab = recount_3b()
   tab.click("No lunch")
-  expect tab.count(css("summary")) == 0 and totals(tab) == "203 + 0 + 81"
+  expect tab.count(css("summary")) == 0 and totals(tab) == "205 + 0 + 79"
 }
 
 test "unchecking a class forgets its head count" {

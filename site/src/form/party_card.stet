@@ -18,7 +18,7 @@ pub view PartyCard(party: Party) {
       <h3>{party_name(party)}</h3>
       <span class="muted">{listed(party.rooms().map(room => Text(room.teacher)))}</span>
       if given.is_finished(party.usual_sitting()) and outcome is some(place) {
-        <span class="outcome badge success">{place_name(place)}</span>
+        <span class="outcome badge success">{place_name(place, state.plan.orders_of(party))}</span>
       } else {
         <span class="outcome badge warning">"Needs an answer"</span>
       }

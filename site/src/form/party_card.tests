@@ -8,8 +8,9 @@ test "a grade's classes can part ways, and join up again" {
   send_with_sacks(tab, "Third grade", "08:45", "Zoo")
   tab.click("Answer for 3A and 3B separately")
   choose(tab, "Class 3A", "No lunch")
-  expect tab.texts(css(".outcome")) == ["No lunch here", "Sacks on the 8:45 am bus"]
-  expect totals(tab) == "182 + 18 + 84"
+  expect tab.texts(css(".outcome"))
+    == ["Only 1 allergy tray, to the classroom", "Sacks on the 8:45 am bus"]
+  expect totals(tab) == "183 + 18 + 83"
 
   tab.click("Use 3B's answers for both")
   tab.click("Forget them")

@@ -43,7 +43,8 @@ test "a later sitting, or another reason, takes away the bus" {
 
   tab.click("Sack lunches")
   tab.click("No lunch")
-  expect tab.texts(css(".outcome")) == ["No lunch here"] and totals(tab) == "182 + 0 + 102"
+  expect tab.texts(css(".outcome")) == ["Only 3 allergy trays, to the classroom"]
+  expect totals(tab) == "185 + 0 + 99"
 }
 
 test "every answer is remembered through a visit to each of the form's other branches" {

@@ -40,7 +40,7 @@ pub type Answer =
 pub data Bus { leaves: Time?, destination: Text }
   where if leaves is some(time) { time >= earliest_departure } else { true }
 
-// Where a class is at lunchtime. One that's `away` needs nothing from the kitchen.
+// Where a class is at lunchtime. One that's `away` needs only its allergy meals from the kitchen.
 pub type Place = cafeteria(Sitting) | bus(Bus) | away
 
 pub fn is_in_time(back: Time, sitting: Sitting) -> Bool {

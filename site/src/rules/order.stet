@@ -1,7 +1,7 @@
 // What one class needs from the kitchen, and where.
 import ./answers { Place }
 import ./day { Day }
-import ./school { Pupil, Room }
+import ./school { Pupil, Room, Sitting }
 
 // The allergy meals are part of the class's order, so they go wherever the class does. `present` is
 // how many of the class are at school, and so need a seat.
@@ -15,7 +15,7 @@ pub type Order {
 }
   claim @regular_meals >= 0 and @no_meal >= 0
   claim @regular_meals + @allergy_meals.size + @no_meal == @room.enrolled
-  claim if @place is :away { @no_meal == @room.enrolled }
+  claim if @place is :away { @regular_meals == 0 and @present == 0 }
 
 pub fn Order.new(day: Day, room: Room) -> Order {
   claim result.room == room and result.place == day.place(room)
@@ -46,12 +46,13 @@ pub fn Order.new(day: Day, room: Room) -> Order {
 
   (place, count) = (day.place(room), day.head_count(room))
   if place is :away {
+    trays = room.pupils()
     return Order {
       room,
       place,
       regular_meals: 0,
-      allergy_meals: [],
-      no_meal: room.enrolled,
+      allergy_meals: trays,
+      no_meal: room.enrolled - trays.size,
       present: 0,
     }
   }
@@ -67,13 +68,22 @@ pub fn Order.new(day: Day, room: Room) -> Order {
 }
 
 pub spec fn needs_meal(day: Day, pupil: Pupil) -> Bool {
-  day.place(pupil.room) != :away and day.head_count(pupil.room).attendance(pupil) == :needs_meal
+  day.place(pupil.room) is :away or day.head_count(pupil.room).attendance(pupil) == :needs_meal
 }
 
 pub fn Order.meals(self) -> Int { @regular_meals + @allergy_meals.size }
 
+// The sitting at which its meals are served, or plated to be sent to the classroom.
+pub fn Order.sitting(self) -> Sitting? {
+  match @place {
+    :cafeteria(sitting) => sitting
+    :away if not @allergy_meals.is_empty() => @room.grade.sitting
+    :away | :bus(_) => none
+  }
+}
+
 pub fn Order.hot(self) -> Int {
-  if @place is :cafeteria(_) { @meals() } else { 0 }
+  if @sitting() is not none { @meals() } else { 0 }
 }
 
 pub fn Order.sacks(self) -> Int {

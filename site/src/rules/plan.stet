@@ -1,14 +1,14 @@
 // The kitchen's plan for a day: what to cook for each sitting, and what to pack for each bus.
 import ./answers { Bus, agree_on }
 import ./clock { Time }
-import ./day { Day }
+import ./day { Day, Party }
 import ./menu { Batch, Dish }
 import ./order { Order, needs_meal }
 import ./school { Pupil, Room, Sitting }
 
 pub const sacks_per_cooler = 28
 
-// One sitting, and the classes that come to it.
+// One sitting, and the classes that come to it or are sent trays from it.
 pub type Service {
   pub readonly key sitting: Sitting,
   pub readonly orders: List<Order>,
@@ -39,17 +39,18 @@ pub fn Plan.new(day: Day) -> Plan {
   claim result.orders == Room.all.map(room => Order(day, room))
   claim result.hot() + result.sacks() + result.no_meal() == school.enrollment
 
-  // A sitting cooks for the classes that come to it, and for no others.
+  // A sitting cooks for the classes that come to it or are sent its trays, and for no others.
   claim every it in result.orders { it.place == day.place(it.room) }
   claim every it in result.services { it.meals == meals_at(it.sitting, result.orders) }
   claim every it in result.services { it.orders == orders_at(it.sitting, result.orders) }
 
-  // An allergy meal is made for the sitting that its class comes to, and for no other.
+  // An allergy meal is made for the sitting that its class comes to, or for its usual one if the
+  // class has no lunch, and for no other.
   claim result.services.map(it => it.sitting) == Sitting.all
   claim every pupil: Pupil {
     every service in result.services {
       service.allergy_meals.has(pupil)
-        == (needs_meal(day, pupil) and day.place(pupil.room) == :cafeteria(service.sitting))
+        == (needs_meal(day, pupil) and is_plated_at(service.sitting, pupil.room, day))
     }
   }
 
@@ -101,7 +102,7 @@ fn service_for(sitting: Sitting, orders: [Order]) -> Service {
 
   var here = List<Order>(), meals = 0, allergy_meals = List<Pupil>()
   for order in orders {
-    if order.place != :cafeteria(sitting) { continue }
+    if order.sitting() != sitting { continue }
     here.push(order)
     meals += order.meals()
     allergy_meals.extend(order.allergy_meals)
@@ -139,6 +140,10 @@ fn coolers_for(orders: [Order]) -> List<Cooler> {
 pub fn Plan.hot(self) -> Int { @services.sum(service => service.meals) }
 pub fn Plan.sacks(self) -> Int { @coolers.sum(cooler => cooler.order.meals()) }
 pub fn Plan.no_meal(self) -> Int { @orders.sum(it => it.no_meal) }
+
+pub fn Plan.orders_of(self, party: Party) -> List<Order> {
+  @orders.filter(it => party.rooms().has(it.room))
+}
 
 // Each sitting gets fresh pans, so one's spare portions aren't counted toward the next.
 pub fn Plan.pans(self, dish: Dish) -> Int { @services.sum(service => service.batch(dish).pans) }
@@ -182,6 +187,11 @@ pub fn Service.is_open(self) -> Bool {
   not @orders.is_empty()
 }
 
+// The children whose class has no lunch, so that their trays go to the classroom.
+pub fn Service.trays_to_send(self) -> List<Pupil> {
+  @orders.filter(it => it.place is :away).flat_map(it => it.allergy_meals)
+}
+
 pub fn Service.seated(self) -> Int { @orders.sum(it => it.present) }
 pub fn Service.is_crowded(self) -> Bool { @seated() > school.seats }
 
@@ -210,8 +220,13 @@ spec fn may_come_before(a: Cooler, b: Cooler) -> Bool {
   }
 }
 
+spec fn is_plated_at(sitting: Sitting, room: Room, day: Day) -> Bool {
+  day.place(room) == :cafeteria(sitting)
+    or (day.place(room) is :away and room.grade.sitting == sitting)
+}
+
 spec fn orders_at(sitting: Sitting, orders: [Order]) -> [Order] {
-  orders.filter(it => it.place == :cafeteria(sitting))
+  orders.filter(it => it.sitting() == sitting)
 }
 
 spec fn has_own_allergy_meals(order: Order, day: Day) -> Bool {
@@ -223,7 +238,7 @@ spec fn has_own_allergy_meals(order: Order, day: Day) -> Bool {
 spec fn has_allergy_meals_of(service: Service, orders: [Order]) -> Bool {
   every pupil: Pupil {
     service.allergy_meals.has(pupil)
-      == orders.any(it => it.place == :cafeteria(service.sitting) and it.allergy_meals.has(pupil))
+      == orders.any(it => it.sitting() == service.sitting and it.allergy_meals.has(pupil))
   }
 }
 
@@ -235,7 +250,7 @@ proof fn children_add_up(orders: [Order]) {
 }
 
 spec fn meals_at(sitting: Sitting, orders: [Order]) -> Int {
-  orders.sum(it => if it.place == :cafeteria(sitting) { it.meals() } else { 0 })
+  orders.sum(it => if it.sitting() == sitting { it.meals() } else { 0 })
 }
 
 proof fn sittings_add_up(orders: [Order]) {

@@ -38,10 +38,10 @@ test "coolers are in order of departure, each with its own class's allergy meals
   expect plan.services[1].allergy_meals == [:felix]
 }
 
-test "a class that needs no lunch gets no allergy meal and no seats" {
+test "a class that needs no lunch gets only its allergy meal, and no seats" {
   plan = Plan(day_with([(:five_a, Answers { reason: :no_lunch })]))
-  expect (plan.hot(), plan.sacks(), plan.no_meal()) == (199, 0, 85)
-  expect plan.services[2].allergy_meals == [:oscar] and plan.services[2].seated() == 78
+  expect (plan.hot(), plan.sacks(), plan.no_meal()) == (200, 0, 84)
+  expect plan.services[2].allergy_meals == [:oscar, :wren] and plan.services[2].seated() == 78
 }
 
 test "an allergy meal is made once if it's needed, and otherwise never" (
@@ -57,7 +57,6 @@ test "an allergy meal is made once if it's needed, and otherwise never" (
   plan = Plan(day)
   made = plan.services.flat_map(it => it.allergy_meals)
     + plan.coolers.flat_map(it => it.order.allergy_meals)
-  is_needed =
-    attendance == :needs_meal and day.answers_for(pupil.room)?.reason is not some(:no_lunch)
+  is_needed = attendance == :needs_meal or day.answers_for(pupil.room)?.reason is some(:no_lunch)
   expect made.count(it => it == pupil) == if is_needed { 1 } else { 0 }
 }

@@ -26,9 +26,10 @@ pub view Job(number: Str, title: Str, caption: Str, drawing: view(), children: v
   </article>
 }
 
-pub view AllergyInstruction(verb: Str, pupil: Pupil, contents: Str) {
+pub view AllergyInstruction(verb: Str, pupil: Pupil, contents: Str, is_sent: Bool = false) {
   <li class="allergy">
     <b>"{pupil.diet.label}: {verb} for {pupil.label}, {pupil.room.label}."</b>
     " {contents}."
+    if is_sent { " " <strong>"Send it to the classroom."</strong> }
   </li>
 }

@@ -2,6 +2,7 @@
 import unicode
 import ../rules/clock { spoken }
 import ../rules/menu { Batch, Dish, Menu }
+import ../rules/order { Order }
 import ../rules/plan { Plan, Service }
 import ../wording { listed }
 import ./manual { AllergyInstruction, Chapter, Job }
@@ -12,6 +13,10 @@ const pan_height = 80.0
 
 fn pans_of(dish: Dish, pans: Int) -> Text {
   "{pans.with_noun("pan", "pans")} of {unicode.lower(dish.label)}"
+}
+
+fn class_name(order: Order) -> Text {
+  if order.place is :away { "{order.room.label} (allergy trays only)" } else { order.room.label }
 }
 
 pub view PansChapter(number: Int, plan: Plan, menu: Menu) {
@@ -49,7 +54,7 @@ view SittingJob(number: Str, service: Service, menu: Menu) {
     }
     <p class="who">
       <b>{service.meals.with_noun("hot lunch", "hot lunches")}</b>
-      " for {listed(service.orders.map(order => Text(order.room.label)))}."
+      " for {listed(service.orders.map(class_name))}."
     </p>
     <ul>
       for batch in batches key batch.dish {
@@ -60,7 +65,12 @@ view SittingJob(number: Str, service: Service, menu: Menu) {
         </li>
       }
       for pupil in service.allergy_meals {
-        <AllergyInstruction verb="plate 1 tray" pupil={pupil} contents={pupil.diet.tray}/>
+        <AllergyInstruction
+          verb="plate 1 tray"
+          pupil={pupil}
+          contents={pupil.diet.tray}
+          is_sent={service.trays_to_send().has(pupil)}
+        />
       }
     </ul>
   </Job>

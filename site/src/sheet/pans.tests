@@ -1,5 +1,5 @@
 import test_tabs { css, open_tab }
-import ../helpers { job, open_questions, open_zoo_day_sheet }
+import ../helpers { choose, job, open_questions, open_zoo_day_sheet, totals }
 
 with test_tabs
 
@@ -45,4 +45,36 @@ test "an allergy tray is made even if its sitting needs no pans" {
     "1 hot lunch for 5A.",
     "No gluten: plate 1 tray for Wren T., 5A. Chicken and a baked potato.",
   ]
+}
+
+test "a class with no lunch is sent its allergy trays, which take no portion" {
+  tab = open_questions(["3B, Mr. Brennan"])
+  for button in ["No lunch", "See the kitchen sheet"] { tab.click(button) }
+  expect totals(tab) == "205 + 0 + 79"
+  expect job(tab, "2.2") == [
+    "2.2 Middle sitting, 11:30 am",
+    "62 hot lunches for 2A, 2B, 3A and 3B (allergy trays only).",
+    "Put 3 pans of baked ziti in the oven at 10:45 am. Serve 58, with 14 spare.",
+    "Put 2 pans of green beans in the oven at 11:15 am. Serve 58, with 22 spare.",
+    "No dairy: plate 1 tray for Felix D., 2A. Chicken, rice and peas, no butter.",
+    "No nuts: plate 1 tray for Maya R., 3A. Sealed nut-free entrée.",
+    "No gluten: plate 1 tray for Jonah K., 3B. Chicken and a baked potato. Send it to the classroom.",
+    "No dairy: plate 1 tray for Priya S., 3B. Chicken, rice and peas, no butter. Send it to the classroom.",
+  ]
+  expect tab.texts(css(".roll tbody tr:nth-child(8) td")).join(" | ")
+    == "3B, Mr. Brennan | Only 2 allergy trays, to the classroom | 2 | 0 | 22 | 24"
+}
+
+test "trays for the classroom keep their sitting open" {
+  tab = open_questions(["Fourth grade", "Fifth grade"])
+  for party in ["Fourth grade", "Fifth grade"] { choose(tab, party, "No lunch") }
+  tab.click("See the kitchen sheet")
+  expect totals(tab) == "143 + 0 + 141" and tab.is_visible("Fig. 2.3 No pans are needed.")
+  expect job(tab, "2.3") == [
+    "2.3 Noon sitting, 12:10 pm",
+    "2 hot lunches for 4B (allergy trays only) and 5A (allergy trays only).",
+    "No egg: plate 1 tray for Oscar L., 4B. Bean and rice bowl. Send it to the classroom.",
+    "No gluten: plate 1 tray for Wren T., 5A. Chicken and a baked potato. Send it to the classroom.",
+  ]
+  expect tab.count(css(".closed")) == 1
 }

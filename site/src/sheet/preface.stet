@@ -8,8 +8,9 @@ import ../wording { crowding, listed, party_name, place_name }
 
 // If a party ends up at its usual sitting, all that can be different is how many it orders.
 fn difference(party: Party, place: Place, plan: Plan) -> Text {
-  if place != :cafeteria(party.usual_sitting()) { return place_name(place) }
-  meals = plan.orders.filter(order => party.rooms().has(order.room)).sum(order => order.meals())
+  orders = plan.orders_of(party)
+  if place != :cafeteria(party.usual_sitting()) { return place_name(place, orders) }
+  meals = orders.sum(order => order.meals())
   usual = party.rooms().sum(room => room.enrolled - room.from_home)
   if meals == usual {
     "Usual sitting"

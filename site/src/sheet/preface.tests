@@ -20,6 +20,15 @@ test "a class that keeps its sitting is compared with its usual count" {
   expect tab.texts(css(".changes dd")) == ["Usual sitting, with 12 hot in place of 21"]
 }
 
+test "a class with no lunch is only said to get nothing if it has no tray" {
+  tab = open_questions(["2B, Ms. Whitlock", "Fourth grade"])
+  for party in ["Class 2B", "Fourth grade"] { choose(tab, party, "No lunch") }
+  expected: List<Text> = ["No lunch here", "Only 1 allergy tray, to the classroom"]
+  expect tab.texts(css(".outcome")) == expected
+  tab.click("See the kitchen sheet")
+  expect tab.texts(css(".changes dd")) == expected and tab.count(css(".notice")) == 0
+}
+
 test "with nothing different, it says so" {
   tab = open_tab("/?step=sheet")
   expect tab.texts(css(".notice p")) == ["No classes are checked, so this is a normal day."]
@@ -83,7 +92,8 @@ test "a sitting with too few seats is flagged on the form and on the sheet" {
 
 test "the sheet names each allergy meal that isn't to be made" {
   tab = open_questions(["Kindergarten", "3B, Mr. Brennan"])
-  choose(tab, "Kindergarten", "No lunch")
+  choose(tab, "Kindergarten", "Head count")
+  tab.type("Theo B.", "Brings lunch")
   choose(tab, "Class 3B", "Head count")
   tab.type("Priya S.", "Absent")
   tab.click("See the kitchen sheet")

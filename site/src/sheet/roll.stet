@@ -13,7 +13,7 @@ pub Line is fields.Fields
 fn class_line(order: Order) -> Line {
   Line {
     name: "{order.room.label}, {order.room.teacher}",
-    place: place_name(order.place),
+    place: place_name(order.place, [order]),
     hot: order.hot(),
     sacks: order.sacks(),
     no_meal: order.no_meal,

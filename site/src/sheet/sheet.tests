@@ -37,11 +37,11 @@ fn Entry.excused_pupil(self) -> Pupil? {
 }
 
 fn Entry.allergy_meals(self) -> List<Pupil> {
-  pupils_in(@room).filter(pupil => @lunch != :away and @excused_pupil() != pupil)
+  pupils_in(@room).filter(pupil => @lunch is :away or @excused_pupil() != pupil)
 }
 
 fn Entry.meals(self) -> Int {
-  if @lunch is :away { return 0 }
+  if @lunch is :away { return @allergy_meals().size }
   @room.enrolled - @absent - @from_home - if @excused_pupil() is none { 0 } else { 1 }
 }
 
@@ -49,7 +49,8 @@ fn Entry.sitting(self) -> Sitting? {
   match @lunch {
     :hot(sitting) => sitting
     :refused_return => @room.grade.sitting
-    :sacks(_) | :away => none
+    :away => if @meals() > 0 { @room.grade.sitting } else { none }
+    :sacks(_) => none
   }
 }
 
@@ -139,12 +140,16 @@ fn expect_pans(tab: BrowserTab, classes: [Entry], menu: Menu) {
     expect classes.filter(it => who.contains(it.room.label)) == here
     expect tab.texts(css("{job} .allergy b"))
       == pupils.map(it => "{it.diet.label}: plate 1 tray for {it.label}, {it.room.label}.")
+    sent = here.filter(it => it.lunch is :away).flat_map(it => it.allergy_meals())
+    expect tab.texts(css("{job} .allergy")).map(line => line.ends_with("Send it to the classroom."))
+      == pupils.map(it => sent.has(it))
 
     portions = meals - pupils.size
     var sums = List<Text>()
     for i, (name, per_pan) in dishes_of(menu) {
       var pans = 0
       while pans * per_pan < portions { pans += 1 }
+      if pans == 0 { continue }
       sums.push("{name} {pans} × {per_pan} = {portions} + {pans * per_pan - portions} spare")
       pans_in_all[i] += pans
     }
