@@ -1,6 +1,6 @@
 import json { Json }
 import test_tabs { BrowserTab, css, open_blank_tab, open_tab }
-import ./helpers { choose, fill, open_questions, send_with_sacks, totals }
+import ./helpers { choose, fill, open_questions, send_with_sacks, totals, tray_choice }
 import ./rules/day { Day }
 import ./rules/school { Room }
 
@@ -12,6 +12,18 @@ test "what she has entered is there after a reload, and in another tab" {
   tab.reload()
   expect tab.is_checked("4B, Mr. Haddad")
   expect open_tab("/").is_checked("4B, Mr. Haddad")
+}
+
+test "a plan that was saved before trays were asked about loads, and has its trays" {
+  form = `{"reason":"no_lunch","back":840,"late_lunch":"sacks","leaves":525,"destination":"Zoo"}`
+  count = `{"room":"three_b","absent":3,"from_home":6,"pupils":[["jonah","absent"]]}`
+  day = `{"forms":[[{"room":"three_b"},` + form + `]],"head_counts":[["three_b",` + count + `]]}`
+  tab = open_blank_tab()
+  tab.store(:local, "odd-day", `{"date":"2027-03-02","menu":"ziti","day":` + day + `}`)
+  tab.visit("/?step=questions")
+  expect tab.is_checked(tray_choice(:jonah, true)) and totals(tab) == "205 + 0 + 79"
+  tab.click("Field trip")
+  expect totals(tab) == "203 + 14 + 67"
 }
 
 test "going on moves the focus to the next step, and Back returns" {
@@ -108,6 +120,14 @@ test "a tab that's behind doesn't replace a real day with the example" {
   unheard_by(tab, other => other.click("KA, Ms. Abara"))
   tab.click("Try a zoo day")
   expect tab.texts(css(".party h3")) == ["Class KA"]
+}
+
+test "a tab that's behind doesn't cancel a tray that another has brought back" {
+  tab = open_questions(["3B, Mr. Brennan"])
+  for target in ["No lunch", tray_choice(:jonah, false)] { tab.click(target) }
+  unheard_by(tab, other => other.click(tray_choice(:jonah, true)))
+  tab.click(tray_choice(:priya, false))
+  expect tab.is_checked(tray_choice(:jonah, true)) and totals(tab) == "204 + 0 + 80"
 }
 
 // Changes something in each part of the zoo day.

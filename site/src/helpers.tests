@@ -1,5 +1,6 @@
 // Steps that the page tests share.
 import test_tabs { BrowserTab, css, open_tab }
+import ./rules/school { Pupil }
 
 // Opens the page, checks each of the boxes, and goes on to the questions.
 pub fn open_questions(boxes: [Str]) -> BrowserTab {
@@ -23,6 +24,12 @@ pub fn send_with_sacks(tab: BrowserTab, party: Str, leaves: Str, destination: St
   choose(tab, party, "Sack lunches")
   fill(tab, party, "Bus leaves", leaves)
   fill(tab, party, "Destination", destination)
+}
+
+// One of the two answers to whether a child with "No lunch" still needs a meal.
+pub fn tray_choice(pupil: Pupil, is_wanted: Bool) -> Text {
+  label = if is_wanted { "Yes, send a tray" } else { "No" }
+  css("[data-pupil={pupil.name}] [aria-label='{label}']")
 }
 
 // The numbers of hot lunches, sacks and children with no meal that the page shows.

@@ -78,3 +78,7 @@ pub fn set_from_home(room: Room, from_home: Int) {
 pub fn mark(pupil: Pupil, attendance: Attendance) {
   @saved.change(it => it.day.mark(pupil, attendance))
 }
+
+pub fn set_wants_tray(pupil: Pupil, is_wanted: Bool) {
+  @saved.change(it => it.day.set_wants_tray(pupil, is_wanted))
+}

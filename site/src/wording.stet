@@ -20,7 +20,8 @@ pub fn place_name(place: Place, orders: [Order]) -> Text {
     :cafeteria(sitting) => "{sitting.label}, {spoken(sitting.starts)}"
     :bus(bus) if bus.leaves is some(leaves) => "Sacks on the {spoken(leaves)} bus"
     :bus(_) => "Sacks, bus time missing"
-    :away if trays > 0 => "Only {trays.with_noun("allergy tray", "allergy trays")}, to the classroom"
+    :away if trays > 0 =>
+      "Only {trays.with_noun("allergy tray", "allergy trays")}, to the classroom"
     :away => "No lunch here"
   }
 }

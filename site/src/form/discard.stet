@@ -9,7 +9,7 @@ import ./party_card { card_id }
 fn consequence(chosen: Discard) -> Text {
   match chosen {
     :uncheck(_) => "An unchecked class goes back to its usual sitting and head count."
-    :share_with_neighbor(room) => "{room.label}'s answers take their place. The head counts stay."
+    :share_with_neighbor(room) => "{room.label}'s answers take their place. The head counts stay, and so does what you've said of each child by name."
   }
 }
 

@@ -1,5 +1,5 @@
 import test_tabs { css, open_tab }
-import ../helpers { choose, open_questions, totals }
+import ../helpers { choose, open_questions, totals, tray_choice }
 
 with test_tabs
 
@@ -23,4 +23,18 @@ test "she's asked again if another tab answers for a second class meanwhile" {
   expect tab.is_visible("Forget the answers for 3A and 3B?")
   tab.click("Forget them")
   expect not tab.is_checked("3A, Ms. Okafor") and totals(tab) == "221 + 0 + 63"
+}
+
+test "unchecking a class forgets its own children's declined trays, and not its neighbor's" {
+  tab = open_questions(["Third grade"])
+  for target in ["No lunch", tray_choice(:maya, false), tray_choice(:priya, false)] {
+    tab.click(target)
+  }
+
+  for target in ["Classes", "3B, Mr. Brennan", "Forget them", "3B, Mr. Brennan", "Questions"] {
+    tab.click(target)
+  }
+
+  choose(tab, "Class 3B", "No lunch")
+  expect tab.is_checked(tray_choice(:maya, false)) and tab.is_checked(tray_choice(:priya, true))
 }

@@ -1,5 +1,5 @@
 import test_tabs { BrowserTab, css }
-import ../helpers { choose, open_questions, send_with_sacks, totals }
+import ../helpers { choose, open_questions, send_with_sacks, totals, tray_choice }
 
 with test_tabs
 
@@ -16,6 +16,23 @@ test "a grade's classes can part ways, and join up again" {
   tab.click("Forget them")
   expect tab.texts(css(".party h3")) == ["Third grade"] and tab.is_checked("Field trip")
   expect totals(tab) == "182 + 39 + 63"
+}
+
+test "her latest answer about a child's tray stands as forms are parted and joined" {
+  is_wanted = each(true, false)
+  tab = open_questions(["Third grade"])
+  for target in [
+    "No lunch",
+    tray_choice(:priya, not is_wanted),
+    "Answer for 3A and 3B separately",
+  ] {
+    tab.click(target)
+  }
+
+  expect tab.is_checked(tray_choice(:priya, not is_wanted))
+  for target in [tray_choice(:priya, is_wanted), "Use 3A's answers for both"] { tab.click(target) }
+  expect tab.texts(css(".party h3")) == ["Third grade"]
+  expect totals(tab) == if is_wanted { "185 + 0 + 99" } else { "184 + 0 + 100" }
 }
 
 test "a class that's checked later isn't sent on its neighbor's trip" {

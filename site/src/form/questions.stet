@@ -5,7 +5,7 @@ import ../rules/answers {
 }
 import ../rules/clock { at, spoken }
 import ../rules/day { Party }
-import ../rules/school { Sitting }
+import ../rules/school { Pupil, Sitting }
 import ../state
 import ./fields { Choice, TimeField }
 
@@ -44,6 +44,11 @@ pub view Questions(party: Party, given: Answers) {
           }
         </fieldset>
       </li>
+    }
+    if given.reason is some(:no_lunch) {
+      for pupil in party.rooms().flat_map(room => room.pupils()) {
+        <li><AskTray pupil={pupil}/></li>
+      }
     }
   </ol>
 }
@@ -167,4 +172,28 @@ view AskSitting(party: Party, given: Answers) {
       />
     }
   </div>
+}
+
+view AskTray(pupil: Pupil) {
+  <fieldset data-pupil={pupil}>
+    <legend>"Does {pupil.label} still need a meal?"</legend>
+    <div class="choices">
+      <Choice
+        group="tray-{pupil.name}"
+        label="Yes, send a tray"
+        hint={pupil.diet.label}
+        icon={icons.utensils}
+        is_chosen={state.day.wants_tray(pupil)}
+        on.choose={state.set_wants_tray(pupil, true)}
+      />
+      <Choice
+        group="tray-{pupil.name}"
+        label="No"
+        hint="None for {pupil.label}"
+        icon={icons.utensils_crossed}
+        is_chosen={not state.day.wants_tray(pupil)}
+        on.choose={state.set_wants_tray(pupil, false)}
+      />
+    </div>
+  </fieldset>
 }

@@ -1,5 +1,5 @@
 import test_tabs { css }
-import ../helpers { choose, open_questions, send_with_sacks, totals }
+import ../helpers { choose, open_questions, send_with_sacks, totals, tray_choice }
 
 with test_tabs
 
@@ -154,4 +154,38 @@ test "deleting the hour keeps the minutes, and the answers that follow" {
   tab.press("2")
   expect tab.value("Back at school") == "14:45"
   expect tab.texts(css(".outcome")) == ["Sacks on the 8:45 am bus"]
+}
+
+test "no lunch asks by name about each child with an allergy, and starts at yes" {
+  tab = open_questions(["2B, Ms. Whitlock", "Third grade"])
+  for party in ["Class 2B", "Third grade"] { choose(tab, party, "No lunch") }
+  expect tab.texts(css(".questions legend")) == [
+    "What's different?",
+    "What's different?",
+    "Does Maya R. still need a meal?",
+    "Does Jonah K. still need a meal?",
+    "Does Priya S. still need a meal?",
+  ]
+  expect [Pupil.maya, :jonah, :priya].all(pupil => tab.is_checked(tray_choice(pupil, true)))
+  expect tab.is_visible("Nothing is left to answer.")
+}
+
+test "a no by name is remembered, and has no effect under another reason" {
+  tab = open_questions(["3B, Mr. Brennan"])
+  for target in ["No lunch", tray_choice(:priya, false), "Kitchen sheet"] { tab.click(target) }
+  expect totals(tab) == "204 + 0 + 80"
+  expect tab.texts(css(".notice p")) == ["No allergy meal is needed for Priya S. (3B)."]
+
+  tab.click("Questions")
+  send_with_sacks(tab, "Class 3B", "08:45", "Zoo")
+  expect tab.count(css("[data-pupil]")) == 0
+  tab.click("Kitchen sheet")
+  expect totals(tab) == "203 + 18 + 63" and tab.count(css(".notice")) == 0
+  expect tab.texts(css(".cooler-tag .named")) == ["◆ No gluten: Jonah K.", "◆ No dairy: Priya S."]
+
+  tab.reload()
+  for target in ["Questions", "No lunch"] { tab.click(target) }
+  expect tab.is_checked(tray_choice(:priya, false)) and totals(tab) == "204 + 0 + 80"
+  tab.click(tray_choice(:priya, true))
+  expect totals(tab) == "205 + 0 + 79"
 }

@@ -30,7 +30,13 @@ pub fn Party.usual_sitting(self) -> school.Sitting {
   @first_room().grade.sitting
 }
 
-pub type Day { forms: Map<Party, Answers>, head_counts: Map<Room, HeadCount> }
+// `declined_trays` are the children who she has said need no meal if their class has "No lunch".
+// They aren't on the forms, where a neighbor's copy could bring back a no that she had changed.
+pub type Day {
+  forms: Map<Party, Answers>,
+  head_counts: Map<Room, HeadCount>,
+  declined_trays: Set<Pupil> = Set(),
+}
   // No class is on two forms, which might disagree.
   claim every room in Room.all {
     not (@forms.has(:room(room)) and @forms.has(:grade(room.grade)))
@@ -38,13 +44,16 @@ pub type Day { forms: Map<Party, Answers>, head_counts: Map<Room, HeadCount> }
   claim every room, count in @head_counts { count.room == room }
   // A class with no form has no head count, which would take off meals where she can't see it.
   claim every room, _ in @head_counts { @forms.has(:room(room)) or @forms.has(:grade(room.grade)) }
+  claim every pupil in @declined_trays {
+    @forms.has(:room(pupil.room)) or @forms.has(:grade(pupil.room.grade))
+  }
 
 pub Day is Json
 
 pub fn Day.normal() -> Day {
   claim every room: Room { not result.is_affected(room) }
 
-  Day { forms: Map(), head_counts: Map() }
+  Day { forms: Map(), head_counts: Map(), declined_trays: Set() }
 }
 
 pub fn Day.answers(self, party: Party) -> Answers? { @forms.get(party) }
@@ -121,10 +130,17 @@ pub fn Day.head_count(self, room: Room) -> HeadCount {
   @head_counts.get(room) else HeadCount.usual(room)
 }
 
+// Whether the child still needs a meal if the class has "No lunch".
+pub fn Day.wants_tray(self, pupil: Pupil) -> Bool {
+  claim result or @is_affected(pupil.room)
+
+  not @declined_trays.has(pupil)
+}
+
 // Marks a class as affected. It shares its neighbor's form only if that's still blank, so it never
 // takes on answers that weren't given for it.
 pub fn Day.add(edit self, room: Room) {
-  claim identical(@head_counts, old @head_counts)
+  claim only_forms_differ(old self, self)
   claim @answers_for(room) == (old @answers_for(room) else Answers {})
   claim every other: Room {
     other == room or @answers_for(other) == old @answers_for(other)
@@ -150,14 +166,19 @@ fn Day.remove(edit self, room: Room) {
     other == room or @answers_for(other) == old @answers_for(other)
   }
 
+  claim every pupil: Pupil {
+    @wants_tray(pupil) == (pupil.room == room or old @wants_tray(pupil))
+  }
+
   @split(room.grade)
   @forms.swap_remove(:room(room))
   @head_counts.swap_remove(room)
+  @declined_trays.retain(pupil => pupil.room != room)
 }
 
 // Gives each of a grade's classes its own copy of the form that they shared.
 pub fn Day.split(edit self, grade: Grade) {
-  claim identical(@head_counts, old @head_counts)
+  claim only_forms_differ(old self, self)
   claim every room: Room { @answers_for(room) == old @answers_for(room) }
 
   shared = @forms.swap_remove(:grade(grade)) else return
@@ -167,7 +188,7 @@ pub fn Day.split(edit self, grade: Grade) {
 
 // Makes a class's own form stand for its whole grade. Each class keeps its own head count.
 fn Day.share_with_neighbor(edit self, room: Room) {
-  claim identical(@head_counts, old @head_counts)
+  claim only_forms_differ(old self, self)
   claim if old @answers(:room(room)) is some(given) {
     @answers(:grade(room.grade)) == given
   } else {
@@ -198,6 +219,10 @@ pub fn Day.discard(edit self, discard: Discard, agreed: [Room]) -> List<Room> {
     if old @answers_for(room) is some(given) and given != (Answers {}) {
       agreed.has(room) or @answers_for(room) == given
     }
+  }
+
+  claim every pupil: Pupil {
+    agreed.has(pupil.room) or @wants_tray(pupil) == old @wants_tray(pupil)
   }
 
   claim result.is_empty()
@@ -231,11 +256,12 @@ fn loses_entries(room: Room, before: Day, after: Day) -> Bool {
   given = before.answers_for(room) else Answers {}
   (given != (Answers {}) and after.answers_for(room) != given)
     or after.head_count(room) != before.head_count(room)
+    or room.pupils().any(pupil => after.wants_tray(pupil) != before.wants_tray(pupil))
 }
 
 // Does nothing if the form has gone, as it may have in another tab.
 pub fn Day.answer(edit self, party: Party, answer: Answer) {
-  claim identical(@head_counts, old @head_counts)
+  claim only_forms_differ(old self, self)
   claim every room: Room {
     if covers(party, room) and old @answers(party) is some(before) {
       @answers_for(room) == before.after(answer)
@@ -249,7 +275,7 @@ pub fn Day.answer(edit self, party: Party, answer: Answer) {
 
 // Replaces a whole form, as the example does.
 pub fn Day.set_answers(edit self, party: Party, take given: Answers) {
-  claim identical(@head_counts, old @head_counts)
+  claim only_forms_differ(old self, self)
   claim every room: Room {
     if covers(party, room) and old @answers(party) is not none {
       @answers_for(room) == given
@@ -298,6 +324,18 @@ fn Day.recount(edit self, room: Room, change: fn(edit HeadCount)) {
   @head_counts[count.room] = count
 }
 
+// Does nothing if the class has been unchecked.
+pub fn Day.set_wants_tray(edit self, pupil: Pupil, is_wanted: Bool) {
+  claim identical(@forms, old @forms) and identical(@head_counts, old @head_counts)
+  claim if @is_affected(pupil.room) { @wants_tray(pupil) == is_wanted }
+  claim every other: Pupil {
+    other == pupil or @wants_tray(other) == old @wants_tray(other)
+  }
+
+  if not @is_affected(pupil.room) { return }
+  if is_wanted { @declined_trays.swap_remove(pupil) } else { @declined_trays.add(pupil) }
+}
+
 // The rest of this file is only for the proofs above.
 
 spec fn lacks_an_answer(party: Party, given: Answers) -> Bool {
@@ -313,21 +351,32 @@ spec fn carries_out(discard: Discard, before: Day, after: Day) -> Bool {
       } else {
         after.answers_for(room) == before.answers_for(room)
           and after.head_count(room) == before.head_count(room)
+          and every pupil: Pupil {
+            pupil.room != room or after.wants_tray(pupil) == before.wants_tray(pupil)
+          }
       }
     }
-    :share_with_neighbor(giver) => identical(after.head_counts, before.head_counts)
-      and every room: Room {
-        if room.grade == giver.grade and before.answers(:room(giver)) is some(given) {
-          after.answers_for(room) == given
-        } else {
-          after.answers_for(room) == before.answers_for(room)
-        }
+    :share_with_neighbor(giver) => only_forms_differ(before, after) and every room: Room {
+      if room.grade == giver.grade and before.answers(:room(giver)) is some(given) {
+        after.answers_for(room) == given
+      } else {
+        after.answers_for(room) == before.answers_for(room)
       }
+    }
   }
 }
 
+spec fn only_forms_differ(before: Day, after: Day) -> Bool {
+  identical(after.head_counts, before.head_counts)
+    and identical(after.declined_trays, before.declined_trays)
+}
+
+spec fn only_head_counts_differ(before: Day, after: Day) -> Bool {
+  identical(after.forms, before.forms) and identical(after.declined_trays, before.declined_trays)
+}
+
 spec fn only_recounts(room: Room, before: Day, after: Day) -> Bool {
-  identical(after.forms, before.forms) and every other: Room {
+  only_head_counts_differ(before, after) and every other: Room {
     other == room or after.head_count(other) == before.head_count(other)
   }
 }

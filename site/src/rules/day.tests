@@ -45,6 +45,7 @@ test "nothing is kept for a class that isn't affected" {
   var day = Day.normal()
   day.set_answers(:room(:ka), exams)
   day.set_absent(:ka, 3)
+  day.set_wants_tray(:theo, false)
   expect day == Day.normal()
 }
 
@@ -55,6 +56,7 @@ type Move =
   | share(Room)
   | answer(Answers)
   | mark_absent(school.Pupil)
+  | decline_tray(school.Pupil)
 
 test "after any moves, each affected class is on one form, and the day can be saved" (
   moves: List<Move>,
@@ -68,6 +70,7 @@ test "after any moves, each affected class is on one form, and the day can be sa
       :share(room) => day.share_with_neighbor(room)
       :answer(given) => if day.parties().first() is some(party) { day.set_answers(party, given) }
       :mark_absent(pupil) => day.mark(pupil, :absent)
+      :decline_tray(pupil) => day.set_wants_tray(pupil, false)
     }
   }
 

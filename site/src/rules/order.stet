@@ -46,7 +46,7 @@ pub fn Order.new(day: Day, room: Room) -> Order {
 
   (place, count) = (day.place(room), day.head_count(room))
   if place is :away {
-    trays = room.pupils()
+    trays = room.pupils().filter(pupil => day.wants_tray(pupil))
     return Order {
       room,
       place,
@@ -67,8 +67,13 @@ pub fn Order.new(day: Day, room: Room) -> Order {
   }
 }
 
+// She's asked about the child by name, either under "No lunch" or in the head count.
 pub spec fn needs_meal(day: Day, pupil: Pupil) -> Bool {
-  day.place(pupil.room) is :away or day.head_count(pupil.room).attendance(pupil) == :needs_meal
+  if day.place(pupil.room) is :away {
+    day.wants_tray(pupil)
+  } else {
+    day.head_count(pupil.room).attendance(pupil) == :needs_meal
+  }
 }
 
 pub fn Order.meals(self) -> Int { @regular_meals + @allergy_meals.size }

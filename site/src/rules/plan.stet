@@ -287,7 +287,7 @@ proof fn orders_agree(room: Room, a: Day, b: Day) {
 
   prove Order(a, room).allergy_meals == Order(b, room).allergy_meals
 
-  // The head counts agree, or the class is away and orders nothing.
+  // The head counts agree, or the class is away and orders no regular meals.
   prove Order(a, room).regular_meals == Order(b, room).regular_meals
   prove every pupil: Pupil {
     a.place(room) is :away
@@ -297,10 +297,16 @@ proof fn orders_agree(room: Room, a: Day, b: Day) {
   prove Order(a, room).present == Order(b, room).present
 }
 
-// The head count is a question too, and isn't asked of a class that has no lunch.
+// The head count is a question too. A class that has no lunch is asked about its trays instead.
 spec fn look_alike(room: Room, a: Day, b: Day) -> Bool {
   given = a.answers_for(room) else return not b.is_affected(room)
   other = b.answers_for(room) else return false
   given.questions(room.grade.sitting).all(question => agree_on(question, given, other))
-    and (given.reason is some(:no_lunch) or a.head_count(room) == b.head_count(room))
+    and if given.reason is some(:no_lunch) {
+      every pupil: Pupil {
+        pupil.room != room or a.wants_tray(pupil) == b.wants_tray(pupil)
+      }
+    } else {
+      a.head_count(room) == b.head_count(room)
+    }
 }

@@ -49,14 +49,17 @@ test "an allergy meal is made once if it's needed, and otherwise never" (
   on_trips: List<Room>,
   pupil: Pupil,
   attendance: Attendance,
+  wants_tray: Bool,
 ) {
   var day = day_with(forms + on_trips.map(room => (room, sack_trip(at(9, 0)))))
   day.add(pupil.room)
   day.mark(pupil, attendance)
+  day.set_wants_tray(pupil, wants_tray)
 
   plan = Plan(day)
   made = plan.services.flat_map(it => it.allergy_meals)
     + plan.coolers.flat_map(it => it.order.allergy_meals)
-  is_needed = attendance == :needs_meal or day.answers_for(pupil.room)?.reason is some(:no_lunch)
+  has_no_lunch = day.answers_for(pupil.room)?.reason is some(:no_lunch)
+  is_needed = if has_no_lunch { wants_tray } else { attendance == :needs_meal }
   expect made.count(it => it == pupil) == if is_needed { 1 } else { 0 }
 }

@@ -1,5 +1,6 @@
 import test_tabs { css, open_tab }
-import ../helpers { choose, job, open_questions, open_zoo_day_sheet, totals }
+import ../helpers { choose, job, open_questions, open_zoo_day_sheet, totals, tray_choice }
+import ../rules/school { Pupil }
 
 with test_tabs
 
@@ -65,7 +66,7 @@ test "a class with no lunch is sent its allergy trays, which take no portion" {
     == "3B, Mr. Brennan | Only 2 allergy trays, to the classroom | 2 | 0 | 22 | 24"
 }
 
-test "trays for the classroom keep their sitting open" {
+test "trays for the classroom keep their sitting open, until she says no to them all" {
   tab = open_questions(["Fourth grade", "Fifth grade"])
   for party in ["Fourth grade", "Fifth grade"] { choose(tab, party, "No lunch") }
   tab.click("See the kitchen sheet")
@@ -77,4 +78,10 @@ test "trays for the classroom keep their sitting open" {
     "No gluten: plate 1 tray for Wren T., 5A. Chicken and a baked potato. Send it to the classroom.",
   ]
   expect tab.count(css(".closed")) == 1
+
+  tab.back()
+  for pupil in [Pupil.oscar, :wren] { tab.click(tray_choice(pupil, false)) }
+  tab.forward()
+  expect totals(tab) == "141 + 0 + 143" and job(tab, "2.3").is_empty()
+  expect tab.is_visible("Nobody comes at 12:10 pm, so that sitting stays closed.")
 }

@@ -1,7 +1,7 @@
 // Fills in the form for a generated day, and compares the whole sheet with a plain model. The model
 // shares only the school's tables and `spoken` with the page. Keep it from calling any other rule.
 import test_tabs { BrowserTab, css, open_tab }
-import ../helpers { choose, fill, send_with_sacks, totals }
+import ../helpers { choose, fill, send_with_sacks, totals, tray_choice }
 import ../rules/clock { Time, at, spoken }
 import ../rules/menu { Menu }
 import ../rules/school { Pupil, Room, Sitting }
@@ -22,8 +22,18 @@ type Lunch = hot(Sitting) | sacks(Departure) | away | refused_return
 type Few = Int where 0 <= it <= 9
 
 // What she says about one class. `excused` is the first child with an allergy, if there is one.
+// If she `declines_tray`, she says under "No lunch" that the last such child needs no meal.
 type Excuse = absent | from_home
-data Entry { room: Room, lunch: Lunch, absent: Few, from_home: Few, excused: Excuse? = none }
+
+data Entry {
+  room: Room,
+  lunch: Lunch,
+  absent: Few,
+  from_home: Few,
+  excused: Excuse? = none,
+  declines_tray: Bool = false,
+}
+
 type Entries = List<Entry> where it.size <= 4
 
 fn plain_entry(room: Room, lunch: Lunch) -> Entry {
@@ -36,8 +46,13 @@ fn Entry.excused_pupil(self) -> Pupil? {
   if @excused is none { none } else { pupils_in(@room).first() }
 }
 
+fn Entry.declined_pupil(self) -> Pupil? {
+  if @declines_tray { pupils_in(@room).last() } else { none }
+}
+
 fn Entry.allergy_meals(self) -> List<Pupil> {
-  pupils_in(@room).filter(pupil => @lunch is :away or @excused_pupil() != pupil)
+  left_out = if @lunch is :away { @declined_pupil() } else { @excused_pupil() }
+  pupils_in(@room).filter(pupil => left_out != pupil)
 }
 
 fn Entry.meals(self) -> Int {
@@ -78,6 +93,11 @@ fn enter(tab: BrowserTab, entry: Entry) {
   tab.type("Bringing lunch in {room.label}", "{entry.from_home}")
   if entry.excused_pupil() is some(pupil) {
     tab.type(pupil.label, if entry.excused == :absent { "Absent" } else { "Brings lunch" })
+  }
+
+  if entry.declined_pupil() is some(pupil) {
+    choose(tab, party, "No lunch")
+    tab.click(tray_choice(pupil, false))
   }
 
   send_with_sacks(tab, party, "09:30", "Farm {room.label}")
