@@ -130,6 +130,16 @@ test "a tab that's behind doesn't cancel a tray that another has brought back" {
   expect tab.is_checked(tray_choice(:jonah, true)) and totals(tab) == "204 + 0 + 80"
 }
 
+test "a tab that's behind still asks about the head counts on a new date" {
+  tab = open_questions(["3B, Mr. Brennan"])
+  tab.click("Head count")
+  unheard_by(tab, other => other.type("Jonah K.", "Absent"))
+  tab.type("Date", "2027-03-05")
+  tab.press("enter")
+  tab.click("Clear them")
+  expect tab.value("Jonah K.") == "needs_meal" and totals(tab) == "221 + 0 + 63"
+}
+
 // Changes something in each part of the zoo day.
 fn change_plans(tab: BrowserTab) {
   for label in ["New schedule", "Early sitting", "Field trip"] { choose(tab, "Third grade", label) }
@@ -146,6 +156,7 @@ fn change_plans(tab: BrowserTab) {
   tab.type("Menu", "Enchilada bake and corn")
   tab.type("Date", "2027-03-04")
   tab.press("enter")
+  tab.click("Keep them")
 }
 
 test "each control saves the same day, whether or not its tab is behind" {
@@ -175,6 +186,7 @@ test "each control saves the same day, whether or not its tab is behind" {
     tab.click(css("[aria-label='Fifth grade'] summary"))
     if text.is_empty() { tab.click(target) } else { tab.type(target, text) }
     tab.focus("New day")
+    if target == "Date" { tab.click("Keep them") }
     tab.stored(:local, "odd-day")
   })
 

@@ -2,6 +2,7 @@
 import icons { Icon }
 import locale
 import widgets/dialog
+import ./date_field { DateField }
 import ./rules/menu { Menu }
 import ./rules/school
 import ./state
@@ -32,7 +33,7 @@ pub view Masthead() {
       </div>
     </div>
     <div class="settings">
-      <input type="date" aria-label="Date" value={state.date} on.change={state.set_date(value)}/>
+      <DateField/>
       <select aria-label="Menu" value={state.menu} on.change={state.set_menu(value)}>
         for choice in Menu.all { <option value={choice.name}>{choice.label}</option> }
       </select>

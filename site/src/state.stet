@@ -11,6 +11,9 @@ import ./rules/menu { Menu }
 import ./rules/plan { Plan }
 import ./rules/school { Grade, Pupil, Room }
 
+// What becomes of the head counts when the date changes.
+pub type Carryover = clear | keep
+
 data Saved { date: time.Date, menu: Menu, day: Day }
 Saved is Json
 
@@ -51,7 +54,16 @@ pub fn load_example() {
   @saved.change(it => if it.day.parties().is_empty() { it.day = example.zoo_day() })
 }
 
-pub fn set_date(chosen: time.Date) { @saved.change(it => it.date = chosen) }
+// Returns false, and changes nothing, if she has yet to say what becomes of the head counts.
+pub fn set_date(chosen: time.Date, carryover: Carryover?) -> Bool {
+  @saved.change(it => {
+    if carryover is none and chosen != it.date and not it.day.has_usual_head_counts() { return false }
+    if carryover is some(:clear) { it.day.clear_head_counts() }
+    it.date = chosen
+    true
+  })
+}
+
 pub fn set_menu(chosen: Menu) { @saved.change(it => it.menu = chosen) }
 
 pub fn add(party: Party) {

@@ -130,6 +130,17 @@ pub fn Day.head_count(self, room: Room) -> HeadCount {
   @head_counts.get(room) else HeadCount.usual(room)
 }
 
+// It includes those that are only remembered, since their class has "No lunch".
+pub fn Day.has_usual_head_counts(self) -> Bool {
+  spec has_usual_numbers = every room: Room {
+    @head_count(room).absent == 0 and @head_count(room).from_home() == room.from_home
+  }
+  spec has_no_marks = every pupil: Pupil { @head_count(pupil.room).attendance(pupil) == :needs_meal }
+  claim result == (has_usual_numbers and has_no_marks)
+
+  Room.all.all(room => @head_count(room).is_usual())
+}
+
 // Whether the child still needs a meal if the class has "No lunch".
 pub fn Day.wants_tray(self, pupil: Pupil) -> Bool {
   claim result or @is_affected(pupil.room)
@@ -322,6 +333,13 @@ fn Day.recount(edit self, room: Room, change: fn(edit HeadCount)) {
   var count = @head_count(room)
   change(edit count)
   @head_counts[count.room] = count
+}
+
+pub fn Day.clear_head_counts(edit self) {
+  claim only_head_counts_differ(old self, self)
+  claim every room: Room { @head_count(room) == HeadCount.usual(room) }
+
+  @head_counts = Map()
 }
 
 // Does nothing if the class has been unchecked.

@@ -22,6 +22,13 @@ pub fn HeadCount.usual(room: Room) -> HeadCount {
   HeadCount { room, absent: 0, given_from_home: room.from_home, pupils: Map() }
 }
 
+// An entry that she has put back counts as usual, as if she had never made it.
+pub fn HeadCount.is_usual(self) -> Bool {
+  @absent == 0
+    and @given_from_home == @room.from_home
+    and @room.pupils().all(pupil => @attendance(pupil) == :needs_meal)
+}
+
 pub fn HeadCount.attendance(self, pupil: Pupil) -> Attendance {
   @pupils.get(pupil) else :needs_meal
 }

@@ -1,0 +1,115 @@
+import test_tabs { BrowserTab, css, open_tab }
+import ./helpers { open_questions, open_zoo_day_sheet, totals, tray_choice }
+
+with test_tabs
+
+fn open_with_absences() -> BrowserTab {
+  tab = open_questions(["3B, Mr. Brennan"])
+  tab.click("Head count")
+  tab.type("Jonah K.", "Absent")
+  tab.type("Absent in 3B", "3")
+  tab
+}
+
+fn move_to_friday(tab: BrowserTab) {
+  tab.type("Date", "2027-03-05")
+  tab.press("enter")
+}
+
+fn is_asked(tab: BrowserTab) -> Bool { tab.is_visible("Clear them") }
+
+test "a new date clears the head counts or keeps them, and backing out changes nothing" {
+  (answer, field, heading, expected) = each(
+    ("Clear them", "2027-03-05", "Friday, March 5, 2027", "221 + 0 + 63"),
+    ("Keep them", "2027-03-05", "Friday, March 5, 2027", "217 + 0 + 67"),
+    ("Cancel", "2027-03-02", "Tuesday, March 2, 2027", "217 + 0 + 67"),
+    ("escape", "2027-03-02", "Tuesday, March 2, 2027", "217 + 0 + 67"),
+  )
+  tab = open_with_absences()
+  tab.click("Kitchen sheet")
+  move_to_friday(tab)
+  expect tab.is_visible("Clear the head counts for Friday, March 5, 2027?")
+  if answer == "escape" { tab.press(answer) } else { tab.click(answer) }
+
+  expect not is_asked(tab) and tab.is_focused("Date")
+  expect tab.value("Date") == field and tab.is_visible(heading) and totals(tab) == expected
+  expect tab.screen().contains("plate 1 tray for Jonah K.") == (answer == "Clear them")
+  tab.visit("/")
+  expect tab.is_checked("3B, Mr. Brennan")
+    and tab.value("Date") == field
+    and totals(tab) == expected
+}
+
+test "nothing is asked about a day with no head counts" {
+  tab = open_zoo_day_sheet()
+  move_to_friday(tab)
+  expect not is_asked(tab) and tab.is_visible("Friday, March 5, 2027")
+  expect totals(tab) == "182 + 39 + 63"
+}
+
+test "any one entry is asked about, until it's put back to the usual" {
+  (field, odd, usual) = each(
+    ("Absent in 3B", "1", "0"),
+    ("Bringing lunch in 3B", "0", "6"),
+    ("Priya S.", "Brings lunch", "Needs a meal"),
+  )
+  tab = open_questions(["3B, Mr. Brennan"])
+  tab.click("Head count")
+  tab.type(field, odd)
+  move_to_friday(tab)
+  expect is_asked(tab)
+  tab.click("Cancel")
+
+  tab.type(field, usual)
+  move_to_friday(tab)
+  expect not is_asked(tab) and open_tab("/").value("Date") == "2027-03-05"
+}
+
+test "a remembered head count is cleared too, and the answers under No lunch aren't" {
+  tab = open_with_absences()
+  for target in ["No lunch", tray_choice(:priya, false)] { tab.click(target) }
+  move_to_friday(tab)
+  tab.click("Clear them")
+  expect tab.is_checked(tray_choice(:priya, false)) and totals(tab) == "204 + 0 + 80"
+  tab.click("Head count")
+  expect totals(tab) == "221 + 0 + 63"
+}
+
+// Only Chromium has the parts of a date field, and asking for its box moves the test there.
+fn press_keys_in_date(tab: BrowserTab, keys: Str) {
+  _ = tab.bounding_box("Date")
+  tab.focus("Date")
+  for key in keys.words() {
+    tab.press(key)
+    expect not is_asked(tab)
+  }
+}
+
+test "she can type a whole date, and is asked when she presses Enter or leaves the field" {
+  tab = open_with_absences()
+  press_keys_in_date(tab, "0 4 1 2 2 0 2 8")
+  match each("enter", "tab", "click") {
+    "enter" => tab.press("enter")
+    "tab" => while tab.is_focused("Date") { tab.press("tab") }
+    else => tab.click(css("h1"))
+  }
+
+  expect tab.is_visible("Clear the head counts for Wednesday, April 12, 2028?")
+  tab.click("Clear them")
+  expect tab.value("Date") == "2028-04-12" and totals(tab) == "221 + 0 + 63"
+  expect tab.is_focused("Date")
+}
+
+test "nothing is asked if she ends up at the same date" {
+  tab = open_with_absences()
+  press_keys_in_date(tab, "up down")
+  tab.focus("Menu")
+  expect not is_asked(tab) and totals(tab) == "217 + 0 + 67"
+}
+
+test "a date from the field's calendar is asked about at once" {
+  tab = open_with_absences()
+  press_keys_in_date(tab, "space right right right")
+  tab.press("enter")
+  expect tab.is_visible("Clear the head counts for Friday, March 5, 2027?")
+}
