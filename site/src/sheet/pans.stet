@@ -2,7 +2,6 @@
 import unicode
 import ../rules/clock { spoken }
 import ../rules/menu { Batch, Dish, Menu }
-import ../rules/order { Order }
 import ../rules/plan { Plan, Service }
 import ../wording { listed }
 import ./manual { AllergyInstruction, Chapter, Job }
@@ -13,10 +12,6 @@ const pan_height = 80.0
 
 fn pans_of(dish: Dish, pans: Int) -> Text {
   "{pans.with_noun("pan", "pans")} of {unicode.lower(dish.label)}"
-}
-
-fn class_name(order: Order) -> Text {
-  if order.place is :away { "{order.room.label} (allergy trays only)" } else { order.room.label }
 }
 
 pub view PansChapter(number: Int, plan: Plan, menu: Menu) {
@@ -37,6 +32,7 @@ pub view PansChapter(number: Int, plan: Plan, menu: Menu) {
 view SittingJob(number: Str, service: Service, menu: Menu) {
   sitting = service.sitting
   batches = menu.dishes().map(dish => service.batch(dish)).filter(batch => batch.pans > 0)
+  away = service.orders.filter(order => order.place is :away).map(order => Text(order.room.label))
 
   <Job
     number={number}
@@ -54,7 +50,8 @@ view SittingJob(number: Str, service: Service, menu: Menu) {
     }
     <p class="who">
       <b>{service.meals.with_noun("hot lunch", "hot lunches")}</b>
-      " for {listed(service.orders.map(class_name))}."
+      " for {listed(service.orders.map(order => Text(order.room.label)))}."
+      if not away.is_empty() { " Only allergy trays go to {listed(away)}." }
     </p>
     <ul>
       for batch in batches key batch.dish {

@@ -54,7 +54,7 @@ test "a class with no lunch is sent its allergy trays, which take no portion" {
   expect totals(tab) == "205 + 0 + 79"
   expect job(tab, "2.2") == [
     "2.2 Middle sitting, 11:30 am",
-    "62 hot lunches for 2A, 2B, 3A and 3B (allergy trays only).",
+    "62 hot lunches for 2A, 2B, 3A and 3B. Only allergy trays go to 3B.",
     "Put 3 pans of baked ziti in the oven at 10:45 am. Serve 58, with 14 spare.",
     "Put 2 pans of green beans in the oven at 11:15 am. Serve 58, with 22 spare.",
     "No dairy: plate 1 tray for Felix D., 2A. Chicken, rice and peas, no butter.",
@@ -73,7 +73,7 @@ test "trays for the classroom keep their sitting open, until she says no to them
   expect totals(tab) == "143 + 0 + 141" and tab.is_visible("Fig. 2.3 No pans are needed.")
   expect job(tab, "2.3") == [
     "2.3 Noon sitting, 12:10 pm",
-    "2 hot lunches for 4B (allergy trays only) and 5A (allergy trays only).",
+    "2 hot lunches for 4B and 5A. Only allergy trays go to 4B and 5A.",
     "No egg: plate 1 tray for Oscar L., 4B. Bean and rice bowl. Send it to the classroom.",
     "No gluten: plate 1 tray for Wren T., 5A. Chicken and a baked potato. Send it to the classroom.",
   ]
