@@ -57,7 +57,10 @@ pub fn load_example() {
 // Returns false, and changes nothing, if she has yet to say what becomes of the head counts.
 pub fn set_date(chosen: time.Date, carryover: Carryover?) -> Bool {
   @saved.change(it => {
-    if carryover is none and chosen != it.date and not it.day.has_usual_head_counts() { return false }
+    if carryover is none and chosen != it.date and not it.day.has_usual_head_counts() {
+      return false
+    }
+
     if carryover is some(:clear) { it.day.clear_head_counts() }
     it.date = chosen
     true

@@ -135,7 +135,11 @@ pub fn Day.has_usual_head_counts(self) -> Bool {
   spec has_usual_numbers = every room: Room {
     @head_count(room).absent == 0 and @head_count(room).from_home() == room.from_home
   }
-  spec has_no_marks = every pupil: Pupil { @head_count(pupil.room).attendance(pupil) == :needs_meal }
+
+  spec has_no_marks = every pupil: Pupil {
+    @head_count(pupil.room).attendance(pupil) == :needs_meal
+  }
+
   claim result == (has_usual_numbers and has_no_marks)
 
   Room.all.all(room => @head_count(room).is_usual())
@@ -184,7 +188,15 @@ fn Day.remove(edit self, room: Room) {
   @split(room.grade)
   @forms.swap_remove(:room(room))
   @head_counts.swap_remove(room)
-  @declined_trays.retain(pupil => pupil.room != room)
+  @declined_trays = outside(room, @declined_trays)
+  prove not @forms.has(:room(room)) and not @forms.has(:grade(room.grade))
+  prove @answers_for(room) is none
+}
+
+fn outside(room: Room, pupils: Set<Pupil>) -> Set<Pupil> {
+  claim every pupil: Pupil { result.has(pupil) == (pupils.has(pupil) and pupil.room != room) }
+
+  Set.of(Pupil.all.filter(pupil => pupils.has(pupil) and pupil.room != room))
 }
 
 // Gives each of a grade's classes its own copy of the form that they shared.

@@ -1,5 +1,5 @@
 // The kitchen's plan for a day: what to cook for each sitting, and what to pack for each bus.
-import ./answers { Bus, agree_on }
+import ./answers { Answers, Bus, agree_on }
 import ./clock { Time }
 import ./day { Day, Party }
 import ./menu { Batch, Dish }
@@ -68,6 +68,13 @@ pub fn Plan.new(day: Day) -> Plan {
 
   orders = orders_for(day)
   proof children_add_up(orders)
+  prove every it in orders {
+    every sitting: Sitting {
+      it.allergy_meals.is_empty()
+        or (it.sitting() == sitting) == is_plated_at(sitting, it.room, day)
+    }
+  }
+
   Plan { orders, services: services_for(orders), coolers: coolers_for(orders) }
 }
 
@@ -257,6 +264,36 @@ proof fn sittings_add_up(orders: [Order]) {
   claim Sitting.all.sum(sitting => meals_at(sitting, orders)) == orders.sum(it => it.hot())
 
   if orders.size > 0 { sittings_add_up(orders[..orders.size - 1]) }
+}
+
+// A child with an allergy goes without a meal only if she has said so of that child by name.
+pub proof fn only_a_name_cancels_an_allergy_meal(day: Day, pupil: Pupil) {
+  require day.wants_tray(pupil) and day.head_count(pupil.room).attendance(pupil) == :needs_meal
+  claim Plan(day).services.any(it => it.allergy_meals.has(pupil))
+    or Plan(day).coolers.any(it => it.order.allergy_meals.has(pupil))
+
+  prove needs_meal(day, pupil)
+
+  if Order(day, pupil.room).sitting() is some(sitting) {
+    prove Plan(day).services[Int(sitting)].sitting == sitting
+    prove Plan(day).services[Int(sitting)].allergy_meals.has(pupil)
+  } else {
+    prove day.place(pupil.room) is :bus(_)
+    prove Plan(day).coolers.any(it => it.order.room == pupil.room)
+  }
+}
+
+// While her choice of sacks applies, the class's whole order is in a cooler, and none is cooked.
+pub proof fn chosen_sacks_are_packed(day: Day, room: Room, given: Answers) {
+  require day.answers_for(room) == given and given.late_lunch is some(:sacks)
+  require given.questions(room.grade.sitting).has(:late_lunch)
+  claim Plan(day).coolers.any(it => it.order == Order(day, room))
+  claim every service in Plan(day).services { not service.orders.any(it => it.room == room) }
+
+  prove every it in Plan(day).orders { it.room != room or it.sitting() is none }
+  prove every service in Plan(day).services {
+    every it in orders_at(service.sitting, Plan(day).orders) { it.room != room }
+  }
 }
 
 // Two days that agree on every question that's asked have the same plan, down to the last pan and
