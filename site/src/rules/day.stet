@@ -194,7 +194,9 @@ fn Day.remove(edit self, room: Room) {
 }
 
 fn outside(room: Room, pupils: Set<Pupil>) -> Set<Pupil> {
-  claim every pupil: Pupil { result.has(pupil) == (pupils.has(pupil) and pupil.room != room) }
+  claim every pupil: Pupil {
+    result.has(pupil) == (pupils.has(pupil) and pupil.room != room)
+  }
 
   Set.of(Pupil.all.filter(pupil => pupils.has(pupil) and pupil.room != room))
 }
@@ -254,6 +256,10 @@ pub fn Day.discard(edit self, discard: Discard, agreed: [Room]) -> List<Room> {
 
   edited = @after(discard)
   losers = Room.all.filter(room => loses_entries(room, self, edited))
+  prove every pupil: Pupil {
+    edited.wants_tray(pupil) == @wants_tray(pupil) or loses_entries(pupil.room, self, edited)
+  }
+
   if losers.any(room => not agreed.has(room)) { return losers }
   self = edited
   []

@@ -47,6 +47,7 @@ pub fn Order.new(day: Day, room: Room) -> Order {
   (place, count) = (day.place(room), day.head_count(room))
   if place is :away {
     trays = room.pupils().filter(pupil => day.wants_tray(pupil))
+    prove trays == Pupil.all.filter(pupil => pupil.room == room and needs_meal(day, pupil))
     return Order {
       room,
       place,

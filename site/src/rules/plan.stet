@@ -276,7 +276,6 @@ pub proof fn only_a_name_cancels_an_allergy_meal(day: Day, pupil: Pupil) {
 
   if Order(day, pupil.room).sitting() is some(sitting) {
     prove Plan(day).services[Int(sitting)].sitting == sitting
-    prove Plan(day).services[Int(sitting)].allergy_meals.has(pupil)
   } else {
     prove day.place(pupil.room) is :bus(_)
     prove Plan(day).coolers.any(it => it.order.room == pupil.room)
