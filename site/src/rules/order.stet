@@ -81,6 +81,13 @@ pub fn Order.meals(self) -> Int { @regular_meals + @allergy_meals.size }
 
 // The sitting at which its meals are served, or plated to be sent to the classroom.
 pub fn Order.sitting(self) -> Sitting? {
+  // The plan's claims rest on this one, since they call this function just as its code does.
+  spec is_sent_trays = @place is :away and @meals() > 0
+  claim every sitting: Sitting {
+    (result == sitting)
+      == (@place == :cafeteria(sitting) or (is_sent_trays and sitting == @room.grade.sitting))
+  }
+
   match @place {
     :cafeteria(sitting) => sitting
     :away if not @allergy_meals.is_empty() => @room.grade.sitting
