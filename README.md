@@ -7,7 +7,8 @@ menus are made up, and the allergy meals aren't dietary advice.
 1. **Classes.** Check the classes that are affected, or choose "Try a zoo day".
 2. **Questions.** A trip asks when they're back. A late return asks for sack lunches or a later
    sitting, and sacks ask when the bus leaves. Beside the form, a mark for each child moves as you
-   answer. "Head count" takes off children who are absent or bring their own lunch.
+   answer. "Head count" takes off children who are absent or bring their own lunch. "No lunch" asks
+   whether each child with an allergy still needs a meal.
 3. **Kitchen sheet.** Print it. It has the coolers, the pans, a count by class and a tag for each lid.
 
 The answers are saved in the browser until you choose "New day". There's no server.
@@ -31,15 +32,22 @@ files are in site/src/rules.
   add up to the school. A child only goes without if the class has "No lunch", or the head count
   says so. (order.stet, plan.stet)
 - **A class eats where its form says.** That's the sitting that she chose, or the bus that she gave,
-  or its usual sitting if it's back in time or its form is unfinished. Each question applies just
-  when the answers before it call for it. (answers.stet, day.stet, plan.stet)
+  or its usual sitting if it's back in time, or if its form is unfinished and hasn't reached sacks.
+  Each question about a trip or a sitting applies just when the answers before it call for it.
+  (answers.stet, day.stet, plan.stet)
+- **While her choice of sacks applies, every meal of that class is in its cooler,** and none is at a
+  sitting, whatever she has said of the departure. (day.stet, plan.stet)
+- **A child with an allergy goes without a meal only if she has said so by name.** That's her answer
+  under "No lunch" while that's the reason, and otherwise her mark in the head count. No other edit
+  gives that answer or makes that mark. (day.stet, order.stet, plan.stet)
 - **A question that no longer applies has no effect.** Two days that agree on the questions that
   are asked have the same plan, whatever else was once answered. That includes the head count of a
-  class with "No lunch". (answers.stet, plan.stet)
+  class with "No lunch", and the answers about trays under any other reason. (answers.stet, plan.stet)
 - **An edit changes only what it's about.** An answer or a head count is kept for the classes that
   it was given for, and changes no other's. Unchecking a class forgets its own answers and head
   count, and nobody else's. Checking a class, or parting or joining a grade's forms, changes no head
   count. An answer changes no other answer on its form, and a number never cancels an allergy meal.
+  Clearing the head counts puts them all back to the usual, and changes nothing else.
   (answers.stet, day.stet)
 - **Unchecking a class or joining two forms loses nothing unless she agrees.** Each class keeps its
   answers and its head count, except those that she has agreed to. Asking her is only tested.
@@ -47,14 +55,17 @@ files are in site/src/rules.
 - **A slip in a head count leaves no trace.** If her next entry corrects it, the class needs the
   meals that it would have without the slip. (head_count.stet)
 - **Allergy meals travel with their class.** One that's needed is at its class's sitting, or in its
-  class's one cooler on its class's bus, and at no other sitting or class's cooler. (plan.stet)
+  class's one cooler on its class's bus, and at no other sitting or class's cooler. With "No lunch"
+  it's at the class's usual sitting, where that class takes no portion and no seat.
+  (order.stet, plan.stet)
 - **Pans round up.** A sitting has a portion for each hot lunch that isn't an allergy tray. Its pans
   hold just those portions and the spare, which is less than one pan. (menu.stet, plan.stet)
 - **A form counts as unfinished just when an answer that it needs is missing or refused.** If none
   is unfinished, every class on a trip takes sacks, or is back before its lunch starts.
   (answers.stet, day.stet)
-- **The coolers to pack are all those with a meal in them,** in order of departure, and a sitting
-  with a meal to serve never counts as closed. (plan.stet)
+- **The coolers to pack are all those with a meal in them,** in order of departure, after those
+  with no bus time, which are in class order. A sitting with a meal to serve never counts as closed.
+  (plan.stet)
 
 ## What's only tested
 
@@ -64,7 +75,8 @@ printed, the tags, the "Draft" notice and the other warnings, the figures, the o
 times, saving, two tabs at once, and the layout on a phone and in print. So are the dishes of a
 menu, the portions in a pan, the day's total of pans, the list of children who need no allergy meal,
 that an empty sitting is closed, and that parting a grade gives each class a form. The school's
-tables are taken as given.
+tables are taken as given. Telling whether the head counts are all as usual is proved, but that a new
+date then asks, and does as she answers, is only tested. So is where the focus goes.
 
 The page tests compare what's shown with answers that were worked out by hand. sheet/sheet.tests
 also fills in the form for generated days, and compares the coolers, tags, pans and counts with a
@@ -74,15 +86,15 @@ if it's a draft, and doesn't split a job or the count by class.
 ## What's checked as it runs
 
 Saved answers are checked whenever they're read. If they put a class on two forms, give a class more
-absences or more lunches from home than it has children, or have a head count for a class that isn't
-checked, the page says so and starts from a normal day.
+absences or more lunches from home than it has children, or have a head count or a declined tray for
+a class that isn't checked, the page says so and starts from a normal day.
 
 ## Rules that the brief left open
 
 - Changing the date asks whether to clear the head counts or keep them, unless all are as usual,
   remembered ones included. Clearing puts every number and every mark by name back to the usual. It
   leaves the other answers alone, among them those under "No lunch". Backing out changes nothing,
-  not even the date.
+  not even the date. A date that she types is asked about when she presses Enter or leaves the field.
 - A return before 10:00 am is taken for a slip of am for pm, and isn't accepted. A class that's really
   back so early eats as usual, so "Head count" will do. A later slip, such as 10:30 am for 10:30 pm,
   can't be caught.
