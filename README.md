@@ -92,9 +92,10 @@ a class that isn't checked, the page says so and starts from a normal day.
 ## Rules that the brief left open
 
 - Changing the date asks whether to clear the head counts or keep them, unless all are as usual,
-  remembered ones included. Clearing puts every number and every mark by name back to the usual. It
-  leaves the other answers alone, among them those under "No lunch". Backing out changes nothing,
-  not even the date. A date that she types is asked about when she presses Enter or leaves the field.
+  remembered ones included. Clearing puts every number and every mark by name back to the usual,
+  with nobody staying and no host. It leaves the other answers alone, among them a no under "No
+  lunch". Backing out changes nothing, not even the date. A date that she types is asked about when
+  she presses Enter or leaves the field.
 - A return before 10:00 am is taken for a slip of am for pm, and isn't accepted. A class that's really
   back so early eats as usual, so "Head count" will do. A later slip, such as 10:30 am for 10:30 pm,
   can't be caught.
@@ -103,8 +104,22 @@ a class that isn't checked, the page says so and starts from a normal day.
   cooler, allergy meals included, even if the departure is missing or refused. Such coolers come
   before all the others, in class order, and say that the bus time is missing. The form is still
   unfinished.
-- Any other class whose form is unfinished is counted at its usual sitting. An unfinished form makes
-  the sheet a draft, whose notice says where each such class is counted.
+- Any other class whose form is unfinished is counted at its usual sitting, unless all that it lacks
+  is a host. An unfinished form makes the sheet a draft, whose notice says where each such class is
+  counted.
+- While a trip has reached sacks, with or without a bus time, or a later sitting that it makes, it
+  asks who in each class stays at school. That starts at nobody. A class's sitting or cooler is then
+  for the children who go. If every meal stays, there's no cooler.
+- Only children who need a meal count as staying: those with allergies by name, and the others by a
+  number. If the head count leaves too few, the number comes down, and goes back up when she undoes
+  that. Children who stay with a lunch from home aren't moved for the seat count.
+- While anyone in a class stays, it needs a host. That's any class, checked or not, whose reason
+  isn't "Field trip" or "No lunch", and one class can host several. The children eat hot at the
+  sitting where the host is counted, and take their portions, trays and seats there. The count by
+  class keeps them on their own class's line.
+- If the host is missing, or can no longer host, the trip's form is unfinished. The children still
+  stay, and eat hot at their own class's usual sitting, which they keep open.
+- Who stays and the host are part of the class's head count. Unchecking the host leaves it the host.
 - "No lunch" asks by name whether each child with an allergy still needs a meal. It starts at yes,
   also in a plan that was saved before the question was added. That child counts as eating hot. The
   tray is plated at the class's usual sitting and sent to the classroom. It takes no portion and no
@@ -125,6 +140,7 @@ a class that isn't checked, the page says so and starts from a normal day.
 - Each class on a trip has its own cooler, so two buses never share one.
 - One sitting's spare portions aren't carried over to the next.
 - A sitting with more than 130 children gets a warning, but is still planned.
+- A narrow screen hides the "Lunch" column of the count by class.
 
 ## The code
 
