@@ -130,7 +130,7 @@ pub fn Day.head_count(self, room: Room) -> HeadCount {
   @head_counts.get(room) else HeadCount.usual(room)
 }
 
-// It includes those that are only remembered, since their class has "No lunch".
+// It includes whatever is only remembered, since its question doesn't apply.
 pub fn Day.has_usual_head_counts(self) -> Bool {
   spec has_usual_numbers = every room: Room {
     @head_count(room).absent == 0 and @head_count(room).from_home() == room.from_home
@@ -140,7 +140,13 @@ pub fn Day.has_usual_head_counts(self) -> Bool {
     @head_count(pupil.room).attendance(pupil) == :needs_meal
   }
 
-  claim result == (has_usual_numbers and has_no_marks)
+  spec has_no_stays = every room: Room {
+    @head_count(room).given_staying == 0 and @head_count(room).host is none
+  }
+
+  spec has_none_named = every pupil: Pupil { not @head_count(pupil.room).named_to_stay.has(pupil) }
+
+  claim result == (has_usual_numbers and has_no_marks and has_no_stays and has_none_named)
 
   Room.all.all(room => @head_count(room).is_usual())
 }
@@ -345,7 +351,33 @@ pub fn Day.mark(edit self, pupil: Pupil, attendance: Attendance) {
   @recount(pupil.room, count => count.mark(pupil, attendance))
 }
 
-// Does nothing if the class has been unchecked. Its three callers claim what it does.
+pub fn Day.set_others_staying(edit self, room: Room, staying: Int) {
+  require 0 <= staying <= room.without_allergies()
+  claim only_recounts(room, old self, self)
+  claim if @is_affected(room) {
+    sets_others_staying(staying, old @head_count(room), @head_count(room))
+  }
+
+  @recount(room, count => count.set_others_staying(staying))
+}
+
+pub fn Day.set_stays(edit self, pupil: Pupil, stays: Bool) {
+  claim only_recounts(pupil.room, old self, self)
+  claim if @is_affected(pupil.room) {
+    sets_stays(pupil, stays, old @head_count(pupil.room), @head_count(pupil.room))
+  }
+
+  @recount(pupil.room, count => count.set_stays(pupil, stays))
+}
+
+pub fn Day.set_host(edit self, room: Room, host: Room?) {
+  claim only_recounts(room, old self, self)
+  claim if @is_affected(room) { sets_host(host, old @head_count(room), @head_count(room)) }
+
+  @recount(room, count => count.set_host(host))
+}
+
+// Does nothing if the class has been unchecked. Its callers claim what it does.
 fn Day.recount(edit self, room: Room, change: fn(edit HeadCount)) {
   if not @is_affected(room) { return }
   var count = @head_count(room)
@@ -426,19 +458,59 @@ spec fn sets_absent(absent: Int, before: HeadCount, after: HeadCount) -> Bool {
   after.absent == absent
     and after.given_from_home == before.given_from_home
     and keeps_pupils(before, after)
+    and keeps_who_stays(before, after)
 }
 
 spec fn sets_from_home(from_home: Int, before: HeadCount, after: HeadCount) -> Bool {
   after.absent == before.absent
     and after.given_from_home == from_home
     and keeps_pupils(before, after)
+    and keeps_who_stays(before, after)
 }
 
 spec fn marks(pupil: Pupil, attendance: Attendance, before: HeadCount, after: HeadCount) -> Bool {
   after.absent == before.absent
     and after.given_from_home == before.given_from_home
+    and keeps_who_stays(before, after)
     and after.attendance(pupil) == attendance
     and every other: Pupil {
       other == pupil or after.attendance(other) == before.attendance(other)
     }
+}
+
+pub spec fn keeps_who_eats(before: HeadCount, after: HeadCount) -> Bool {
+  after.absent == before.absent
+    and after.given_from_home == before.given_from_home
+    and keeps_pupils(before, after)
+}
+
+spec fn keeps_who_stays(before: HeadCount, after: HeadCount) -> Bool {
+  after.given_staying == before.given_staying
+    and identical(after.named_to_stay, before.named_to_stay)
+    and after.host == before.host
+}
+
+// A number never moves an allergy meal.
+spec fn sets_others_staying(staying: Int, before: HeadCount, after: HeadCount) -> Bool {
+  keeps_who_eats(before, after)
+    and after.given_staying == staying
+    and identical(after.named_to_stay, before.named_to_stay)
+    and after.host == before.host
+}
+
+spec fn sets_stays(pupil: Pupil, stays: Bool, before: HeadCount, after: HeadCount) -> Bool {
+  keeps_who_eats(before, after)
+    and after.given_staying == before.given_staying
+    and after.host == before.host
+    and after.named_to_stay.has(pupil) == stays
+    and every other: Pupil {
+      other == pupil or after.named_to_stay.has(other) == before.named_to_stay.has(other)
+    }
+}
+
+spec fn sets_host(host: Room?, before: HeadCount, after: HeadCount) -> Bool {
+  keeps_who_eats(before, after)
+    and after.given_staying == before.given_staying
+    and identical(after.named_to_stay, before.named_to_stay)
+    and after.host == host
 }

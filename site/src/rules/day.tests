@@ -46,7 +46,23 @@ test "nothing is kept for a class that isn't affected" {
   day.set_answers(:room(:ka), exams)
   day.set_absent(:ka, 3)
   day.set_wants_tray(:theo, false)
+  day.set_others_staying(:ka, 2)
+  day.set_stays(:theo, true)
+  day.set_host(:ka, :kb)
   expect day == Day.normal()
+}
+
+test "who stays and the host are part of the head count, even while they aren't asked" {
+  var day = fifth_grade_has_exams()
+  match each("number", "name", "host") {
+    "number" => day.set_others_staying(:five_a, 2)
+    "name" => day.set_stays(:wren, true)
+    else => day.set_host(:five_a, :ka)
+  }
+
+  expect not day.has_usual_head_counts()
+  day.clear_head_counts()
+  expect day == fifth_grade_has_exams()
 }
 
 type Move =
@@ -57,6 +73,7 @@ type Move =
   | answer(Answers)
   | mark_absent(school.Pupil)
   | decline_tray(school.Pupil)
+  | stay(school.Pupil, host: Room?)
 
 test "after any moves, each affected class is on one form, and the day can be saved" (
   moves: List<Move>,
@@ -71,6 +88,11 @@ test "after any moves, each affected class is on one form, and the day can be sa
       :answer(given) => if day.parties().first() is some(party) { day.set_answers(party, given) }
       :mark_absent(pupil) => day.mark(pupil, :absent)
       :decline_tray(pupil) => day.set_wants_tray(pupil, false)
+      :stay(pupil, host) => {
+        day.set_stays(pupil, true)
+        day.set_others_staying(pupil.room, 2)
+        day.set_host(pupil.room, host)
+      }
     }
   }
 

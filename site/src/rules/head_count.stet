@@ -1,23 +1,30 @@
-// Who in a class wants a lunch from the kitchen, wherever the class eats it.
+// Who in a class wants a lunch from the kitchen, and which of them stay behind if it's on a trip.
 import json { Json }
 import ./school { Pupil, Room }
 
 pub type Attendance = needs_meal | from_home | absent
 
-// The two numbers leave out the children with allergies, who are marked by name in `pupils`. That
-// way no child can be taken off twice, and "two are absent" never cancels somebody's allergy meal.
+// The numbers leave out the children with allergies, who are marked by name. That way no child can
+// be taken off twice, and "two are absent" or "two stay" never touches somebody's allergy meal.
 pub type HeadCount {
   pub readonly room: Room,
   pub readonly absent: Int,
   pub readonly given_from_home: Int,
   pupils: Map<Pupil, Attendance>,
-} where 0 <= absent <= room.without_allergies() and 0 <= given_from_home <= room.without_allergies()
+  pub readonly given_staying: Int = 0,
+  pub readonly named_to_stay: Set<Pupil> = Set(),
+  pub readonly host: Room? = none,
+}
+  where 0 <= absent <= room.without_allergies()
+    and 0 <= given_from_home <= room.without_allergies()
+    and 0 <= given_staying <= room.without_allergies()
 
 pub HeadCount is Json { given_from_home as "from_home" }
 
 pub fn HeadCount.usual(room: Room) -> HeadCount {
   claim result.room == room and result.absent == 0 and result.from_home() == room.from_home
   claim every pupil: Pupil { result.attendance(pupil) == :needs_meal }
+  claim result.given_staying == 0 and result.named_to_stay.is_empty() and result.host is none
 
   HeadCount { room, absent: 0, given_from_home: room.from_home, pupils: Map() }
 }
@@ -27,6 +34,9 @@ pub fn HeadCount.is_usual(self) -> Bool {
   @absent == 0
     and @given_from_home == @room.from_home
     and @room.pupils().all(pupil => @attendance(pupil) == :needs_meal)
+    and @given_staying == 0
+    and not @room.pupils().any(pupil => @named_to_stay.has(pupil))
+    and @host is none
 }
 
 pub fn HeadCount.attendance(self, pupil: Pupil) -> Attendance {
@@ -49,6 +59,14 @@ pub fn HeadCount.all_absent(self) -> Int { @absent + @pupils_marked(:absent).siz
 
 pub fn HeadCount.all_from_home(self) -> Int { @from_home() + @pupils_marked(:from_home).size }
 
+// Only a child who needs a meal counts as staying. What she gave is kept here too, so that it
+// counts again if the child turns out to need one.
+pub fn HeadCount.others_staying(self) -> Int { min(@given_staying, @regular_meals()) }
+
+pub fn HeadCount.is_staying(self, pupil: Pupil) -> Bool {
+  @named_to_stay.has(pupil) and @attendance(pupil) == :needs_meal
+}
+
 pub fn HeadCount.set_absent(edit self, absent: Int) {
   require 0 <= absent <= @room.without_allergies()
 
@@ -65,8 +83,25 @@ pub fn HeadCount.mark(edit self, pupil: Pupil, attendance: Attendance) {
   @pupils[pupil] = attendance
 }
 
+pub fn HeadCount.set_others_staying(edit self, staying: Int) {
+  require 0 <= staying <= @room.without_allergies()
+
+  @given_staying = staying
+}
+
+pub fn HeadCount.set_stays(edit self, pupil: Pupil, stays: Bool) {
+  if stays { @named_to_stay.add(pupil) } else { @named_to_stay.swap_remove(pupil) }
+}
+
+pub fn HeadCount.set_host(edit self, host: Room?) { @host = host }
+
 // One answer to one of a head count's questions. It's only for the proof below.
-pub type Entry = absent(Size) | from_home(Size) | pupil(Pupil, Attendance)
+pub type Entry =
+  | absent(Size)
+  | from_home(Size)
+  | pupil(Pupil, Attendance)
+  | others_staying(Size)
+  | stays(Pupil, Bool)
 
 fn HeadCount.after(take self, entry: Entry) -> HeadCount {
   most = @room.without_allergies()
@@ -74,6 +109,8 @@ fn HeadCount.after(take self, entry: Entry) -> HeadCount {
     :absent(number) => @set_absent(min(number, most))
     :from_home(number) => @set_from_home(min(number, most))
     :pupil(pupil, attendance) => @mark(pupil, attendance)
+    :others_staying(number) => @set_others_staying(min(number, most))
+    :stays(pupil, stays) => @set_stays(pupil, stays)
   }
 
   self
@@ -84,6 +121,8 @@ spec fn answer_the_same_question(a: Entry, b: Entry) -> Bool {
     :absent(_) => b is :absent(_)
     :from_home(_) => b is :from_home(_)
     :pupil(pupil, _) => b is :pupil(other, _) and other == pupil
+    :others_staying(_) => b is :others_staying(_)
+    :stays(pupil, _) => b is :stays(other, _) and other == pupil
   }
 }
 
@@ -95,6 +134,11 @@ pub proof fn a_corrected_slip_leaves_no_trace(count: HeadCount, slip: Entry, mea
   claim corrected.regular_meals() == count.after(meant).regular_meals()
   claim every pupil: Pupil {
     corrected.attendance(pupil) == count.after(meant).attendance(pupil)
+  }
+
+  claim corrected.others_staying() == count.after(meant).others_staying()
+  claim every pupil: Pupil {
+    corrected.is_staying(pupil) == count.after(meant).is_staying(pupil)
   }
 }
 
@@ -120,4 +164,16 @@ test "a child with an allergy is taken off by name" {
   count.mark(:jonah, :absent)
   expect count.pupils_marked(:needs_meal) == [:priya]
   expect (count.regular_meals(), count.all_absent(), count.all_from_home()) == (16, 1, 6)
+}
+
+test "only children who need a meal count as staying" {
+  var count = HeadCount.usual(:three_b)
+  count.set_others_staying(2)
+  count.set_stays(:jonah, true)
+  count.set_absent(15)
+  count.mark(:jonah, each(Attendance.absent, Attendance.from_home))
+  expect count.others_staying() == 1 and not count.is_staying(:jonah)
+  count.set_absent(0)
+  count.mark(:jonah, :needs_meal)
+  expect count.others_staying() == 2 and count.is_staying(:jonah)
 }
