@@ -163,6 +163,16 @@ fn Answers.place_on_trip(self, usual: Sitting) -> Place? {
   }
 }
 
+pub fn Answers.asks_who_stays(self, usual: Sitting) -> Bool {
+  // It's asked while a trip has reached sacks, or a later sitting that it makes.
+  spec makes_later_sitting =
+    @late_lunch is some(:later(sitting)) and @back is some(back) and back <= sitting.starts - 10
+  claim result
+    == (@questions(usual).has(:late_lunch) and (@late_lunch is some(:sacks) or makes_later_sitting))
+
+  @reason is some(:trip) and @place(usual) is some(place) and place != :cafeteria(usual)
+}
+
 pub fn Answers.is_finished(self, usual: Sitting) -> Bool {
   match @place(usual) {
     some(:bus(bus)) => bus.leaves is not none
@@ -198,4 +208,5 @@ pub proof fn only_asked_questions_count(a: Answers, b: Answers, usual: Sitting) 
   require every question in a.questions(usual) { agree_on(question, a, b) }
   claim a.questions(usual) == b.questions(usual)
   claim a.place(usual) == b.place(usual)
+  claim a.asks_who_stays(usual) == b.asks_who_stays(usual)
 }

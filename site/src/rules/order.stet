@@ -2,9 +2,11 @@
 import ./answers { Place }
 import ./day { Day }
 import ./school { Pupil, Room, Sitting }
+import ./stay { Stay }
 
 // The allergy meals are part of the class's order, so they go wherever the class does. `present` is
-// how many of the class are at school, and so need a seat.
+// how many are with the class, and so need a seat. Those who stay behind from a trip are only
+// counted in `stay`.
 pub type Order {
   pub readonly key room: Room,
   pub readonly place: Place,
@@ -12,28 +14,31 @@ pub type Order {
   pub readonly allergy_meals: List<Pupil>,
   pub readonly no_meal: Int,
   pub readonly present: Int,
+  pub readonly stay: Stay,
 }
   claim @regular_meals >= 0 and @no_meal >= 0
-  claim @regular_meals + @allergy_meals.size + @no_meal == @room.enrolled
+  claim @regular_meals + @allergy_meals.size + @stay.meals() + @no_meal == @room.enrolled
   claim if @place is :away { @regular_meals == 0 and @present == 0 }
 
 pub fn Order.new(day: Day, room: Room) -> Order {
   claim result.room == room and result.place == day.place(room)
+  claim identical(result.stay, Stay(day, room))
 
   // A child only goes without a meal if the class is away, or the head count says so.
   spec excused = day.head_count(room).absent + day.head_count(room).given_from_home
   spec with_allergies = Pupil.all.count(pupil => pupil.room == room)
   claim result.place is :away
-    or result.regular_meals == max(0, room.enrolled - with_allergies - excused)
+    or result.regular_meals + result.stay.regular_meals
+      == max(0, room.enrolled - with_allergies - excused)
   claim every pupil: Pupil {
-    result.allergy_meals.has(pupil) == (pupil.room == room and needs_meal(day, pupil))
+    result.allergy_meals.has(pupil) == (pupil.room == room and eats_with_class(day, pupil))
   }
 
   claim every pupil: Pupil { result.allergy_meals.count(it => it == pupil) <= 1 }
   claim result.allergy_meals
-    == Pupil.all.filter(pupil => pupil.room == room and needs_meal(day, pupil))
+    == Pupil.all.filter(pupil => pupil.room == room and eats_with_class(day, pupil))
 
-  // Everyone who isn't absent needs a seat, even with a lunch from home.
+  // Everyone who isn't absent or counted as staying needs a seat, even with a lunch from home.
   spec absent_by_name = Pupil.all.count(
     pupil => pupil.room == room and day.head_count(room).attendance(pupil) == :absent
   )
@@ -41,13 +46,13 @@ pub fn Order.new(day: Day, room: Room) -> Order {
     == if result.place is :away {
       0
     } else {
-      room.enrolled - day.head_count(room).absent - absent_by_name
+      room.enrolled - day.head_count(room).absent - absent_by_name - result.stay.meals()
     }
 
-  (place, count) = (day.place(room), day.head_count(room))
+  (place, count, stay) = (day.place(room), day.head_count(room), Stay(day, room))
   if place is :away {
     trays = room.pupils().filter(pupil => day.wants_tray(pupil))
-    prove trays == Pupil.all.filter(pupil => pupil.room == room and needs_meal(day, pupil))
+    prove trays == Pupil.all.filter(pupil => pupil.room == room and eats_with_class(day, pupil))
     return Order {
       room,
       place,
@@ -55,16 +60,18 @@ pub fn Order.new(day: Day, room: Room) -> Order {
       allergy_meals: trays,
       no_meal: room.enrolled - trays.size,
       present: 0,
+      stay,
     }
   }
 
   Order {
     room,
     place,
-    regular_meals: count.regular_meals(),
-    allergy_meals: count.pupils_marked(:needs_meal),
+    regular_meals: count.regular_meals() - stay.regular_meals,
+    allergy_meals: count.pupils_marked(:needs_meal).filter(pupil => not day.is_staying(pupil)),
     no_meal: count.all_absent() + count.all_from_home(),
-    present: room.enrolled - count.all_absent(),
+    present: room.enrolled - count.all_absent() - stay.meals(),
+    stay,
   }
 }
 
@@ -77,6 +84,11 @@ pub spec fn needs_meal(day: Day, pupil: Pupil) -> Bool {
   }
 }
 
+pub spec fn eats_with_class(day: Day, pupil: Pupil) -> Bool {
+  needs_meal(day, pupil) and not day.is_staying(pupil)
+}
+
+// The meals that go wherever the class does.
 pub fn Order.meals(self) -> Int { @regular_meals + @allergy_meals.size }
 
 // The sitting at which its meals are served, or plated to be sent to the classroom.
@@ -96,7 +108,7 @@ pub fn Order.sitting(self) -> Sitting? {
 }
 
 pub fn Order.hot(self) -> Int {
-  if @sitting() is not none { @meals() } else { 0 }
+  @stay.meals() + if @sitting() is not none { @meals() } else { 0 }
 }
 
 pub fn Order.sacks(self) -> Int {

@@ -1,22 +1,29 @@
 // The kitchen's plan for a day: what to cook for each sitting, and what to pack for each bus.
 import ./answers { Answers, Bus, agree_on }
 import ./clock { Time }
-import ./day { Day, Party }
+import ./day { Day, Party, keeps_who_eats }
 import ./menu { Batch, Dish }
-import ./order { Order, needs_meal }
+import ./order { Order, eats_with_class, needs_meal }
 import ./school { Pupil, Room, Sitting }
+import ./stay { Stay, is_hosted_at }
 
 pub const sacks_per_cooler = 28
 
-// One sitting, and the classes that come to it or are sent trays from it.
+// One sitting, and the classes that come to it or are sent trays from it. Its `guests` have stayed
+// behind from their classes' trips.
 pub type Service {
   pub readonly key sitting: Sitting,
   pub readonly orders: List<Order>,
+  pub readonly guests: List<Stay>,
   pub readonly meals: Int,
   pub readonly allergy_meals: List<Pupil>,
 }
-  claim @meals == @orders.sum(it => it.regular_meals) + @allergy_meals.size
-  claim @allergy_meals == @orders.flat_map(it => it.allergy_meals)
+  claim @meals
+    == @orders.sum(it => it.regular_meals)
+      + @guests.sum(it => it.regular_meals)
+      + @allergy_meals.size
+  claim @allergy_meals
+    == @orders.flat_map(it => it.allergy_meals) + @guests.flat_map(it => it.allergy_meals)
 
 // Each class on a trip has a cooler to itself, so two buses that leave together never share one.
 pub data Cooler { bus: Bus, order: Order }
@@ -39,22 +46,24 @@ pub fn Plan.new(day: Day) -> Plan {
   claim result.orders == Room.all.map(room => Order(day, room))
   claim result.hot() + result.sacks() + result.no_meal() == school.enrollment
 
-  // A sitting cooks for the classes that come to it or are sent its trays, and for no others.
+  // A sitting cooks for the classes that come to it or are sent its trays, for its guests, and for
+  // no others.
   claim every it in result.orders { it.place == day.place(it.room) }
   claim every it in result.services { it.meals == meals_at(it.sitting, result.orders) }
   claim every it in result.services { it.orders == orders_at(it.sitting, result.orders) }
+  claim every it in result.services { it.guests == guests_at(it.sitting, result.orders) }
 
   // An allergy meal is made for the sitting that its class comes to, or for its usual one if the
-  // class has no lunch, and for no other.
+  // class has no lunch, or for the host's if the child stays, and for no other.
   claim result.services.map(it => it.sitting) == Sitting.all
   claim every pupil: Pupil {
     every service in result.services {
       service.allergy_meals.has(pupil)
-        == (needs_meal(day, pupil) and is_plated_at(service.sitting, pupil.room, day))
+        == (needs_meal(day, pupil) and is_plated_at(service.sitting, pupil, day))
     }
   }
 
-  // If the class takes sacks, the meal is in that class's cooler, on its bus, and in no other.
+  // If the child goes with sacks, the meal is in the class's cooler, on its bus, and in no other.
   claim every room: Room {
     (day.place(room) is :bus(_)) == result.coolers.any(it => it.order.room == room)
   }
@@ -62,7 +71,7 @@ pub fn Plan.new(day: Day) -> Plan {
   claim every cooler in result.coolers { day.place(cooler.order.room) == :bus(cooler.bus) }
   claim every cooler in result.coolers { has_own_allergy_meals(cooler.order, day) }
 
-  // A class has only one cooler, which holds its whole order.
+  // A class has only one cooler, which holds the meals of all who go.
   claim every cooler in result.coolers { result.orders.has(cooler.order) }
   claim every room: Room { result.coolers.count(it => it.order.room == room) <= 1 }
 
@@ -70,8 +79,12 @@ pub fn Plan.new(day: Day) -> Plan {
   proof children_add_up(orders)
   prove every it in orders {
     every sitting: Sitting {
-      it.allergy_meals.is_empty()
-        or (it.sitting() == sitting) == is_plated_at(sitting, it.room, day)
+      every pupil: Pupil {
+        has_tray_at(sitting, pupil, it)
+          == (pupil.room == it.room
+            and needs_meal(day, pupil)
+            and is_plated_at(sitting, pupil, day))
+      }
     }
   }
 
@@ -88,6 +101,8 @@ fn orders_for(day: Day) -> List<Order> {
     it.place == day.place(it.room) and has_own_allergy_meals(it, day)
   }
 
+  claim every it in result { identical(it.stay, Stay(day, it.room)) }
+
   Room.all.map(room => Order(day, room))
 }
 
@@ -95,6 +110,7 @@ fn services_for(orders: [Order]) -> List<Service> {
   claim result.map(service => service.sitting) == Sitting.all
   claim every service in result { service.meals == meals_at(service.sitting, orders) }
   claim every service in result { service.orders == orders_at(service.sitting, orders) }
+  claim every service in result { service.guests == guests_at(service.sitting, orders) }
   claim every service in result { has_allergy_meals_of(service, orders) }
   claim result.sum(service => service.meals) == orders.sum(it => it.hot())
 
@@ -105,17 +121,23 @@ fn services_for(orders: [Order]) -> List<Service> {
 fn service_for(sitting: Sitting, orders: [Order]) -> Service {
   claim result.sitting == sitting and result.meals == meals_at(sitting, orders)
   claim result.orders == orders_at(sitting, orders)
+  claim result.guests == guests_at(sitting, orders)
   claim has_allergy_meals_of(result, orders)
 
-  var here = List<Order>(), meals = 0, allergy_meals = List<Pupil>()
-  for order in orders {
-    if order.sitting() != sitting { continue }
-    here.push(order)
-    meals += order.meals()
-    allergy_meals.extend(order.allergy_meals)
+  here = orders.filter(it => it.sitting() == sitting)
+  guests = stays_of(orders).filter(it => it.sitting == sitting)
+  Service {
+    sitting,
+    orders: here,
+    guests,
+    meals: here.sum(it => it.meals()) + guests.sum(it => it.meals()),
+    allergy_meals: here.flat_map(it => it.allergy_meals) + guests.flat_map(it => it.allergy_meals),
   }
+}
 
-  Service { sitting, orders: here, meals, allergy_meals }
+// It leaves out the classes in which nobody stays.
+pub fn stays_of(orders: [Order]) -> List<Stay> {
+  orders.map(it => it.stay).filter(it => it.meals() > 0)
 }
 
 fn coolers_for(orders: [Order]) -> List<Cooler> {
@@ -184,14 +206,16 @@ pub fn Plan.coolers_to_pack(self) -> List<Cooler> {
 }
 
 pub fn Plan.pupils_without_meals(self) -> List<Pupil> {
-  Pupil.all.filter(pupil => not @orders.any(it => it.allergy_meals.has(pupil)))
+  Pupil.all.filter(
+    pupil => not @orders.any(it => it.allergy_meals.has(pupil) or it.stay.allergy_meals.has(pupil))
+  )
 }
 
 pub fn Service.is_open(self) -> Bool {
   // The sheet leaves out a closed sitting, so no meal may be waiting there.
   claim result or (@meals == 0 and @allergy_meals.is_empty())
 
-  not @orders.is_empty()
+  not @orders.is_empty() or not @guests.is_empty()
 }
 
 // The children whose class has no lunch, so that their trays go to the classroom.
@@ -199,14 +223,17 @@ pub fn Service.trays_to_send(self) -> List<Pupil> {
   @orders.filter(it => it.place is :away).flat_map(it => it.allergy_meals)
 }
 
-pub fn Service.seated(self) -> Int { @orders.sum(it => it.present) }
+pub fn Service.seated(self) -> Int {
+  @orders.sum(it => it.present) + @guests.sum(it => it.meals())
+}
+
 pub fn Service.is_crowded(self) -> Bool { @seated() > school.seats }
 
 // Allergy meals are made apart, so they take no portion from the pans.
 pub fn Service.batch(self, dish: Dish) -> Batch {
   claim result.dish == dish and result.portions + @allergy_meals.size == @meals
 
-  Batch(dish, @orders.sum(it => it.regular_meals))
+  Batch(dish, @orders.sum(it => it.regular_meals) + @guests.sum(it => it.regular_meals))
 }
 
 // The rest of this file is only for the proofs above.
@@ -227,7 +254,9 @@ spec fn may_come_before(a: Cooler, b: Cooler) -> Bool {
   }
 }
 
-spec fn is_plated_at(sitting: Sitting, room: Room, day: Day) -> Bool {
+spec fn is_plated_at(sitting: Sitting, pupil: Pupil, day: Day) -> Bool {
+  room = pupil.room
+  if day.is_staying(pupil) { return is_hosted_at(sitting, room, day) }
   day.place(room) == :cafeteria(sitting)
     or (day.place(room) is :away and room.grade.sitting == sitting)
 }
@@ -236,17 +265,25 @@ spec fn orders_at(sitting: Sitting, orders: [Order]) -> [Order] {
   orders.filter(it => it.sitting() == sitting)
 }
 
+spec fn guests_at(sitting: Sitting, orders: [Order]) -> [Stay] {
+  orders.map(it => it.stay).filter(it => it.meals() > 0 and it.sitting == sitting)
+}
+
 spec fn has_own_allergy_meals(order: Order, day: Day) -> Bool {
   every pupil: Pupil {
-    order.allergy_meals.has(pupil) == (pupil.room == order.room and needs_meal(day, pupil))
+    order.allergy_meals.has(pupil) == (pupil.room == order.room and eats_with_class(day, pupil))
   }
 }
 
 spec fn has_allergy_meals_of(service: Service, orders: [Order]) -> Bool {
   every pupil: Pupil {
-    service.allergy_meals.has(pupil)
-      == orders.any(it => it.sitting() == service.sitting and it.allergy_meals.has(pupil))
+    service.allergy_meals.has(pupil) == orders.any(it => has_tray_at(service.sitting, pupil, it))
   }
+}
+
+spec fn has_tray_at(sitting: Sitting, pupil: Pupil, order: Order) -> Bool {
+  (order.sitting() == sitting and order.allergy_meals.has(pupil))
+    or (order.stay.sitting == sitting and order.stay.allergy_meals.has(pupil))
 }
 
 proof fn children_add_up(orders: [Order]) {
@@ -258,6 +295,7 @@ proof fn children_add_up(orders: [Order]) {
 
 spec fn meals_at(sitting: Sitting, orders: [Order]) -> Int {
   orders.sum(it => if it.sitting() == sitting { it.meals() } else { 0 })
+    + orders.sum(it => if it.stay.sitting == sitting { it.stay.meals() } else { 0 })
 }
 
 proof fn sittings_add_up(orders: [Order]) {
@@ -274,7 +312,10 @@ pub proof fn only_a_name_cancels_an_allergy_meal(day: Day, pupil: Pupil) {
 
   prove needs_meal(day, pupil)
 
-  if Order(day, pupil.room).sitting() is some(sitting) {
+  if day.is_staying(pupil) {
+    spec hosted = Stay(day, pupil.room).sitting
+    prove Plan(day).services[Int(hosted)].sitting == hosted
+  } else if Order(day, pupil.room).sitting() is some(sitting) {
     prove Plan(day).services[Int(sitting)].sitting == sitting
   } else {
     prove day.place(pupil.room) is :bus(_)
@@ -282,7 +323,7 @@ pub proof fn only_a_name_cancels_an_allergy_meal(day: Day, pupil: Pupil) {
   }
 }
 
-// While her choice of sacks applies, the class's whole order is in a cooler, and none is cooked.
+// While her choice of sacks applies, the meals of all who go are in a cooler, and none is cooked.
 pub proof fn chosen_sacks_are_packed(day: Day, room: Room, given: Answers) {
   require day.answers_for(room) == given and given.late_lunch is some(:sacks)
   require given.questions(room.grade.sitting).has(:late_lunch)
@@ -343,6 +384,18 @@ spec fn look_alike(room: Room, a: Day, b: Day) -> Bool {
         pupil.room != room or a.wants_tray(pupil) == b.wants_tray(pupil)
       }
     } else {
-      a.head_count(room) == b.head_count(room)
+      keeps_who_eats(a.head_count(room), b.head_count(room))
+    }
+    and (not a.asks_who_stays(room) or agree_on_who_stays(room, a, b))
+}
+
+// She's only asked about the children who need a meal, and about the host while any of them stays.
+spec fn agree_on_who_stays(room: Room, a: Day, b: Day) -> Bool {
+  (one, other) = (a.head_count(room), b.head_count(room))
+  one.others_staying() == other.others_staying()
+    and (not a.has_anyone_staying(room) or one.host == other.host)
+    and every pupil: Pupil {
+      one.attendance(pupil) != :needs_meal
+        or one.named_to_stay.has(pupil) == other.named_to_stay.has(pupil)
     }
 }

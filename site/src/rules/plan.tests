@@ -44,19 +44,41 @@ test "a class that needs no lunch gets only its allergy meal, and no seats" {
   expect plan.services[2].allergy_meals == [:oscar, :wren] and plan.services[2].seated() == 78
 }
 
+test "children who stay take their portions, trays and seats to their host's sitting" {
+  noon_trip = Answers { reason: :trip, back: at(12, 0), late_lunch: :later(:noon) }
+  var day = day_with([(:three_b, noon_trip)])
+  day.set_stays(:jonah, true)
+  day.set_others_staying(:three_b, 2)
+  day.set_host(:three_b, :ka)
+
+  services = Plan(day).services
+  expect services.map(it => (it.meals, it.batch(:ziti).portions, it.seated()))
+    == [(66, 63, 85), (60, 58, 72), (95, 92, 127), (0, 0, 0)]
+  expect services[0].allergy_meals == [:theo, :amara, :jonah]
+  expect services[2].allergy_meals == [:priya, :oscar, :wren]
+}
+
 test "an allergy meal is made once if it's needed, and otherwise never" (
   forms: List<(Room, Answers)>,
   on_trips: List<Room>,
   pupil: Pupil,
   attendance: Attendance,
   wants_tray: Bool,
+  stays: Bool,
+  others_staying: u8,
+  host: Room?,
 ) {
   var day = day_with(forms + on_trips.map(room => (room, sack_trip(at(9, 0)))))
   day.add(pupil.room)
   day.mark(pupil, attendance)
   day.set_wants_tray(pupil, wants_tray)
+  no_meal = Plan(day).no_meal()
+  day.set_stays(pupil, stays)
+  day.set_others_staying(pupil.room, min(Int(others_staying), pupil.room.without_allergies()))
+  day.set_host(pupil.room, host)
 
   plan = Plan(day)
+  expect plan.no_meal() == no_meal
   made = plan.services.flat_map(it => it.allergy_meals)
     + plan.coolers.flat_map(it => it.order.allergy_meals)
   has_no_lunch = day.answers_for(pupil.room)?.reason is some(:no_lunch)
