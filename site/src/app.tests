@@ -1,6 +1,8 @@
 import json { Json }
 import test_tabs { BrowserTab, css, open_blank_tab, open_tab }
-import ./helpers { choose, fill, open_questions, send_with_sacks, totals, tray_choice }
+import ./helpers {
+  choose, choose_host, fill, leave_the_three, open_questions, send_with_sacks, totals, tray_choice,
+}
 import ./rules/day { Day }
 import ./rules/school { Room }
 
@@ -23,7 +25,7 @@ test "a plan that was saved before trays were asked about loads, and has its tra
   tab.visit("/?step=questions")
   expect tab.is_checked(tray_choice(:jonah, true)) and totals(tab) == "205 + 0 + 79"
   tab.click("Field trip")
-  expect totals(tab) == "203 + 14 + 67"
+  expect totals(tab) == "203 + 14 + 67" and tab.is_visible("Staying at school: nobody")
 }
 
 test "going on moves the focus to the next step, and Back returns" {
@@ -138,6 +140,28 @@ test "a tab that's behind still asks about the head counts on a new date" {
   tab.press("enter")
   tab.click("Clear them")
   expect tab.value("Jonah K.") == "needs_meal" and totals(tab) == "221 + 0 + 63"
+}
+
+type StayEdit = pupil | number | host
+
+fn change_who_stays(tab: BrowserTab, change: StayEdit) {
+  match change {
+    :pupil => tab.click("Priya S. stays")
+    :number => tab.type("Others staying in 3B", "5")
+    :host => choose_host(tab, :three_b, :ka)
+  }
+}
+
+test "a tab that's behind keeps what another has said of who stays" {
+  tab = leave_the_three(:two_a)
+  last = each(StayEdit.pupil, StayEdit.number, StayEdit.host)
+  unheard_by(tab, other => {
+    other.click(css(".staying summary"))
+    for it in StayEdit.all.filter(change => change != last) { change_who_stays(other, it) }
+  })
+
+  change_who_stays(tab, last)
+  expect tab.is_visible("Staying at school: 7 children from 3B (with KA)")
 }
 
 // Changes something in each part of the zoo day.

@@ -61,8 +61,9 @@ view AskCarryover(date: time.Date, on.answer: Carryover?) {
   >
     <h2 id="carryover-title">"Clear the head counts for {locale.date(date, style: :full)}?"</h2>
     <p id="carryover-detail">
-      "Clearing puts the absences and the lunches from home back to the usual, and leaves your other "
-      "answers alone. If you keep them, they count on the new date too, children marked by name included."
+      "Clearing puts the absences and the lunches from home back to the usual, with nobody staying "
+      "behind from a trip and no host. It leaves your other answers alone. "
+      "If you keep them, they count on the new date too, children marked by name included."
     </p>
     <footer class="row">
       <button class="ghost" on.click={on.answer(none)}>"Cancel"</button>

@@ -1,6 +1,6 @@
 // Steps that the page tests share.
 import test_tabs { BrowserTab, css, open_tab }
-import ./rules/school { Pupil }
+import ./rules/school { Pupil, Room }
 
 // Opens the page, checks each of the boxes, and goes on to the questions.
 pub fn open_questions(boxes: [Str]) -> BrowserTab {
@@ -42,6 +42,23 @@ pub fn open_zoo_day_sheet() -> BrowserTab {
   choose(tab, "Fifth grade", "New schedule")
   choose(tab, "Fifth grade", "Late sitting")
   tab.click("See the kitchen sheet")
+  tab
+}
+
+pub fn host_field(room: Room) -> Text { "Which class do they join from {room.label}?" }
+
+pub fn choose_host(tab: BrowserTab, room: Room, host: Room) {
+  tab.type(host_field(room), "{host.label}, {host.teacher}")
+}
+
+// Opens the zoo day's questions, and has Jonah and two others of 3B stay at school.
+pub fn leave_the_three(host: Room?) -> BrowserTab {
+  tab = open_tab("/")
+  tab.click("Try a zoo day")
+  tab.click(css(".staying summary"))
+  tab.click("Jonah K. stays")
+  tab.type("Others staying in 3B", "2")
+  if host is some(chosen) { choose_host(tab, :three_b, chosen) }
   tab
 }
 

@@ -94,6 +94,14 @@ pub fn mark(pupil: Pupil, attendance: Attendance) {
   @saved.change(it => it.day.mark(pupil, attendance))
 }
 
+pub fn set_others_staying(room: Room, staying: Int) {
+  @saved.change(it => it.day.set_others_staying(room, staying))
+}
+
+pub fn set_stays(pupil: Pupil, stays: Bool) { @saved.change(it => it.day.set_stays(pupil, stays)) }
+
+pub fn set_host(room: Room, host: Room?) { @saved.change(it => it.day.set_host(room, host)) }
+
 pub fn set_wants_tray(pupil: Pupil, is_wanted: Bool) {
   @saved.change(it => it.day.set_wants_tray(pupil, is_wanted))
 }

@@ -5,6 +5,7 @@ import ./rules/day { Party }
 import ./rules/order { Order }
 import ./rules/plan { Service }
 import ./rules/school
+import ./rules/stay { Stay }
 
 pub fn party_name(party: Party) -> Text {
   match party {
@@ -24,6 +25,14 @@ pub fn place_name(place: Place, orders: [Order]) -> Text {
       "Only {trays.with_noun("allergy tray", "allergy trays")}, to the classroom"
     :away => "No lunch here"
   }
+}
+
+pub fn with_host(stay: Stay) -> Text {
+  if stay.host is some(host) { "with {host.label}" } else { "with no host" }
+}
+
+pub fn stay_name(stay: Stay) -> Text {
+  "{stay.meals().with_noun("child", "children")} from {stay.room.label} ({with_host(stay)})"
 }
 
 pub fn crowding(service: Service) -> Text {

@@ -10,4 +10,7 @@ h4, p { margin: 0 }
 p { color: var(--muted-foreground); font-size: 0.9rem }
 label { display: flex; justify-content: space-between; align-items: center; gap: 0.5rem; margin: 0 }
 select { flex: none; width: 9.5rem }
+label:has(.host) { flex-direction: column; align-items: stretch; gap: 0.25rem }
+.host { width: 100% }
+details + details { margin-top: -0.5rem; border-top: 0 }
 .pupil { color: var(--allergy) }

@@ -1,7 +1,11 @@
-// A card's last question, which she can skip: who is absent, and who brings their own lunch.
+// A card's last questions, which she can skip: who is absent, who brings their own lunch, and who
+// stays behind from a trip.
+import ../rules/day { Party }
 import ../rules/head_count { Attendance, HeadCount }
+import ../rules/plan { stays_of }
 import ../rules/school { Pupil, Room }
 import ../state
+import ../wording { listed, stay_name }
 
 table describe(attendance: Attendance) -> Str {
   :needs_meal => "Needs a meal"
@@ -52,11 +56,78 @@ view RoomCount(count: HeadCount) {
 
 view PupilAttendance(pupil: Pupil, attendance: Attendance) {
   <label>
-    <span class="pupil">"◆ {pupil.label} " <small>{pupil.diet.label}</small></span>
+    <PupilName pupil={pupil}/>
     <select aria-label={pupil.label} value={attendance} on.change={state.mark(pupil, value)}>
       for choice in Attendance.all { <option value={choice.name}>{describe(choice)}</option> }
     </select>
   </label>
+}
+
+pub view WhoStays(party: Party) {
+  <details class="staying">
+    <summary>
+      names = stays_of(state.plan.orders_of(party)).map(stay_name)
+      <span>
+        <b>"Staying at school:"</b> if names.is_empty() { " nobody" } else { " {listed(names)}" }
+      </span>
+    </summary>
+    <div class="rooms">
+      for room in party.rooms() { <RoomStay count={state.day.head_count(room)}/> }
+    </div>
+  </details>
+}
+
+view RoomStay(count: HeadCount) {
+  room = count.room
+  pupils = count.pupils_marked(:needs_meal)
+
+  <div class="room">
+    <h4 class="caps">"Who stays from {room.label}?"</h4>
+    <p>"Count only children who need a meal."</p>
+    for pupil in pupils {
+      <label>
+        <PupilName pupil={pupil}/>
+        <input
+          type="checkbox"
+          aria-label="{pupil.label} stays"
+          checked={count.is_staying(pupil)}
+          on.change={state.set_stays(pupil, checked)}
+        />
+      </label>
+    }
+    <NumberPicker
+      label={if pupils.is_empty() { "Children staying" } else { "Others staying" }}
+      room={room}
+      number={count.others_staying()}
+      most={count.regular_meals()}
+      on.pick={state.set_others_staying(room, value)}
+    />
+    if state.day.has_anyone_staying(room) { <HostPicker room={room} chosen={count.host}/> }
+  </div>
+}
+
+// A host that can no longer host stays in the list, so that she sees what she chose.
+view HostPicker(room: Room, chosen: Room?) {
+  <label>
+    "Which class do they join?"
+    <select
+      class="host"
+      aria-label="Which class do they join from {room.label}?"
+      value={chosen?.name else ""}
+      on.change={state.set_host(room, Room.from_name(value))}
+    >
+      <option value="">"None chosen"</option>
+      for host in Room.all if state.day.can_host(host) or chosen == host {
+        <option value={host.name} disabled={not state.day.can_host(host)}>
+          "{host.label}, {host.teacher}"
+        </option>
+      }
+    </select>
+  </label>
+}
+
+view PupilName(pupil: Pupil) {
+  <span class="pupil">"◆ {pupil.label} " <small>{pupil.diet.label}</small></span>
 }
 
 // A list only offers the numbers that are possible, so there's nothing to mistype.

@@ -4,7 +4,7 @@ import ../rules/day { Party }
 import ../state
 import ../wording { crowding, listed, party_name, place_name }
 import ./discard
-import ./head_counts { HeadCounts }
+import ./head_counts { HeadCounts, WhoStays }
 import ./questions { Questions }
 
 pub fn card_id(party: Party) -> HtmlName { "form-{party.first_room().name}" }
@@ -25,13 +25,15 @@ pub view PartyCard(party: Party) {
     </header>
     <Questions party={party} given={given}/>
     for service in state.plan.services {
-      if service.is_crowded() and outcome == :cafeteria(service.sitting) {
+      sends_guests = service.guests.any(it => party.rooms().has(it.room))
+      if service.is_crowded() and (outcome == :cafeteria(service.sitting) or sends_guests) {
         <p class="alert warning" role="alert">{crowding(service)}</p>
       }
     }
     if given.reason is not some(:no_lunch) {
       <HeadCounts rooms={party.rooms()} starts_open={given.reason is some(:head_count)}/>
     }
+    if given.asks_who_stays(party.usual_sitting()) { <WhoStays party={party}/> }
     <SplitOrJoin party={party}/>
   </section>
 }
