@@ -35,6 +35,14 @@ pub fn stay_name(stay: Stay) -> Text {
   "{stay.meals().with_noun("child", "children")} from {stay.room.label} ({with_host(stay)})"
 }
 
+// Tells whoever has the cooler which meals not to look for.
+pub fn left_behind(stay: Stay) -> Text {
+  meals = "{stay.meals().with_noun("meal stays", "meals stay")} at school"
+  if stay.allergy_meals.is_empty() { return "{meals}." }
+  names = listed(stay.allergy_meals.map(pupil => "{pupil.label}'s"))
+  if stay.regular_meals == 0 { "{meals}: {names}." } else { "{meals}, among them {names}." }
+}
+
 pub fn crowding(service: Service) -> Text {
   starts = spoken(service.sitting.starts)
   "The {starts} sitting has {service.seated()} children for {school.seats} seats."

@@ -1,8 +1,9 @@
 // A picture of lunchtime with a mark for every child, which follows the answers as they're given.
 import ../rules/clock { spoken }
 import ../rules/order { Order }
-import ../rules/plan { Plan, Service }
+import ../rules/plan { Plan, Service, stays_of }
 import ../rules/school { Room }
+import ../rules/stay { Stay }
 import ../totals { Totals }
 
 const width = 336
@@ -11,13 +12,17 @@ const row_height = 15
 
 type Mark = hot | sack | allergy | no_meal
 
-// A heading, and the classes that are drawn under it.
-data Lane { key title: Text, note: Text, rooms: List<Room>, top: Int = 0 }
+// The children in one row: those who are with their class, or those who stay behind from its trip.
+type Group = with_class(Room) | staying(Room)
 
-fn Lane.height(self) -> Int { heading_height + @rooms.size * row_height }
+// A heading, and the rows that are drawn under it.
+data Lane { key title: Text, note: Text, groups: List<Group>, top: Int = 0 }
 
-fn lane(title: Str, note: Str, orders: [Order]) -> Lane {
-  Lane { title, note, rooms: orders.map(order => order.room) }
+fn Lane.height(self) -> Int { heading_height + @groups.size * row_height }
+
+fn lane(title: Str, note: Str, orders: [Order], guests: [Stay] = []) -> Lane {
+  groups = orders.map(it => Group.with_class(it.room)) + guests.map(it => Group.staying(it.room))
+  Lane { title, note, groups }
 }
 
 fn sitting_note(service: Service) -> Text {
@@ -29,10 +34,8 @@ fn sitting_note(service: Service) -> Text {
 fn lay_out(plan: Plan) -> List<Lane> {
   var lanes = List<Lane>()
   for service in plan.services {
-    note = sitting_note(service)
-    lanes.push(
-      lane("{spoken(service.sitting.starts)} {service.sitting.label}", note, service.orders)
-    )
+    title = "{spoken(service.sitting.starts)} {service.sitting.label}"
+    lanes.push(lane(title, sitting_note(service), service.orders, guests: service.guests))
   }
 
   for leaves in plan.departures() {
@@ -49,9 +52,9 @@ fn lay_out(plan: Plan) -> List<Lane> {
   lanes
 }
 
-fn row_top(lanes: [Lane], room: Room) -> Int {
+fn row_top(lanes: [Lane], group: Group) -> Int {
   for it in lanes {
-    if it.rooms.find(room) is some(row) { return it.top + heading_height + row * row_height }
+    if it.groups.find(group) is some(row) { return it.top + heading_height + row * row_height }
   }
 
   panic("every class is somewhere at lunchtime")
@@ -64,6 +67,10 @@ fn marks(order: Order) -> List<Mark> {
     + List.filled(order.no_meal, Mark.no_meal)
 }
 
+fn stay_marks(stay: Stay) -> List<Mark> {
+  List.filled(stay.allergy_meals.size, Mark.allergy) + List.filled(stay.regular_meals, Mark.hot)
+}
+
 pub view Board(plan: Plan) {
   live lanes = lay_out(plan)
 
@@ -73,7 +80,12 @@ pub view Board(plan: Plan) {
     <svg class="board" viewBox="0 0 {width} {@lanes.sum(it => it.height())}">
       for it in @lanes { <LaneHeading lane={it}/> }
       // The rows aren't inside their lanes, so that one can slide from its old lane to its new one.
-      for order in plan.orders { <Row order={order} top={row_top(@lanes, order.room)}/> }
+      for order in plan.orders {
+        <Row room={order.room} row={marks(order)} top={row_top(@lanes, :with_class(order.room))}/>
+      }
+      for stay in stays_of(plan.orders) {
+        <Row room={stay.room} row={stay_marks(stay)} top={row_top(@lanes, :staying(stay.room))}/>
+      }
     </svg>
     <p class="legend">"Each mark is one child. " <b>"◆"</b> " is an allergy meal."</p>
   </aside>
@@ -87,10 +99,10 @@ view LaneHeading(lane: Lane) {
   </g>
 }
 
-view Row(order: Order, top: Int) {
-  <g class="children" data-room={order.room} style.translate="0 {top}px" aria-hidden="true">
-    <text y="11">{order.room.label}</text>
-    for i, mark in marks(order) key i {
+view Row(room: Room, row: [Mark], top: Int) {
+  <g class="children" data-room={room} style.translate="0 {top}px" aria-hidden="true">
+    <text y="11">{room.label}</text>
+    for i, mark in row key i {
       <rect
         data-mark={mark}
         x={28 + i * 11}

@@ -1,5 +1,5 @@
 import test_tabs { BrowserTab, css, open_tab }
-import ../helpers { choose, open_questions, send_with_sacks }
+import ../helpers { choose, leave_the_three, open_questions, send_with_sacks }
 
 with test_tabs
 
@@ -66,4 +66,13 @@ test "the classes whose bus has no time share a lane, ahead of the other buses" 
   expect top_to_bottom(tab)
     .ends_with("closed, Bus time missing 35 sacks, KA, 4B, Bus at 5:00 am 21 sacks, 2B")
   expect marks_of(tab, :ka) == [0, 14, 1, 5]
+}
+
+test "the marks of those who stay move to the sitting where they eat" {
+  tab = leave_the_three(:two_a)
+  expect top_to_bottom(tab).contains("Middle sitting 42 hot, 2A, 2B, 3B, 12:10 pm")
+  expect top_to_bottom(tab).ends_with("36 sacks, 3A, 3B")
+  expect marks_of(tab, :three_b) == [2, 14, 2, 6] and tab.count(css("[data-mark]")) == 284
+  expect Mark.all.map(it => tab.count(css(".children:last-of-type [data-mark={it.name}]")))
+    == [2, 0, 1, 0]
 }

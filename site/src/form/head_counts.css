@@ -14,3 +14,4 @@ label:has(.host) { flex-direction: column; align-items: stretch; gap: 0.25rem }
 .host { width: 100% }
 details + details { margin-top: -0.5rem; border-top: 0 }
 .pupil { color: var(--allergy) }
+.problem { margin-bottom: 0.5rem; color: var(--destructive); font-weight: 600 }

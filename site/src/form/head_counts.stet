@@ -1,5 +1,6 @@
 // A card's last questions, which she can skip: who is absent, who brings their own lunch, and who
 // stays behind from a trip.
+import ../rules/clock { spoken }
 import ../rules/day { Party }
 import ../rules/head_count { Attendance, HeadCount }
 import ../rules/plan { stays_of }
@@ -64,9 +65,14 @@ view PupilAttendance(pupil: Pupil, attendance: Attendance) {
 }
 
 pub view WhoStays(party: Party) {
-  <details class="staying">
+  live stays = stays_of(state.plan.orders_of(party))
+
+  // It's open if she comes back to finish it, and doesn't fold as she answers.
+  var starts_open = @stays.any(stay => stay.host is none)
+
+  <details class="staying" open={@starts_open}>
     <summary>
-      names = stays_of(state.plan.orders_of(party)).map(stay_name)
+      names = @stays.map(stay_name)
       <span>
         <b>"Staying at school:"</b> if names.is_empty() { " nobody" } else { " {listed(names)}" }
       </span>
@@ -75,6 +81,18 @@ pub view WhoStays(party: Party) {
       for room in party.rooms() { <RoomStay count={state.day.head_count(room)}/> }
     </div>
   </details>
+  for stay in @stays if stay.host is none {
+    <p class="problem" role="alert">
+      "{why_no_host(stay.room)} For now, they're counted at {spoken(stay.sitting.starts)}."
+    </p>
+  }
+}
+
+fn why_no_host(room: Room) -> Text {
+  children = "the children who stay from {room.label}"
+  chosen = state.day.head_count(room).host else return "Choose a class for {children}."
+  reason = if state.day.place(chosen) is :away { "“No lunch”" } else { "a field trip" }
+  "{chosen.label} has {reason}, so it can't host. Choose another class for {children}."
 }
 
 view RoomStay(count: HeadCount) {

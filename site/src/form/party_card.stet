@@ -17,7 +17,7 @@ pub view PartyCard(party: Party) {
     <header>
       <h3>{party_name(party)}</h3>
       <span class="muted">{listed(party.rooms().map(room => Text(room.teacher)))}</span>
-      if given.is_finished(party.usual_sitting()) and outcome is some(place) {
+      if state.day.is_finished(party) and outcome is some(place) {
         <span class="outcome badge success">{place_name(place, state.plan.orders_of(party))}</span>
       } else {
         <span class="outcome badge warning">"Needs an answer"</span>

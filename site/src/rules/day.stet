@@ -85,7 +85,14 @@ pub fn Day.parties(self) -> List<Party> {
 // The forms with an answer that's missing or refused. Any one of them makes the sheet a draft.
 pub fn Day.unfinished(self) -> List<Party> {
   claim every party: Party {
-    result.has(party) == (@answers(party) is some(given) and lacks_an_answer(party, given))
+    result.has(party)
+      == (@answers(party) is some(given)
+        and (lacks_an_answer(party, given) or lacks_a_host(party, self)))
+  }
+
+  // Unless the sheet is a draft, no child is left behind without a class to join.
+  claim every room: Room {
+    if result.is_empty() and @has_anyone_staying(room) { @host(room) is not none }
   }
 
   // Unless the sheet is a draft, a class on a trip takes sacks, or is back before its lunch starts.
@@ -99,7 +106,12 @@ pub fn Day.unfinished(self) -> List<Party> {
     }
   }
 
-  @parties().filter(party => @answers(party)?.is_finished(party.usual_sitting()) == false)
+  @parties().filter(party => not @is_finished(party))
+}
+
+pub fn Day.is_finished(self, party: Party) -> Bool {
+  @answers(party)?.is_finished(party.usual_sitting()) == true
+    and not party.rooms().any(room => @has_anyone_staying(room) and @host(room) is none)
 }
 
 // Until its form gives it a place, a class is counted at its usual sitting.
@@ -460,6 +472,12 @@ pub fn Day.set_wants_tray(edit self, pupil: Pupil, is_wanted: Bool) {
 spec fn lacks_an_answer(party: Party, given: Answers) -> Bool {
   place = given.place(party.usual_sitting()) else return true
   place is :bus(bus) and bus.leaves is none
+}
+
+spec fn lacks_a_host(party: Party, day: Day) -> Bool {
+  any room: Room {
+    covers(party, room) and day.has_anyone_staying(room) and day.host(room) is none
+  }
 }
 
 spec fn carries_out(discard: Discard, before: Day, after: Day) -> Bool {

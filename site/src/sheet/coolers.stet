@@ -3,6 +3,7 @@ import ../rules/clock { spoken }
 import ../rules/menu { usual_sack }
 import ../rules/order { Order }
 import ../rules/plan { Cooler, Plan, sacks_per_cooler }
+import ../wording { left_behind }
 import ./manual { AllergyInstruction, Chapter, Job }
 
 const loading_minutes = 15
@@ -25,6 +26,7 @@ pub view CoolersChapter(number: Int, plan: Plan) {
       if cooler.order.meals() > 0 { continue }
       <p>
         <i>"Nobody in {cooler.order.room.label} needs a sack, so that class takes no cooler."</i>
+        if cooler.order.stay.meals() > 0 { " " <i>{left_behind(cooler.order.stay)}</i> }
       </p>
     }
   </Chapter>
@@ -45,6 +47,7 @@ view CoolerJob(number: Str, cooler: Cooler) {
       " for {order.room.teacher}'s class."
       if not bus.destination.is_blank() { " Destination: " <i>{bus.destination}</i> }
     </p>
+    if order.stay.meals() > 0 { <p>{left_behind(order.stay)}</p> }
     <ul>
       for pupil in order.allergy_meals {
         <AllergyInstruction verb="seal and label 1 sack" pupil={pupil} contents={pupil.diet.sack}/>

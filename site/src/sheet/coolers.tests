@@ -1,5 +1,7 @@
 import test_tabs { BrowserTab, css }
-import ../helpers { choose, fill, job, open_questions, open_zoo_day_sheet, send_with_sacks, totals }
+import ../helpers {
+  choose, fill, job, leave_the_three, open_questions, open_zoo_day_sheet, send_with_sacks, totals,
+}
 
 with test_tabs
 
@@ -121,4 +123,39 @@ test "a class that's back in time needs no cooler, and no time for its bus" {
   expect totals(tab) == "182 + 39 + 63" and not tab.is_visible("Draft")
   expect tab.texts(css(".cooler-tag .room")) == ["3A", "3B"]
   expect tab.is_visible("No egg: plate 1 tray for Theo B., KA.")
+}
+
+test "a cooler's job and its tag say which meals stay at school" {
+  tab = leave_the_three(:two_a)
+  tab.click("Kitchen sheet")
+  expect job(tab, "1.2")[1..5] == [
+    "15 sacks for Mr. Brennan's class. Destination: City Zoo",
+    "3 meals stay at school, among them Jonah K.'s.",
+    "No dairy: seal and label 1 sack for Priya S., 3B. Turkey sandwich, no cheese, with soy milk.",
+    "Pack 14 regular sacks. Turkey and cheese sandwich, apple, granola bar and milk.",
+  ]
+  expect tab.texts(css(".cooler-tag:last-child p"))[2..] == [
+    "Mr. Brennan, 15 sacks",
+    "◆ No dairy: Priya S.",
+    "3 meals stay at school, among them Jonah K.'s.",
+  ]
+}
+
+test "a child who was to stay, but is absent, has no tray and no sack" {
+  tab = leave_the_three(:two_a)
+  tab.click(css("[aria-label='Third grade'] details:not(.staying) summary"))
+  tab.type("Jonah K.", "Absent")
+  tab.click("Kitchen sheet")
+  expect not tab.texts(css(".chapter")).join(" ").contains("Jonah")
+  expect job(tab, "1.2")[2] == "2 meals stay at school."
+  expect tab.texts(css(".notice p")) == ["No allergy meal is needed for Jonah K. (3B)."]
+}
+
+test "if every meal stays, there's no cooler to pack" {
+  tab = leave_the_three(:two_a)
+  tab.type("Others staying in 3B", "16")
+  for target in ["Priya S. stays", "Kitchen sheet"] { tab.click(target) }
+  expect totals(tab) == "200 + 21 + 63" and tab.texts(css(".who b"))[1] == "57 hot lunches"
+  expect job(tab, "1.2").is_empty() and tab.texts(css(".cooler-tag .room")) == ["3A"]
+  expect tab.is_visible("18 meals stay at school, among them Jonah K.'s and Priya S.'s.")
 }

@@ -26,9 +26,17 @@ pub view Job(number: Str, title: Str, caption: Str, drawing: view(), children: v
   </article>
 }
 
-pub view AllergyInstruction(verb: Str, pupil: Pupil, contents: Str, is_sent: Bool = false) {
+pub view AllergyInstruction(
+  verb: Str,
+  pupil: Pupil,
+  contents: Str,
+  is_sent: Bool = false,
+  with_host: Text? = none,
+) {
+  host = with_host.map(phrase => ", {phrase}") else ""
+
   <li class="allergy">
-    <b>"{pupil.diet.label}: {verb} for {pupil.label}, {pupil.room.label}."</b>
+    <b>"{pupil.diet.label}: {verb} for {pupil.label}, {pupil.room.label}{host}."</b>
     " {contents}."
     if is_sent { " " <strong>"Send it to the classroom."</strong> }
   </li>

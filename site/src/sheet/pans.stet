@@ -3,7 +3,7 @@ import unicode
 import ../rules/clock { spoken }
 import ../rules/menu { Batch, Dish, Menu }
 import ../rules/plan { Plan, Service }
-import ../wording { listed }
+import ../wording { listed, stay_name, with_host }
 import ./manual { AllergyInstruction, Chapter, Job }
 
 // The inside of a pan, in the drawing's units.
@@ -32,6 +32,7 @@ pub view PansChapter(number: Int, plan: Plan, menu: Menu) {
 view SittingJob(number: Str, service: Service, menu: Menu) {
   sitting = service.sitting
   batches = menu.dishes().map(dish => service.batch(dish)).filter(batch => batch.pans > 0)
+  diners = service.orders.map(order => Text(order.room.label)) + service.guests.map(stay_name)
   away = service.orders.filter(order => order.place is :away).map(order => Text(order.room.label))
 
   <Job
@@ -50,7 +51,7 @@ view SittingJob(number: Str, service: Service, menu: Menu) {
     }
     <p class="who">
       <b>{service.meals.with_noun("hot lunch", "hot lunches")}</b>
-      " for {listed(service.orders.map(order => Text(order.room.label)))}."
+      " for {listed(diners)}."
       if not away.is_empty() { " Only allergy trays go to {listed(away)}." }
     </p>
     <ul>
@@ -67,6 +68,9 @@ view SittingJob(number: Str, service: Service, menu: Menu) {
           pupil={pupil}
           contents={pupil.diet.tray}
           is_sent={service.trays_to_send().has(pupil)}
+          with_host={service.guests
+            .first_where(it => it.allergy_meals.has(pupil))
+            .map(it => with_host(it))}
         />
       }
     </ul>

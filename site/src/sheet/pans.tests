@@ -1,5 +1,8 @@
 import test_tabs { css, open_tab }
-import ../helpers { choose, job, open_questions, open_zoo_day_sheet, totals, tray_choice }
+import ../helpers {
+  choose, choose_host, job, leave_the_three, open_questions, open_zoo_day_sheet, totals,
+  tray_choice,
+}
 import ../rules/school { Pupil }
 
 with test_tabs
@@ -84,4 +87,70 @@ test "trays for the classroom keep their sitting open, until she says no to them
   tab.forward()
   expect totals(tab) == "141 + 0 + 143" and job(tab, "2.3").is_empty()
   expect tab.is_visible("Nobody comes at 12:10 pm, so that sitting stays closed.")
+}
+
+test "a sitting's job has the children who stay, with their class and their host" {
+  tab = leave_the_three(:two_a)
+  tab.click("Kitchen sheet")
+  expect job(tab, "2.2")[1..] == [
+    "42 hot lunches for 2A, 2B and 3 children from 3B (with 2A).",
+    "Put 2 pans of baked ziti in the oven at 10:45 am. Serve 40, with 8 spare.",
+    "Put 1 pan of green beans in the oven at 11:15 am. Serve 40, with 0 spare.",
+    "No dairy: plate 1 tray for Felix D., 2A. Chicken, rice and peas, no butter.",
+    "No gluten: plate 1 tray for Jonah K., 3B, with 2A. Chicken and a baked potato.",
+  ]
+
+  for target in ["Questions", css(".staying summary")] { tab.click(target) }
+  tab.type("Others staying in 3A", "1")
+  choose_host(tab, :three_a, :two_a)
+  tab.click("Kitchen sheet")
+  expect totals(tab) == "186 + 35 + 63"
+  expect job(tab, "2.2")[3]
+    == "Put 2 pans of green beans in the oven at 11:15 am. Serve 41, with 39 spare."
+  expect tab.is_visible("No nuts: seal and label 1 sack for Maya R., 3A.")
+}
+
+test "a tray follows its host's sitting" {
+  tab = leave_the_three(:five_a)
+  tray = "No gluten: plate 1 tray for Jonah K., 3B, with 5A."
+  tab.click("Kitchen sheet")
+  expect tab.texts(css("[data-job='2.4'] .allergy b")).last() == tray
+  for target in ["Classes", "Fifth grade", "Forget them", "Kitchen sheet"] { tab.click(target) }
+  expect tab.texts(css("[data-job='2.3'] .allergy b")).last() == tray
+  expect job(tab, "2.4").is_empty() and not tab.is_visible("Draft")
+}
+
+test "those who stay take no portion at their own class's later sitting" {
+  tab = leave_the_three(:ka)
+  tab.click("12:00 pm")
+  choose(tab, "Third grade", "Noon sitting")
+  tab.click("Kitchen sheet")
+  expect totals(tab) == "221 + 0 + 63"
+  expect job(tab, "2.1")[1] == "66 hot lunches for KA, KB, 1A, 1B and 3 children from 3B (with KA)."
+  expect tab.has_text(css("[data-job='2.1']"), "tray for Jonah K., 3B, with KA.")
+  expect job(tab, "2.3")[1..3] == [
+    "75 hot lunches for 3A, 3B, 4A and 4B.",
+    "Put 3 pans of baked ziti in the oven at 11:25 am. Serve 72, with 0 spare.",
+  ]
+  expect tab.texts(css("[data-job='2.3'] .allergy b")) == [
+    "No nuts: plate 1 tray for Maya R., 3A.",
+    "No dairy: plate 1 tray for Priya S., 3B.",
+    "No egg: plate 1 tray for Oscar L., 4B.",
+  ]
+
+  for target in ["Questions", "10:30 am", "Kitchen sheet"] { tab.click(target) }
+  expect tab.texts(css(".who b"))[..2] == ["63 hot lunches", "78 hot lunches"]
+  expect tab.has_text(css("[data-job='2.2']"), "tray for Jonah K., 3B.")
+}
+
+test "children with no host keep their usual sitting open" {
+  tab = leave_the_three(none)
+  for target in ["Classes", "Second grade", "Questions"] { tab.click(target) }
+  for answer in ["New schedule", "Late sitting"] { choose(tab, "Second grade", answer) }
+  tab.click("Kitchen sheet")
+  expect tab.texts(css("[data-job='2.2'] :is(h4, .who, .allergy b)")) == [
+    "2.2 Middle sitting, 11:30 am",
+    "3 hot lunches for 3 children from 3B (with no host).",
+    "No gluten: plate 1 tray for Jonah K., 3B, with no host.",
+  ]
 }

@@ -1,10 +1,13 @@
 // What a cook should know before starting: what's different today, and what needs care.
 import icons { Icon }
 import ../rules/answers { Place }
+import ../rules/clock { spoken }
 import ../rules/day { Day, Party }
-import ../rules/plan { Plan }
+import ../rules/order { Order }
+import ../rules/plan { Plan, stays_of }
+import ../rules/stay { Stay }
 import ../steps
-import ../wording { crowding, listed, party_name, place_name }
+import ../wording { crowding, listed, party_name, place_name, stay_name }
 
 // If a party ends up at its usual sitting, all that can be different is how many it orders.
 fn difference(party: Party, place: Place, plan: Plan) -> Text {
@@ -19,25 +22,45 @@ fn difference(party: Party, place: Place, plan: Plan) -> Text {
   }
 }
 
-// Says where the sheet has put each party whose form is unfinished.
-fn where_counted(day: Day) -> Text {
-  var with_sacks = List<Text>(), as_usual = List<Text>()
+// Says where the sheet has put each party whose form is unfinished, and those who stay behind.
+fn where_counted(day: Day, plan: Plan) -> Text {
+  var phrases = List<Text>(), with_sacks = List<Text>(), as_usual = List<Text>()
   for party in day.unfinished() {
-    edit names = if day.place(party.first_room()) is :bus(_) { with_sacks } else { as_usual }
-    names.push(party_name(party))
+    (place, stays) = (day.place(party.first_room()), stays_of(plan.orders_of(party)))
+    if stays.is_empty() {
+      edit names = if place is :bus(_) { with_sacks } else { as_usual }
+      names.push(party_name(party))
+    } else {
+      phrases.append(stays.map(where_staying))
+      phrases.push("the rest of {party_name(party)} {where_going(place, plan.orders_of(party))}")
+    }
   }
 
-  var phrases = List<Text>()
   if not with_sacks.is_empty() { phrases.push("{listed(with_sacks)} as sacks") }
   if not as_usual.is_empty() { phrases.push("{listed(as_usual)} at their usual sitting") }
   phrases.join(", and ")
+}
+
+fn where_staying(stay: Stay) -> Text {
+  whose = if stay.host is none { "their usual" } else { "the" }
+  "{stay_name(stay)} as staying to eat hot at {whose} {spoken(stay.sitting.starts)} sitting"
+}
+
+fn where_going(place: Place, orders: [Order]) -> Text {
+  if place is :cafeteria(sitting) { return "at the {spoken(sitting.starts)} sitting" }
+  if orders.any(order => order.sacks() > 0) { "as sacks" } else { "as needing no meal" }
 }
 
 pub view Preface(day: Day, plan: Plan) {
   <dl class="changes">
     for party in day.parties() key party.first_room() {
       place = day.answers(party)?.place(party.usual_sitting()) else continue
-      <div><dt class="caps">{party_name(party)}</dt><dd>{difference(party, place, plan)}</dd></div>
+      staying = stays_of(plan.orders_of(party)).map(stay_name)
+      <div>
+        <dt class="caps">{party_name(party)}</dt>
+        <dd>{difference(party, place, plan)}</dd>
+        if not staying.is_empty() { <dd>"Staying at school: {listed(staying)}"</dd> }
+      </div>
     }
   </dl>
   if day.parties().is_empty() {
@@ -46,7 +69,7 @@ pub view Preface(day: Day, plan: Plan) {
   if not day.unfinished().is_empty() {
     <Notice title="Draft" is_warning={true}>
       "Answers are missing for {listed(day.unfinished().map(party_name))}. "
-      "For now, this sheet counts {where_counted(day)}. "
+      "For now, this sheet counts {where_counted(day, plan)}. "
       <button class="link" on.click={steps.go_to(:questions)}>"Finish the questions"</button>
     </Notice>
   }

@@ -1,5 +1,8 @@
 import test_tabs { css, open_tab }
-import ../helpers { choose, fill, open_questions, open_zoo_day_sheet, send_with_sacks, totals }
+import ../helpers {
+  choose, choose_host, fill, host_field, leave_the_three, open_questions, open_zoo_day_sheet,
+  send_with_sacks, totals,
+}
 
 with test_tabs
 
@@ -100,4 +103,98 @@ test "the sheet names each allergy meal that isn't to be made" {
   expect tab.texts(css(".notice p"))
     == ["No allergy meal is needed for Theo B. (KA) and Priya S. (3B)."]
   expect tab.count(css("li.allergy")) == 6
+}
+
+test "the top of the sheet says how many stay" {
+  tab = leave_the_three(:two_a)
+  tab.click("Kitchen sheet")
+  expect tab.texts(css(".changes dd"))[..2]
+    == ["Sacks on the 8:45 am bus", "Staying at school: 3 children from 3B (with 2A)"]
+  expect totals(tab) == "185 + 36 + 63" and tab.count(css(".notice")) == 0
+}
+
+test "with no host it's a draft, which says where those who stay and the rest are counted" {
+  (lunch, rest, total) = each(
+    ("Sack lunches", "as sacks", "185 + 36 + 63"),
+    ("Noon sitting", "at the 12:10 pm sitting", "221 + 0 + 63"),
+  )
+  tab = leave_the_three(none)
+  tab.click("12:00 pm")
+  choose(tab, "Third grade", lunch)
+  tab.click(css(".staying summary"))
+  expect tab.texts(css(".outcome"))[0] == "Needs an answer"
+  expect tab.is_visible(
+    "Choose a class for the children who stay from 3B. For now, they're counted at 11:30 am."
+  )
+
+  tab.click("Kitchen sheet")
+  expect totals(tab) == total and tab.texts(css(".who b"))[1] == "42 hot lunches"
+  expect tab.texts(css(".notice p")) == [
+    "Answers are missing for Third grade. For now, this sheet counts 3 children from 3B "
+      + "(with no host) as staying to eat hot at their usual 11:30 am sitting, "
+      + "and the rest of Third grade {rest}. Finish the questions",
+  ]
+
+  tab.click("Finish the questions")
+  choose_host(tab, :three_b, :two_a)
+  expect tab.is_visible(host_field(:three_b)) and tab.is_visible("Nothing is left to answer.")
+}
+
+test "a draft that only lacks its bus time counts those who stay with their host" {
+  tab = leave_the_three(:five_a)
+  for target in ["Priya S. stays", "Answer for 3A and 3B separately"] { tab.click(target) }
+  tab.click(css("[aria-label='Class 3B'] .staying summary"))
+  tab.type("Others staying in 3B", "16")
+  fill(tab, "Class 3B", "Bus leaves", "")
+  tab.click("Kitchen sheet")
+  expect tab.texts(css(".notice p")) == [
+    "Answers are missing for Class 3B. For now, this sheet counts 18 children from 3B (with 5A) "
+      + "as staying to eat hot at the 1:00 pm sitting, "
+      + "and the rest of Class 3B as needing no meal. Finish the questions",
+  ]
+}
+
+test "it's a draft for as long as the host can't host" {
+  tab = leave_the_three(:five_a)
+  for (reason, why, total) in [
+    ("No lunch", "“No lunch”", "145 + 36 + 103"),
+    ("Field trip", "a field trip", "185 + 36 + 63"),
+  ] {
+    choose(tab, "Fifth grade", reason)
+    if reason == "Field trip" { fill(tab, "Fifth grade", "Back at school", "10:30") }
+    expect tab.has_text(css(".problem"), "5A has {why}, so it can't host.")
+    expect tab.value(host_field(:three_b)) == "five_a"
+    tab.click("Kitchen sheet")
+    expect tab.is_visible("Draft") and totals(tab) == total
+    expect tab.texts(css(".who b"))[1] == "42 hot lunches"
+    expect tab.has_text(css("[data-job='2.2']"), "tray for Jonah K.")
+    tab.click("Questions")
+  }
+
+  choose(tab, "Fifth grade", "New schedule")
+  tab.click("Kitchen sheet")
+  expect not tab.is_visible("Draft") and tab.texts(css(".who b"))[3] == "44 hot lunches"
+}
+
+test "those who stay take seats at their hosts' sitting" {
+  tab = open_tab("/")
+  for target in ["Try a zoo day", "Classes", "Fifth grade", "Forget them", "Questions"] {
+    tab.click(target)
+  }
+
+  for target in [css(".staying summary"), "Maya R. stays"] { tab.click(target) }
+  tab.type("Others staying in 3A", "20")
+  tab.type("Others staying in 3B", "3")
+  choose_host(tab, :three_a, :four_a)
+  choose_host(tab, :three_b, :four_b)
+  expect totals(tab) == "206 + 15 + 63"
+
+  (others, warnings) = each<(Str, List<Text>)>(
+    ("3", []),
+    ("4", ["The 12:10 pm sitting has 131 children for 130 seats."]),
+  )
+  tab.type("Others staying in 3B", others)
+  expect tab.texts(css(".party .alert")) == warnings
+  tab.click("Kitchen sheet")
+  expect tab.texts(css(".notice p")) == warnings
 }

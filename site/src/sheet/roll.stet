@@ -4,16 +4,22 @@ import extra/data_table { column }
 import ../rules/order { Order }
 import ../rules/plan { Plan }
 import ../rules/school
-import ../wording { place_name }
+import ../wording { place_name, with_host }
 import ./manual { Chapter }
 
 pub data Line { name: Text, place: Text, hot: Int, sacks: Int, no_meal: Int, children: Int }
 pub Line is fields.Fields
 
 fn class_line(order: Order) -> Line {
+  var place = place_name(order.place, [order])
+  staying = order.stay.meals()
+  if staying > 0 {
+    place.add("; {staying.with_noun("stays", "stay")} {with_host(order.stay)}")
+  }
+
   Line {
     name: "{order.room.label}, {order.room.teacher}",
-    place: place_name(order.place, [order]),
+    place,
     hot: order.hot(),
     sacks: order.sacks(),
     no_meal: order.no_meal,

@@ -1,5 +1,5 @@
 import test_tabs { css }
-import ../helpers { open_zoo_day_sheet, totals }
+import ../helpers { leave_the_three, open_zoo_day_sheet, totals }
 
 with test_tabs
 
@@ -21,4 +21,12 @@ test "the roll accounts for each class, and agrees with the totals at the top" {
     "Whole school |  | 182 | 39 | 63 | 284",
   ]
   expect totals(tab) == "182 + 39 + 63"
+}
+
+test "those who stay are on their own class's line, and not on their host's" {
+  tab = leave_the_three(:two_a)
+  tab.click("Kitchen sheet")
+  lines = tab.texts(css(".roll td")).chunks(6).map(cells => cells.join(" | "))
+  expect lines[4] == "2A, Mr. Castillo | Middle sitting, 11:30 am | 18 | 0 | 5 | 23"
+  expect lines[7] == "3B, Mr. Brennan | Sacks on the 8:45 am bus; 3 stay with 2A | 3 | 15 | 6 | 24"
 }

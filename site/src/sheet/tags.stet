@@ -2,6 +2,7 @@
 import icons { Icon }
 import ../rules/clock { spoken }
 import ../rules/plan { Cooler }
+import ../wording { left_behind }
 import ./manual { Chapter }
 
 pub view TagsChapter(number: Int, coolers: [Cooler]) {
@@ -33,6 +34,7 @@ view Tag(cooler: Cooler) {
         <p class="named"><b>"◆ {pupil.diet.label}:"</b> " {pupil.label}"</p>
       }
       if order.allergy_meals.is_empty() { <p>"No allergy meals"</p> }
+      if order.stay.meals() > 0 { <p><i>{left_behind(order.stay)}</i></p> }
     </div>
   </div>
 }
