@@ -3,6 +3,7 @@ import unicode
 import ../rules/clock { spoken }
 import ../rules/menu { Batch, Dish, Menu }
 import ../rules/plan { Plan, Service }
+import ../rules/school { Pupil }
 import ../wording { listed, stay_name, with_host }
 import ./manual { AllergyInstruction, Chapter, Job }
 
@@ -12,6 +13,15 @@ const pan_height = 80.0
 
 fn pans_of(dish: Dish, pans: Int) -> Text {
   "{pans.with_noun("pan", "pans")} of {unicode.lower(dish.label)}"
+}
+
+// It's none unless the child has stayed behind from a trip.
+fn host_of(pupil: Pupil, service: Service) -> Text? {
+  for stay in service.guests {
+    if stay.allergy_meals.has(pupil) { return with_host(stay) }
+  }
+
+  none
 }
 
 pub view PansChapter(number: Int, plan: Plan, menu: Menu) {
@@ -68,9 +78,7 @@ view SittingJob(number: Str, service: Service, menu: Menu) {
           pupil={pupil}
           contents={pupil.diet.tray}
           is_sent={service.trays_to_send().has(pupil)}
-          with_host={service.guests
-            .first_where(it => it.allergy_meals.has(pupil))
-            .map(it => with_host(it))}
+          with_host={host_of(pupil, service)}
         />
       }
     </ul>
