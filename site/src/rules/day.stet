@@ -137,7 +137,7 @@ pub fn Day.place(self, room: Room) -> Place {
 
 pub fn Day.head_count(self, room: Room) -> HeadCount {
   claim result.room == room
-  claim @is_affected(room) or result == HeadCount.usual(room)
+  claim @is_affected(room) or identical(result, HeadCount.usual(room))
 
   @head_counts.get(room) else HeadCount.usual(room)
 }
@@ -171,6 +171,8 @@ pub fn Day.wants_tray(self, pupil: Pupil) -> Bool {
 }
 
 pub fn Day.asks_who_stays(self, room: Room) -> Bool {
+  claim if result { @place(room) is not :away } else { @place(room) is not :bus(_) }
+
   @answers_for(room) is some(given) and given.asks_who_stays(room.grade.sitting)
 }
 

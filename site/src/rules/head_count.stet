@@ -31,6 +31,17 @@ pub fn HeadCount.usual(room: Room) -> HeadCount {
 
 // An entry that she has put back counts as usual, as if she had never made it.
 pub fn HeadCount.is_usual(self) -> Bool {
+  spec has_no_names = every pupil: Pupil {
+    pupil.room != @room or (@attendance(pupil) == :needs_meal and not @named_to_stay.has(pupil))
+  }
+
+  claim result
+    == (@absent == 0
+      and @from_home() == @room.from_home
+      and @given_staying == 0
+      and @host is none
+      and has_no_names)
+
   @absent == 0
     and @given_from_home == @room.from_home
     and @room.pupils().all(pupil => @attendance(pupil) == :needs_meal)
@@ -58,6 +69,14 @@ pub fn HeadCount.regular_meals(self) -> Int { @room.without_allergies() - @absen
 pub fn HeadCount.all_absent(self) -> Int { @absent + @pupils_marked(:absent).size }
 
 pub fn HeadCount.all_from_home(self) -> Int { @from_home() + @pupils_marked(:from_home).size }
+
+pub proof fn adds_up(count: HeadCount) {
+  spec with_meals = count.regular_meals() + count.pupils_marked(:needs_meal).size
+  claim with_meals + count.all_absent() + count.all_from_home() == count.room.enrolled
+  claim count.all_absent()
+    == count.absent
+      + Pupil.all.count(pupil => pupil.room == count.room and count.attendance(pupil) == :absent)
+}
 
 // Only a child who needs a meal counts as staying. What she gave is kept here too, so that it
 // counts again if the child turns out to need one.

@@ -1,6 +1,7 @@
 // What one class needs from the kitchen, and where.
 import ./answers { Place }
 import ./day { Day }
+import ./head_count { HeadCount }
 import ./school { Pupil, Room, Sitting }
 import ./stay { Stay }
 
@@ -38,6 +39,9 @@ pub fn Order.new(day: Day, room: Room) -> Order {
   claim result.allergy_meals
     == Pupil.all.filter(pupil => pupil.room == room and eats_with_class(day, pupil))
 
+  claim result.allergy_meals.size + result.stay.allergy_meals.size
+    == Pupil.all.count(pupil => pupil.room == room and needs_meal(day, pupil))
+
   // Everyone who isn't absent or counted as staying needs a seat, even with a lunch from home.
   spec absent_by_name = Pupil.all.count(
     pupil => pupil.room == room and day.head_count(room).attendance(pupil) == :absent
@@ -50,29 +54,74 @@ pub fn Order.new(day: Day, room: Room) -> Order {
     }
 
   (place, count, stay) = (day.place(room), day.head_count(room), Stay(day, room))
+  allergy_meals = allergy_meals_with_class(day, room)
   if place is :away {
-    trays = room.pupils().filter(pupil => day.wants_tray(pupil))
-    prove trays == Pupil.all.filter(pupil => pupil.room == room and eats_with_class(day, pupil))
     return Order {
       room,
       place,
       regular_meals: 0,
-      allergy_meals: trays,
-      no_meal: room.enrolled - trays.size,
+      allergy_meals,
+      no_meal: room.enrolled - allergy_meals.size,
       present: 0,
       stay,
     }
   }
 
+  proof head_count.adds_up(count)
+  prove count.all_absent() == count.absent + absent_by_name
+  by_head_count(count, place, allergy_meals, stay)
+}
+
+fn by_head_count(
+  count: HeadCount,
+  take place: Place,
+  take allergy_meals: List<Pupil>,
+  take stay: Stay,
+) -> Order {
+  proved require place is not :away and stay.regular_meals <= count.regular_meals()
+  proved require allergy_meals.size + stay.allergy_meals.size
+    == count.pupils_marked(:needs_meal).size
+
+  proof head_count.adds_up(count)
+  room = count.room
   Order {
     room,
     place,
     regular_meals: count.regular_meals() - stay.regular_meals,
-    allergy_meals: count.pupils_marked(:needs_meal).filter(pupil => not day.is_staying(pupil)),
+    allergy_meals,
     no_meal: count.all_absent() + count.all_from_home(),
     present: room.enrolled - count.all_absent() - stay.meals(),
     stay,
   }
+}
+
+fn allergy_meals_with_class(day: Day, room: Room) -> List<Pupil> {
+  claim result == Pupil.all.filter(pupil => pupil.room == room and eats_with_class(day, pupil))
+  claim every pupil: Pupil {
+    result.has(pupil) == (pupil.room == room and eats_with_class(day, pupil))
+  }
+
+  claim every pupil: Pupil { result.count(it => it == pupil) <= 1 }
+
+  spec in_all = result.size + Stay(day, room).allergy_meals.size
+  claim in_all == Pupil.all.count(pupil => pupil.room == room and needs_meal(day, pupil))
+  claim day.place(room) is :away or in_all == day.head_count(room).pupils_marked(:needs_meal).size
+
+  proof allergy_meals_add_up(day, room)
+  if day.place(room) is :away { return room.pupils().filter(pupil => day.wants_tray(pupil)) }
+  count = day.head_count(room)
+  room.pupils()
+    .filter(pupil => count.attendance(pupil) == :needs_meal and not day.is_staying(pupil))
+}
+
+proof fn allergy_meals_add_up(day: Day, room: Room) {
+  spec needed = Pupil.all.count(pupil => pupil.room == room and needs_meal(day, pupil))
+  spec going = Pupil.all.count(pupil => pupil.room == room and eats_with_class(day, pupil))
+  spec staying = Pupil.all.count(pupil => pupil.room == room and day.is_staying(pupil))
+  claim going + staying == needed
+  claim day.place(room) is :away or needed == day.head_count(room).pupils_marked(:needs_meal).size
+
+  prove every pupil: Pupil { needs_meal(day, pupil) or not day.is_staying(pupil) }
 }
 
 // She's asked about the child by name, either under "No lunch" or in the head count.

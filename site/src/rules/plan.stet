@@ -86,6 +86,8 @@ pub fn Plan.new(day: Day) -> Plan {
             and is_plated_at(sitting, pupil, day))
       }
     }
+  } by {
+    trays_are_where_they_eat(day, it)
   }
 
   Plan { orders, services: services_for(orders), coolers: coolers_for(orders) }
@@ -103,7 +105,10 @@ fn orders_for(day: Day) -> List<Order> {
 
   claim every it in result { identical(it.stay, Stay(day, it.room)) }
 
-  Room.all.map(room => Order(day, room))
+  orders = Room.all.map(room => Order(day, room))
+  prove orders.map(it => it.room) == Room.all
+  proof classes_add_up(orders)
+  orders
 }
 
 fn services_for(orders: [Order]) -> List<Service> {
@@ -124,15 +129,25 @@ fn service_for(sitting: Sitting, orders: [Order]) -> Service {
   claim result.guests == guests_at(sitting, orders)
   claim has_allergy_meals_of(result, orders)
 
-  here = orders.filter(it => it.sitting() == sitting)
-  guests = stays_of(orders).filter(it => it.sitting == sitting)
-  Service {
-    sitting,
-    orders: here,
-    guests,
-    meals: here.sum(it => it.meals()) + guests.sum(it => it.meals()),
-    allergy_meals: here.flat_map(it => it.allergy_meals) + guests.flat_map(it => it.allergy_meals),
+  var here = List<Order>(), guests = List<Stay>(), meals = 0
+  var trays = List<Pupil>(), guest_trays = List<Pupil>()
+  for at, order in orders {
+    invariant 0 <= meals <= at * sacks_per_cooler
+
+    if order.sitting() == sitting {
+      here.push(order)
+      meals += order.meals()
+      trays.extend(order.allergy_meals)
+    }
+
+    if order.stay.meals() > 0 and order.stay.sitting == sitting {
+      guests.push(order.stay)
+      meals += order.stay.meals()
+      guest_trays.extend(order.stay.allergy_meals)
+    }
   }
+
+  Service { sitting, orders: here, guests, meals, allergy_meals: trays + guest_trays }
 }
 
 // It leaves out the classes in which nobody stays.
@@ -286,6 +301,26 @@ spec fn has_tray_at(sitting: Sitting, pupil: Pupil, order: Order) -> Bool {
     or (order.stay.sitting == sitting and order.stay.allergy_meals.has(pupil))
 }
 
+proof fn trays_are_where_they_eat(day: Day, order: Order) {
+  require order.place == day.place(order.room) and has_own_allergy_meals(order, day)
+  require identical(order.stay, Stay(day, order.room))
+  claim every sitting: Sitting {
+    every pupil: Pupil {
+      has_tray_at(sitting, pupil, order)
+        == (pupil.room == order.room
+          and needs_meal(day, pupil)
+          and is_plated_at(sitting, pupil, day))
+    }
+  }
+}
+
+proof fn classes_add_up(orders: [Order]) {
+  require orders.map(it => it.room) == Room.all
+  claim orders.sum(it => it.room.enrolled) == school.enrollment
+
+  prove orders.sum(it => it.room.enrolled) == orders.map(it => it.room).sum(it => it.enrolled)
+}
+
 proof fn children_add_up(orders: [Order]) {
   spec fed = orders.sum(it => it.hot()) + orders.sum(it => it.sacks())
   claim fed + orders.sum(it => it.no_meal) == orders.sum(it => it.room.enrolled)
@@ -323,6 +358,65 @@ pub proof fn only_a_name_cancels_an_allergy_meal(day: Day, pupil: Pupil) {
   }
 }
 
+// Staying behind only moves a meal. Whoever stays, and whatever becomes of the host or of any other
+// class, a class has as many regular meals and the same allergy meals.
+pub proof fn staying_only_moves_meals(room: Room, a: Day, b: Day) {
+  require a.place(room) is not :away and b.place(room) is not :away
+  require keeps_who_eats(a.head_count(room), b.head_count(room))
+
+  spec one = Order(a, room)
+  spec other = Order(b, room)
+  claim one.regular_meals + one.stay.regular_meals == other.regular_meals + other.stay.regular_meals
+  claim every pupil: Pupil { has_meal_for(pupil, one) == has_meal_for(pupil, other) }
+  claim one.hot() + one.sacks() == other.hot() + other.sacks()
+
+  prove every pupil: Pupil {
+    pupil.room != room or needs_meal(a, pupil) == needs_meal(b, pupil)
+  }
+
+  prove one.allergy_meals.size + one.stay.allergy_meals.size
+    == other.allergy_meals.size + other.stay.allergy_meals.size
+}
+
+spec fn has_meal_for(pupil: Pupil, order: Order) -> Bool {
+  order.allergy_meals.has(pupil) or order.stay.allergy_meals.has(pupil)
+}
+
+// An allergy meal that's needed is at one sitting or in one cooler, and never at both or neither.
+pub proof fn an_allergy_meal_is_in_one_place(day: Day, pupil: Pupil) {
+  require needs_meal(day, pupil)
+
+  // It's only off its class's bus if she has said by name that the child stays.
+  spec is_on_bus =
+    day.place(pupil.room) is :bus(_) and not day.head_count(pupil.room).named_to_stay.has(pupil)
+  claim Plan(day).coolers.count(it => it.order.allergy_meals.has(pupil))
+    == if is_on_bus { 1 } else { 0 }
+  claim Plan(day).services.count(it => it.allergy_meals.has(pupil)) == if is_on_bus { 0 } else { 1 }
+
+  prove is_on_bus == (day.place(pupil.room) is :bus(_) and not day.is_staying(pupil))
+  prove every it in Plan(day).coolers {
+    it.order.allergy_meals.has(pupil) == (is_on_bus and it.order.room == pupil.room)
+  }
+
+  prove Plan(day).coolers.count(it => it.order.allergy_meals.has(pupil))
+    == if is_on_bus { Plan(day).coolers.count(it => it.order.room == pupil.room) } else { 0 }
+  one_sitting_plates_it(day, pupil, Plan(day).services)
+}
+
+proof fn one_sitting_plates_it(day: Day, pupil: Pupil, services: [Service]) {
+  require services.map(it => it.sitting) == Sitting.all
+  require every it in services {
+    it.allergy_meals.has(pupil) == is_plated_at(it.sitting, pupil, day)
+  }
+
+  spec is_on_bus = day.place(pupil.room) is :bus(_) and not day.is_staying(pupil)
+  claim services.count(it => it.allergy_meals.has(pupil)) == if is_on_bus { 0 } else { 1 }
+
+  prove services.count(it => it.allergy_meals.has(pupil))
+    == services.map(it => it.sitting).count(it => is_plated_at(it, pupil, day))
+  prove Sitting.all.count(it => is_plated_at(it, pupil, day)) == if is_on_bus { 0 } else { 1 }
+}
+
 // While her choice of sacks applies, the meals of all who go are in a cooler, and none is cooked.
 pub proof fn chosen_sacks_are_packed(day: Day, room: Room, given: Answers) {
   require day.answers_for(room) == given and given.late_lunch is some(:sacks)
@@ -350,14 +444,11 @@ pub proof fn only_asked_questions_shape_the_plan(a: Day, b: Day) {
 }
 
 proof fn orders_agree(room: Room, a: Day, b: Day) {
-  require look_alike(room, a, b)
+  require every other: Room { look_alike(other, a, b) }
   claim identical(Order(a, room), Order(b, room))
 
-  if a.answers_for(room) is some(given) and b.answers_for(room) is some(other) {
-    answers.only_asked_questions_count(given, other, room.grade.sitting)
-  }
-
-  prove a.place(room) == b.place(room)
+  forms_agree(room, a, b)
+  stays_agree(room, a, b)
   prove every pupil: Pupil {
     pupil.room != room or needs_meal(a, pupil) == needs_meal(b, pupil)
   }
@@ -372,6 +463,33 @@ proof fn orders_agree(room: Room, a: Day, b: Day) {
   }
 
   prove Order(a, room).present == Order(b, room).present
+}
+
+proof fn forms_agree(room: Room, a: Day, b: Day) {
+  require look_alike(room, a, b)
+  claim a.place(room) == b.place(room) and a.can_host(room) == b.can_host(room)
+  claim a.asks_who_stays(room) == b.asks_who_stays(room)
+  claim a.others_staying(room) == b.others_staying(room)
+  claim every pupil: Pupil {
+    pupil.room != room or a.is_staying(pupil) == b.is_staying(pupil)
+  }
+
+  if a.answers_for(room) is some(given) and b.answers_for(room) is some(other) {
+    answers.only_asked_questions_count(given, other, room.grade.sitting)
+  }
+}
+
+// Where they eat depends on the host's form too.
+proof fn stays_agree(room: Room, a: Day, b: Day) {
+  require every other: Room { look_alike(other, a, b) }
+  claim identical(Stay(a, room), Stay(b, room))
+
+  forms_agree(room, a, b)
+  if a.head_count(room).host is some(host) { forms_agree(host, a, b) }
+  prove a.has_anyone_staying(room) == b.has_anyone_staying(room)
+  prove a.host(room) == b.host(room)
+  prove Stay(a, room).sitting == Stay(b, room).sitting
+  prove Stay(a, room).allergy_meals == Stay(b, room).allergy_meals
 }
 
 // The head count is a question too. A class that has no lunch is asked about its trays instead.

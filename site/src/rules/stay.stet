@@ -17,6 +17,11 @@ pub fn Stay.new(day: Day, room: Room) -> Stay {
   claim result.regular_meals == day.others_staying(room)
   claim result.allergy_meals
     == Pupil.all.filter(pupil => pupil.room == room and day.is_staying(pupil))
+  claim every pupil: Pupil {
+    result.allergy_meals.has(pupil) == (pupil.room == room and day.is_staying(pupil))
+  }
+
+  claim if day.place(room) is :away { result.meals() == 0 }
   claim (result.meals() > 0) == day.has_anyone_staying(room)
   claim every sitting: Sitting {
     (result.sitting == sitting) == is_hosted_at(sitting, room, day)
