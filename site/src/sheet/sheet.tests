@@ -1,7 +1,7 @@
 // Fills in the form for a generated day, and compares the whole sheet with a plain model. The model
 // shares only the school's tables and `spoken` with the page. Keep it from calling any other rule.
 import test_tabs { BrowserTab, css, open_tab }
-import ../helpers { choose, fill, send_with_sacks, totals, tray_choice }
+import ../helpers { choose, choose_host, fill, send_with_sacks, totals, tray_choice }
 import ../rules/clock { Time, at, spoken }
 import ../rules/menu { Menu }
 import ../rules/school { Pupil, Room, Sitting }
@@ -18,11 +18,12 @@ table Departure | field: Str | time: Time? {
   too_late      | "14:00"    | none
 }
 
-type Lunch = hot(Sitting) | sacks(Departure) | away | refused_return
+type Lunch = hot(Sitting) | sacks(Departure) | back_late | away | refused_return
 type Few = Int where 0 <= it <= 9
 
 // What she says about one class. `excused` is the first child with an allergy, if there is one.
-// If she `declines_tray`, she says under "No lunch" that the last such child needs no meal.
+// If she `declines_tray`, she says under "No lunch" that the last such child needs no meal. If she
+// `keeps_pupil`, she says that the same child stays at school, and `staying` is how many others do.
 type Excuse = absent | from_home
 
 data Entry {
@@ -32,6 +33,9 @@ data Entry {
   from_home: Few,
   excused: Excuse? = none,
   declines_tray: Bool = false,
+  keeps_pupil: Bool = false,
+  staying: Few = 0,
+  host: Room? = none,
 }
 
 type Entries = List<Entry> where it.size <= 4
@@ -60,16 +64,55 @@ fn Entry.meals(self) -> Int {
   @room.enrolled - @absent - @from_home - if @excused_pupil() is none { 0 } else { 1 }
 }
 
+// These two are who would stay if the class had a trip that asks.
+fn Entry.kept_pupils(self) -> List<Pupil> {
+  pupils_in(@room)
+    .filter(it => @keeps_pupil and pupils_in(@room).last() == it and @excused_pupil() != it)
+}
+
+fn Entry.kept_others(self) -> Int {
+  min(@staying, @room.enrolled - pupils_in(@room).size - @absent - @from_home)
+}
+
+fn Entry.pupils_staying(self) -> List<Pupil> {
+  if @lunch is :sacks(_) | :back_late { @kept_pupils() } else { [] }
+}
+
+fn Entry.meals_staying(self) -> Int {
+  if @lunch is :sacks(_) | :back_late { @kept_pupils().size + @kept_others() } else { 0 }
+}
+
+fn Entry.pupils_going(self) -> List<Pupil> {
+  @allergy_meals().filter(it => not @pupils_staying().has(it))
+}
+
+fn Entry.meals_going(self) -> Int { @meals() - @meals_staying() }
+
+fn Entry.has_host(self, classes: [Entry]) -> Bool {
+  classes.any(it => it.room == @host and it.lunch is :hot(_))
+}
+
+// Where those who stay eat, and with whom.
+fn Entry.hosted(self, classes: [Entry]) -> (Sitting, Text) {
+  for it in classes {
+    if it.room == @host and it.lunch is :hot(sitting) { return (sitting, "with {it.room.label}") }
+  }
+
+  (@room.grade.sitting, "with no host")
+}
+
 fn Entry.sitting(self) -> Sitting? {
   match @lunch {
     :hot(sitting) => sitting
+    :back_late => :late
     :refused_return => @room.grade.sitting
     :away => if @meals() > 0 { @room.grade.sitting } else { none }
     :sacks(_) => none
   }
 }
 
-fn Entry.is_unfinished(self) -> Bool {
+fn Entry.is_unfinished(self, classes: [Entry]) -> Bool {
+  if @meals_staying() > 0 and not @has_host(classes) { return true }
   @lunch is :refused_return or (@lunch is :sacks(departure) and departure.time is none)
 }
 
@@ -83,7 +126,7 @@ fn dishes_of(menu: Menu) -> List<(Text, Int)> {
 }
 
 // Every class is first sent on a trip with sacks, so that most forms have answers left over.
-fn enter(tab: BrowserTab, entry: Entry) {
+fn enter(tab: BrowserTab, entry: Entry, is_host_offered: Bool) {
   room = entry.room
   party = "Class {room.label}"
   for target in ["Classes", "{room.label}, {room.teacher}", "Questions"] { tab.click(target) }
@@ -101,11 +144,32 @@ fn enter(tab: BrowserTab, entry: Entry) {
   }
 
   send_with_sacks(tab, party, "09:30", "Farm {room.label}")
+  if entry.kept_others() + entry.kept_pupils().size > 0 {
+    tab.click(css("[aria-label='{party}'] .staying summary"))
+    tab.type(css("[aria-label$=' staying in {room.label}']"), "{entry.kept_others()}")
+    for pupil in entry.kept_pupils() { tab.click("{pupil.label} stays") }
+    if is_host_offered and entry.host is some(host) { choose_host(tab, room, host) }
+  }
+
   match entry.lunch {
+    :back_late => {
+      fill(tab, party, "Back at school", "12:45")
+      choose(tab, party, "Late sitting")
+    }
     :hot(sitting) => for label in ["New schedule", sitting.label] { choose(tab, party, label) }
     :sacks(departure) => fill(tab, party, "Bus leaves", departure.field)
     :away => choose(tab, party, "No lunch")
     :refused_return => fill(tab, party, "Back at school", "09:59")
+  }
+}
+
+fn lines_on_who_stays(entry: Entry) -> List<Text> {
+  match (entry.meals_staying(), entry.pupils_staying().first()) {
+    (0, _) => []
+    (1, none) => ["1 meal stays at school."]
+    (1, some(pupil)) => ["1 meal stays at school: {pupil.label}'s."]
+    (meals, none) => ["{meals} meals stay at school."]
+    (meals, some(pupil)) => ["{meals} meals stay at school, among them {pupil.label}'s."]
   }
 }
 
@@ -119,24 +183,29 @@ fn expect_coolers(tab: BrowserTab, classes: [Entry]) {
     }
 
     for entry in classes.filter(it => it.lunch is :sacks(departure) and departure.time == time) {
+      if entry.meals_going() == 0 { continue }
       number += 1
-      (room, pupils) = (entry.room, entry.allergy_meals())
-      sacks = entry.meals().with_noun("sack", "sacks")
+      (room, pupils) = (entry.room, entry.pupils_going())
+      sacks = entry.meals_going().with_noun("sack", "sacks")
+      regular = [entry.meals_going() - pupils.size].filter(it => it > 0)
 
       job = "[data-job='1.{number}']"
-      expect tab.texts(css("{job} :is(h4, p)")) == [
-        "1.{number} Cooler {room.label}, {in_job}",
-        "{sacks} for {room.teacher}'s class. Destination: Farm {room.label}",
-      ]
+      expect tab.texts(css("{job} :is(h4, p)"))
+        == [
+          "1.{number} Cooler {room.label}, {in_job}",
+          "{sacks} for {room.teacher}'s class. Destination: Farm {room.label}",
+        ] + lines_on_who_stays(entry)
       expect tab.texts(css("{job} li b"))
         == pupils.map(it => "{it.diet.label}: seal and label 1 sack for {it.label}, {room.label}.")
-          + [(entry.meals() - pupils.size).with_noun("regular sack", "regular sacks"), loading]
+          + regular.map(it => it.with_noun("regular sack", "regular sacks"))
+          + [loading]
 
       tag = ".cooler-tag:nth-child({number})"
       expect tab.texts(css("{tag} p"))[..3]
         == ["{on_tag} · Farm {room.label}", "{room.label}", "{room.teacher}, {sacks}"]
       expect tab.texts(css("{tag} .named")) == pupils.map(it => "◆ {it.diet.label}: {it.label}")
       expect tab.has_text(css(tag), "No allergy meals") == pupils.is_empty()
+      expect tab.texts(css("{tag} i")) == lines_on_who_stays(entry)
     }
   }
 
@@ -147,19 +216,30 @@ fn expect_pans(tab: BrowserTab, classes: [Entry], menu: Menu) {
   var number = 0, pans_in_all = [0, 0]
   for sitting in Sitting.all {
     here = classes.filter(it => it.sitting() == sitting)
-    if here.is_empty() { continue }
+    guests = classes.filter(it => it.meals_staying() > 0 and it.hosted(classes).0 == sitting)
+    if here.is_empty() and guests.is_empty() { continue }
     number += 1
-    (meals, pupils) = (here.sum(it => it.meals()), here.flat_map(it => it.allergy_meals()))
+    meals = here.sum(it => it.meals_going()) + guests.sum(it => it.meals_staying())
+    pupils = here.flat_map(it => it.pupils_going()) + guests.flat_map(it => it.pupils_staying())
 
     job = "[data-job='2.{number}']"
     expect tab.texts(css("{job} :is(h4, .who b)")) == [
       "2.{number} {sitting.label}, {spoken(sitting.starts)}",
       meals.with_noun("hot lunch", "hot lunches"),
     ]
-    who = tab.texts(css("{job} .who"))[0]
+    var who = tab.texts(css("{job} .who"))[0], hosts = Map<Pupil, Text>()
+    for it in guests {
+      host = it.hosted(classes).1
+      phrase = " {it.meals_staying().with_noun("child", "children")} from {it.room.label} ({host})"
+      expect who.contains(phrase)
+      who = who.replace(phrase, "")
+      for pupil in it.pupils_staying() { hosts[pupil] = ", {host}" }
+    }
+
     expect classes.filter(it => who.contains(it.room.label)) == here
-    expect tab.texts(css("{job} .allergy b"))
-      == pupils.map(it => "{it.diet.label}: plate 1 tray for {it.label}, {it.room.label}.")
+    expect tab.texts(css("{job} .allergy b")) == pupils.map(
+      it => "{it.diet.label}: plate 1 tray for {it.label}, {it.room.label}{hosts.get(it) else ""}."
+    )
     sent = here.filter(it => it.lunch is :away).flat_map(it => it.allergy_meals())
     expect tab.texts(css("{job} .allergy")).map(line => line.ends_with("Send it to the classroom."))
       == pupils.map(it => sent.has(it))
@@ -186,7 +266,12 @@ fn expect_count(tab: BrowserTab, classes: [Entry]) {
   rows = tab.texts(css(".roll td")).chunks(6).map(cells => cells[2..5].join(" + "))
   var all_hot = 0, all_sacks = 0
   for i, entry in classes {
-    (hot, sacks) = if entry.lunch is :sacks(_) { (0, entry.meals()) } else { (entry.meals(), 0) }
+    (hot, sacks) = if entry.lunch is :sacks(_) {
+      (entry.meals_staying(), entry.meals_going())
+    } else {
+      (entry.meals(), 0)
+    }
+
     expect rows[i] == "{hot} + {sacks} + {entry.room.enrolled - entry.meals()}"
     all_hot += hot
     all_sacks += sacks
@@ -198,9 +283,9 @@ fn expect_count(tab: BrowserTab, classes: [Entry]) {
 
 fn expect_notices(tab: BrowserTab, classes: [Entry]) {
   notices = tab.texts(css(".notice p")).join(" ")
-  expect tab.is_visible("Draft") == classes.any(it => it.is_unfinished())
+  expect tab.is_visible("Draft") == classes.any(it => it.is_unfinished(classes))
   for entry in classes {
-    expect notices.contains("Class {entry.room.label}") == entry.is_unfinished()
+    expect notices.contains("Class {entry.room.label}") == entry.is_unfinished(classes)
     for pupil in pupils_in(entry.room) {
       expect notices.contains(pupil.label) != entry.allergy_meals().has(pupil)
     }
@@ -214,7 +299,8 @@ fn expect_sheet(entries: [Entry], menu: Menu) {
   var entered = Map<Room, Entry>()
   for entry in entries {
     if entered.has(entry.room) { continue }
-    enter(tab, entry)
+    is_host_away = entered.any((room, it) => room == entry.host and it.lunch is not :hot(_))
+    enter(tab, entry, entry.host != entry.room and not is_host_away)
     entered[entry.room] = entry
   }
 
@@ -241,4 +327,17 @@ test "the sheet is right when the whole school does the same thing" {
     Lunch.refused_return,
   )
   expect_sheet(Room.all.map(room => plain_entry(room, lunch)), :enchiladas)
+}
+
+test "the sheet is right when children from every other class stay with one" {
+  set_time_limit(120s)
+  host = plain_entry(:five_b, each(Lunch.hot(:early), Lunch.away))
+  trips = Room.all.filter(room => room != :five_b).map(room => Entry {
+    ..plain_entry(room, if Int(room) % 2 == 0 { :sacks(:morning) } else { :back_late }),
+    keeps_pupil: true,
+    staying: 9,
+    host: :five_b,
+  })
+
+  expect_sheet(trips + [host], :pizza)
 }
