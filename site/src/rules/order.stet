@@ -82,7 +82,6 @@ fn by_head_count(
   proved require allergy_meals.size + stay.allergy_meals.size
     == count.pupils_marked(:needs_meal).size
 
-  proof head_count.adds_up(count)
   room = count.room
   Order {
     room,

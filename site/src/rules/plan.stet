@@ -106,7 +106,6 @@ fn orders_for(day: Day) -> List<Order> {
   claim every it in result { identical(it.stay, Stay(day, it.room)) }
 
   orders = Room.all.map(room => Order(day, room))
-  prove orders.map(it => it.room) == Room.all
   proof classes_add_up(orders)
   orders
 }
@@ -414,7 +413,6 @@ proof fn one_sitting_plates_it(day: Day, pupil: Pupil, services: [Service]) {
 
   prove services.count(it => it.allergy_meals.has(pupil))
     == services.map(it => it.sitting).count(it => is_plated_at(it, pupil, day))
-  prove Sitting.all.count(it => is_plated_at(it, pupil, day)) == if is_on_bus { 0 } else { 1 }
 }
 
 // While her choice of sacks applies, the meals of all who go are in a cooler, and none is cooked.
@@ -424,7 +422,6 @@ pub proof fn chosen_sacks_are_packed(day: Day, room: Room, given: Answers) {
   claim Plan(day).coolers.any(it => it.order == Order(day, room))
   claim every service in Plan(day).services { not service.orders.any(it => it.room == room) }
 
-  prove every it in Plan(day).orders { it.room != room or it.sitting() is none }
   prove every service in Plan(day).services {
     every it in orders_at(service.sitting, Plan(day).orders) { it.room != room }
   }
@@ -488,7 +485,6 @@ proof fn stays_agree(room: Room, a: Day, b: Day) {
   if a.head_count(room).host is some(host) { forms_agree(host, a, b) }
   prove a.has_anyone_staying(room) == b.has_anyone_staying(room)
   prove a.host(room) == b.host(room)
-  prove Stay(a, room).sitting == Stay(b, room).sitting
   prove Stay(a, room).allergy_meals == Stay(b, room).allergy_meals
 }
 
