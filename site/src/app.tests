@@ -55,6 +55,12 @@ test "every step fits a phone" {
   tab.resize(360, 740)
   tab.click("Try a zoo day")
   tab.type("Destination", "W".repeat(40))
+  if each(false, true) {
+    for target in [css(".staying summary"), "Jonah K. stays", "Priya S. stays"] {
+      tab.click(target)
+    }
+  }
+
   for step in ["Classes", "Questions", "Kitchen sheet"] {
     tab.click(step)
     expect not tab.overflows_horizontally(css("html"))
