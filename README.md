@@ -8,7 +8,8 @@ menus are made up, and the allergy meals aren't dietary advice.
 2. **Questions.** A trip asks when they're back. A late return asks for sack lunches or a later
    sitting, and sacks ask when the bus leaves. Beside the form, a mark for each child moves as you
    answer. "Head count" takes off children who are absent or bring their own lunch. "No lunch" asks
-   whether each child with an allergy still needs a meal.
+   whether each child with an allergy still needs a meal. A trip that misses its sitting asks who
+   stays at school, and which class they join.
 3. **Kitchen sheet.** Print it. It has the coolers, the pans, a count by class and a tag for each lid.
 
 The answers are saved in the browser until you choose "New day". There's no server.
@@ -31,18 +32,24 @@ files are in site/src/rules.
   add up to the class. The sittings' hot lunches, the coolers' sacks and the children with no meal
   add up to the school. A child only goes without if the class has "No lunch", or the head count
   says so. (order.stet, plan.stet)
-- **A class eats where its form says.** That's the sitting that she chose, or the bus that she gave,
-  or its usual sitting if it's back in time, or if its form is unfinished and hasn't reached sacks.
-  Each question about a trip or a sitting applies just when the answers before it call for it.
-  (answers.stet, day.stet, plan.stet)
-- **While her choice of sacks applies, every meal of that class is in its cooler,** and none is at a
-  sitting, whatever she has said of the departure. (day.stet, plan.stet)
+- **A class eats where its form says,** which on a trip covers the children who go. That's the
+  sitting that she chose, or the bus that she gave, or its usual sitting if it's back in time, or if
+  its form hasn't reached a sitting or sacks. Each question about a trip, a sitting or who stays
+  applies just when the answers before it call for it. (answers.stet, day.stet, plan.stet)
+- **While her choice of sacks applies, the meals of all who go are in their class's cooler,** and
+  none is at a sitting, whatever she has said of the departure. (day.stet, plan.stet)
+- **Children who stay eat hot where their host is counted,** or at their own usual sitting if the
+  host is missing or can't host. They're those that she named who need a meal, and as many others as
+  she gave, up to the number who need one. (day.stet, stay.stet, plan.stet)
+- **Staying behind only moves a meal.** A class has as many regular meals and the same allergy meals,
+  whoever stays and whatever becomes of the host. (order.stet, plan.stet)
 - **A child with an allergy goes without a meal only if she has said so by name.** That's her answer
   under "No lunch" while that's the reason, and otherwise her mark in the head count. No other edit
   gives that answer or makes that mark. (day.stet, order.stet, plan.stet)
 - **A question that no longer applies has no effect.** Two days that agree on the questions that
   are asked have the same plan, whatever else was once answered. That includes the head count of a
-  class with "No lunch", and the answers about trays under any other reason. (answers.stet, plan.stet)
+  class with "No lunch", the answers about trays under any other reason, who stays while that isn't
+  asked, and the host while nobody stays. (answers.stet, plan.stet)
 - **An edit changes only what it's about.** An answer or a head count is kept for the classes that
   it was given for, and changes no other's. Unchecking a class forgets its own answers and head
   count, and nobody else's. Checking a class, or parting or joining a grade's forms, changes no head
@@ -53,16 +60,16 @@ files are in site/src/rules.
   answers and its head count, except those that she has agreed to. Asking her is only tested.
   (day.stet)
 - **A slip in a head count leaves no trace.** If her next entry corrects it, the class needs the
-  meals that it would have without the slip. (head_count.stet)
-- **Allergy meals travel with their class.** One that's needed is at its class's sitting, or in its
-  class's one cooler on its class's bus, and at no other sitting or class's cooler. With "No lunch"
-  it's at the class's usual sitting, where that class takes no portion and no seat.
-  (order.stet, plan.stet)
+  meals that it would have without the slip, and the same children stay. (head_count.stet)
+- **Each allergy meal that's needed is in exactly one place, where that child eats.** That's the
+  class's sitting, or its one cooler on its bus, or the sitting of those who stay. Only a name moves
+  it off the bus, and never a number. With "No lunch" it's at the class's usual sitting, where that
+  class takes no portion and no seat. (day.stet, order.stet, plan.stet)
 - **Pans round up.** A sitting has a portion for each hot lunch that isn't an allergy tray. Its pans
   hold just those portions and the spare, which is less than one pan. (menu.stet, plan.stet)
-- **A form counts as unfinished just when an answer that it needs is missing or refused.** If none
-  is unfinished, every class on a trip takes sacks, or is back before its lunch starts.
-  (answers.stet, day.stet)
+- **A form counts as unfinished just when an answer that it needs is missing or refused,** which
+  includes a host. If none is unfinished, every class on a trip takes sacks, or is back before its
+  lunch starts, and every child who counts as staying has a host. (answers.stet, day.stet)
 - **The coolers to pack are all those with a meal in them,** in order of departure, after those
   with no bus time, which are in class order. A sitting with a meal to serve never counts as closed.
   (plan.stet)
@@ -74,9 +81,10 @@ that each control makes the right edit, which questions it shows, the numbers an
 printed, the tags, the "Draft" notice and the other warnings, the figures, the oven and loading
 times, saving, two tabs at once, and the layout on a phone and in print. So are the dishes of a
 menu, the portions in a pan, the day's total of pans, the list of children who need no allergy meal,
-that an empty sitting is closed, and that parting a grade gives each class a form. The school's
-tables are taken as given. Telling whether the head counts are all as usual is proved, but that a new
-date then asks, and does as she answers, is only tested. So is where the focus goes.
+a sitting's total of seats, that an empty sitting is closed, and that parting a grade gives each
+class a form. The school's tables are taken as given. Telling whether the head counts are all as
+usual is proved, but that a new date then asks, and does as she answers, is only tested. So is where
+the focus goes.
 
 The page tests compare what's shown with answers that were worked out by hand. sheet/sheet.tests
 also fills in the form for generated days, and compares the coolers, tags, pans and counts with a
@@ -86,7 +94,7 @@ if it's a draft, and doesn't split a job or the count by class.
 ## What's checked as it runs
 
 Saved answers are checked whenever they're read. If they put a class on two forms, give a class more
-absences or more lunches from home than it has children, or have a head count or a declined tray for
+children absent, bringing lunch or staying than it has, or have a head count or a declined tray for
 a class that isn't checked, the page says so and starts from a normal day.
 
 ## Rules that the brief left open
