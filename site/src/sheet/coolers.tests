@@ -151,6 +151,18 @@ test "a child who was to stay, but is absent, has no tray and no sack" {
   expect tab.texts(css(".notice p")) == ["No allergy meal is needed for Jonah K. (3B)."]
 }
 
+test "a number never takes an allergy meal off the bus, even when absences leave too few others" {
+  tab = leave_the_three(:two_a)
+  tab.click(css("[aria-label='Third grade'] details:not(.staying) summary"))
+  tab.type("Absent in 3B", "15")
+  tab.click("Kitchen sheet")
+  expect tab.texts(css(".cooler-tag:last-child p"))[2..] == [
+    "Mr. Brennan, 1 sack",
+    "◆ No dairy: Priya S.",
+    "2 meals stay at school, among them Jonah K.'s.",
+  ]
+}
+
 test "if every meal stays, there's no cooler to pack" {
   tab = leave_the_three(:two_a)
   tab.type("Others staying in 3B", "16")
