@@ -7,9 +7,9 @@ menus are made up, and the allergy meals aren't dietary advice.
 1. **Classes.** Check the classes that are affected, or choose "Try a zoo day".
 2. **Questions.** A trip asks when they're back. A late return asks for sack lunches or a later
    sitting, and sacks ask when the bus leaves. Beside the form, a mark for each child moves as you
-   answer. "Head count" takes off children who are absent or bring their own lunch. "No lunch" asks
-   whether each child with an allergy still needs a meal. A trip that misses its sitting asks who
-   stays at school, and which class they join.
+   answer. "Head count" takes off children who are absent or bring their own lunch, and has a button
+   for a picnic, "Everyone brings lunch". "No lunch" asks whether each child with an allergy still
+   needs a meal. A trip that misses its sitting asks who stays at school, and which class they join.
 3. **Kitchen sheet.** Print it. It has the coolers, the pans, a count by class and a tag for each lid.
 
 The answers are saved in the browser until you choose "New day". There's no server.
@@ -21,6 +21,12 @@ The answers are saved in the browser until you choose "New day". There's no serv
     stet release        # writes the site to site/dist
 
 It's written in Stet, whose pages are experimental. It has only been tried in Chromium.
+
+## Open question
+
+Should "Everyone brings lunch" also cancel a class's allergy meals? It was asked to count all who
+aren't absent, but a child with an allergy may go without a meal only if she has said so by name, and
+may not be able to eat what's at a potluck. So it keeps those meals, and says whose they are.
 
 ## What's proved
 
@@ -143,6 +149,13 @@ a class that isn't checked, the page says so and starts from a normal day.
 - Unchecking a class, or giving it its neighbor's answers, asks first if anything would be lost.
 - Absences can leave too few children for the lunches from home. That number then comes down, and
   goes back up if the absences are lowered.
+- Each class's head count has a button, "Everyone brings lunch", so there's none under "No lunch". It
+  counts all of the class's children without allergies who aren't absent as bringing lunch, and also
+  any whose absence she takes back afterwards. That's an ordinary head count, which she can change by
+  hand. The children keep their seats, and don't count as staying while they bring lunch.
+- That button leaves each child with an allergy as she has marked them. One who needs a meal still
+  gets it, and still stays behind if she has said so. A line under the button names those children.
+- A sitting stays open while a class is counted at it, even with no meals to serve.
 - A class makes a sitting if it's back ten minutes before that starts.
 - Children with allergies are marked absent by name, so a number never cancels their meal.
 - Each class on a trip has its own cooler, so two buses never share one.
