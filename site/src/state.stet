@@ -90,6 +90,8 @@ pub fn set_from_home(room: Room, from_home: Int) {
   @saved.change(it => it.day.set_from_home(room, from_home))
 }
 
+pub fn set_all_from_home(room: Room) { @saved.change(it => it.day.set_all_from_home(room)) }
+
 pub fn mark(pupil: Pupil, attendance: Attendance) {
   @saved.change(it => it.day.mark(pupil, attendance))
 }

@@ -52,7 +52,27 @@ view RoomCount(count: HeadCount) {
       most={room.without_allergies() - count.absent}
       on.pick={state.set_from_home(room, value)}
     />
+    <EveryoneBringsLunch count={count}/>
   </div>
+}
+
+// The button leaves the allergy meals alone, which she wouldn't guess from "everyone".
+view EveryoneBringsLunch(count: HeadCount) {
+  room = count.room
+  names = count.pupils_marked(:needs_meal).map(pupil => Text(pupil.label))
+
+  <button
+    aria-label="Everyone brings lunch in {room.label}"
+    aria-describedby={if names.is_empty() { none } else { "kept-meals-{room.name}" }}
+    on.click={state.set_all_from_home(room)}
+  >
+    "Everyone brings lunch"
+  </button>
+  if not names.is_empty() {
+    <p id="kept-meals-{room.name}" class="pupil">
+      "The kitchen still feeds {listed(names)} unless you say otherwise by name."
+    </p>
+  }
 }
 
 view PupilAttendance(pupil: Pupil, attendance: Attendance) {

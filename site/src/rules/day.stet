@@ -407,6 +407,17 @@ pub fn Day.set_from_home(edit self, room: Room, from_home: Int) {
   @recount(room, count => count.set_from_home(from_home))
 }
 
+// "Everyone brings lunch". It doesn't name the children with allergies, so they keep their meals.
+pub fn Day.set_all_from_home(edit self, room: Room) {
+  claim only_recounts(room, old self, self)
+  claim if @is_affected(room) {
+    sets_from_home(room.without_allergies(), old @head_count(room), @head_count(room))
+  }
+
+  // The number covers the absent too, so that they bring lunch if she lowers the absences.
+  @set_from_home(room, room.without_allergies())
+}
+
 pub fn Day.mark(edit self, pupil: Pupil, attendance: Attendance) {
   claim only_recounts(pupil.room, old self, self)
   claim if @is_affected(pupil.room) {

@@ -45,6 +45,7 @@ test "nothing is kept for a class that isn't affected" {
   var day = Day.normal()
   day.set_answers(:room(:ka), exams)
   day.set_absent(:ka, 3)
+  day.set_all_from_home(:ka)
   day.set_wants_tray(:theo, false)
   day.set_others_staying(:ka, 2)
   day.set_stays(:theo, true)
@@ -65,6 +66,18 @@ test "who stays and the host are part of the head count, even while they aren't 
   expect day == fifth_grade_has_exams()
 }
 
+test "when everyone brings lunch, the absent stay absent and an allergy meal is kept" {
+  var day = fifth_grade_has_exams()
+  day.set_absent(:five_a, 2)
+  wren = Attendance.all[each(0..Attendance.all.size)]
+  day.mark(:wren, wren)
+  day.set_all_from_home(:five_a)
+
+  count = day.head_count(:five_a)
+  expect (count.absent, count.from_home(), count.regular_meals()) == (2, 25, 0)
+  expect count.attendance(:wren) == wren and day.head_count(:five_b).is_usual()
+}
+
 type Move =
   | check(Room)
   | uncheck(Room)
@@ -72,6 +85,7 @@ type Move =
   | share(Room)
   | answer(Answers)
   | mark_absent(school.Pupil)
+  | all_from_home(Room)
   | decline_tray(school.Pupil)
   | stay(school.Pupil, host: Room?)
 
@@ -87,6 +101,7 @@ test "after any moves, each affected class is on one form, and the day can be sa
       :share(room) => day.share_with_neighbor(room)
       :answer(given) => if day.parties().first() is some(party) { day.set_answers(party, given) }
       :mark_absent(pupil) => day.mark(pupil, :absent)
+      :all_from_home(room) => day.set_all_from_home(room)
       :decline_tray(pupil) => day.set_wants_tray(pupil, false)
       :stay(pupil, host) => {
         day.set_stays(pupil, true)
