@@ -148,6 +148,15 @@ test "a tab that's behind still asks about the head counts on a new date" {
   expect tab.value("Jonah K.") == "needs_meal" and totals(tab) == "221 + 0 + 63"
 }
 
+test "everyone brings lunch, even if another tab has just lowered the absences" {
+  tab = open_questions(["1A, Mrs. Patel"])
+  tab.click("Head count")
+  tab.type("Absent in 1A", "3")
+  unheard_by(tab, other => other.type("Absent in 1A", "1"))
+  tab.click("Everyone brings lunch in 1A")
+  expect tab.texts(css("summary")) == ["Head count: 1 absent, 21 bringing lunch"]
+}
+
 type StayEdit = pupil | number | host
 
 fn change_who_stays(tab: BrowserTab, change: StayEdit) {
@@ -200,6 +209,7 @@ test "each control saves the same day, whether or not its tab is behind" {
     (css("[aria-label='Fifth grade'] [aria-label='Early sitting']"), ""),
     ("Absent in 5A", "2"),
     ("Bringing lunch in 5A", "2"),
+    ("Everyone brings lunch in 5A", ""),
     ("Wren T.", "Brings lunch"),
     ("Answer for 3A and 3B separately", ""),
     ("Menu", "Square pizza and broccoli"),

@@ -24,6 +24,7 @@ type Few = Int where 0 <= it <= 9
 // What she says about one class. `excused` is the first child with an allergy, if there is one.
 // If she `declines_tray`, she says under "No lunch" that the last such child needs no meal. If she
 // `keeps_pupil`, she says that the same child stays at school, and `staying` is how many others do.
+// If the class `has_picnic`, she presses "Everyone brings lunch" after all that.
 type Excuse = absent | from_home
 
 data Entry {
@@ -36,6 +37,7 @@ data Entry {
   keeps_pupil: Bool = false,
   staying: Few = 0,
   host: Room? = none,
+  has_picnic: Bool = false,
 }
 
 type Entries = List<Entry> where it.size <= 4
@@ -60,7 +62,7 @@ fn Entry.allergy_meals(self) -> List<Pupil> {
 }
 
 fn Entry.meals(self) -> Int {
-  if @lunch is :away { return @allergy_meals().size }
+  if @lunch is :away or @has_picnic { return @allergy_meals().size }
   @room.enrolled - @absent - @from_home - if @excused_pupil() is none { 0 } else { 1 }
 }
 
@@ -79,7 +81,8 @@ fn Entry.pupils_staying(self) -> List<Pupil> {
 }
 
 fn Entry.meals_staying(self) -> Int {
-  if @lunch is :sacks(_) | :back_late { @kept_pupils().size + @kept_others() } else { 0 }
+  others = if @has_picnic { 0 } else { @kept_others() }
+  if @lunch is :sacks(_) | :back_late { @kept_pupils().size + others } else { 0 }
 }
 
 fn Entry.pupils_going(self) -> List<Pupil> {
@@ -149,6 +152,11 @@ fn enter(tab: BrowserTab, entry: Entry, is_host_offered: Bool) {
     tab.type(css("[aria-label$=' staying in {room.label}']"), "{entry.kept_others()}")
     for pupil in entry.kept_pupils() { tab.click("{pupil.label} stays") }
     if is_host_offered and entry.host is some(host) { choose_host(tab, room, host) }
+  }
+
+  if entry.has_picnic {
+    tab.click(css("[aria-label='{party}'] details:not(.staying) summary"))
+    tab.click("Everyone brings lunch in {room.label}")
   }
 
   match entry.lunch {
@@ -340,4 +348,10 @@ test "the sheet is right when children from every other class stay with one" {
   })
 
   expect_sheet(trips + [host], :pizza)
+}
+
+test "the sheet is right when everyone in the school brings lunch" {
+  set_time_limit(120s)
+  lunch = each(Lunch.sacks(:morning), Lunch.hot(:late))
+  expect_sheet(Room.all.map(room => Entry { ..plain_entry(room, lunch), has_picnic: true }), :ziti)
 }
