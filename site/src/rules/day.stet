@@ -414,6 +414,11 @@ pub fn Day.set_all_from_home(edit self, room: Room) {
     sets_from_home(room.without_allergies(), old @head_count(room), @head_count(room))
   }
 
+  // A second press changes nothing.
+  claim if old @head_count(room).given_from_home == room.without_allergies() {
+    @head_count(room) == old @head_count(room)
+  }
+
   // The number covers the absent too, so that they bring lunch if she lowers the absences.
   @set_from_home(room, room.without_allergies())
 }

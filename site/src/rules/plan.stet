@@ -427,6 +427,50 @@ pub proof fn chosen_sacks_are_packed(day: Day, room: Room, given: Answers) {
   }
 }
 
+// A sitting stays open while a class is counted at it, even with no meals to serve.
+pub proof fn a_class_keeps_its_sitting_open(day: Day, room: Room, sitting: Sitting) {
+  require day.place(room) == :cafeteria(sitting)
+  claim Plan(day).services.any(it => it.sitting == sitting and it.is_open())
+
+  spec service = Plan(day).services[Int(sitting)]
+  prove service.sitting == sitting
+  prove Plan(day).orders[Int(room)].sitting() == sitting
+  prove not orders_at(sitting, Plan(day).orders).is_empty()
+  prove service.is_open()
+}
+
+// After "Everyone brings lunch" a class orders no regular meal, whatever becomes of its absences.
+pub proof fn a_picnic_needs_no_regular_meal(day: Day, room: Room, absent: Int) {
+  require day.is_affected(room) and 0 <= absent <= room.without_allergies()
+
+  spec pressed = Order(with_picnic(day, room), room)
+  spec recounted = Order(with_absent(with_picnic(day, room), room, absent), room)
+  claim pressed.regular_meals == 0 and pressed.stay.regular_meals == 0
+  claim recounted.regular_meals == 0 and recounted.stay.regular_meals == 0
+}
+
+// That button takes no child's allergy meal away, and leaves no child out of the seat count.
+pub proof fn a_picnic_costs_no_allergy_meal_or_seat(day: Day, pressed_for: Room, room: Room) {
+  spec before = Order(day, room)
+  spec after = Order(with_picnic(day, pressed_for), room)
+  claim after.place == before.place
+  claim after.allergy_meals == before.allergy_meals
+  claim after.stay.allergy_meals == before.stay.allergy_meals
+  claim after.present + after.stay.meals() == before.present + before.stay.meals()
+}
+
+fn with_picnic(take day: Day, room: Room) -> Day {
+  day.set_all_from_home(room)
+  day
+}
+
+fn with_absent(take day: Day, room: Room, absent: Int) -> Day {
+  require 0 <= absent <= room.without_allergies()
+
+  day.set_absent(room, absent)
+  day
+}
+
 // Two days that agree on every question that's asked have the same plan, down to the last pan and
 // cooler, whatever is left over from the questions that no longer apply.
 pub proof fn only_asked_questions_shape_the_plan(a: Day, b: Day) {
