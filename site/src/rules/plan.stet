@@ -436,7 +436,6 @@ pub proof fn a_class_keeps_its_sitting_open(day: Day, room: Room, sitting: Sitti
   prove service.sitting == sitting
   prove Plan(day).orders[Int(room)].sitting() == sitting
   prove not orders_at(sitting, Plan(day).orders).is_empty()
-  prove service.is_open()
 }
 
 // After "Everyone brings lunch" a class orders no regular meal, whatever becomes of its absences.
