@@ -65,6 +65,10 @@ files are in site/src/rules.
 - **Unchecking a class or joining two forms loses nothing unless she agrees.** Each class keeps its
   answers and its head count, except those that she has agreed to. Asking her is only tested.
   (day.stet)
+- **"Everyone brings lunch" changes only its own class's number bringing lunch,** and never who is
+  absent. The class then orders no regular meal, even if she goes on to change the number absent. Its
+  allergy meals are as they were, nobody drops out of its count for seats, and a second press changes
+  nothing. (day.stet, plan.stet)
 - **A slip in a head count leaves no trace.** If her next entry corrects it, the class needs the
   meals that it would have without the slip, and the same children stay. (head_count.stet)
 - **Each allergy meal that's needed is in exactly one place, where that child eats.** That's the
@@ -77,8 +81,8 @@ files are in site/src/rules.
   includes a host. If none is unfinished, every class on a trip takes sacks, or is back before its
   lunch starts, and every child who counts as staying has a host. (answers.stet, day.stet)
 - **The coolers to pack are all those with a meal in them,** in order of departure, after those
-  with no bus time, which are in class order. A sitting with a meal to serve never counts as closed.
-  (plan.stet)
+  with no bus time, which are in class order. A sitting never counts as closed while it has a meal
+  to serve, or a class is counted at it. (plan.stet)
 
 ## What's only tested
 
