@@ -30,59 +30,61 @@ may not be able to eat what's at a potluck. So it keeps those meals, and says wh
 
 ## What's proved
 
-These hold for every set of answers, whenever the code returns. Working out the classes' orders, the
+These hold for every set of answers, whenever the code returns. Working out the classes' meals, the
 sittings and the coolers is also proved to end and never to panic. The rest of the code isn't. The
-files are in site/src/rules.
+proofs are about one day's answers, and say nothing of its date. The files are in site/src/rules.
 
 - **Every child is counted exactly once.** In each class, the meals and the children with no meal
   add up to the class. The sittings' hot lunches, the coolers' sacks and the children with no meal
   add up to the school. A child only goes without if the class has "No lunch", or the head count
   says so. (order.stet, plan.stet)
-- **A class eats where its form says,** which on a trip covers the children who go. That's the
-  sitting that she chose, or the bus that she gave, or its usual sitting if it's back in time, or if
-  its form hasn't reached a sitting or sacks. Each question about a trip, a sitting or who stays
-  applies just when the answers before it call for it. (answers.stet, day.stet, plan.stet)
-- **While her choice of sacks applies, the meals of all who go are in their class's cooler,** and
-  none is at a sitting, whatever she has said of the departure. (day.stet, plan.stet)
-- **Children who stay eat hot where their host is counted,** or at their own usual sitting if the
-  host is missing or can't host. They're those that she named who need a meal, and as many others as
-  she gave, up to the number who need one. (day.stet, stay.stet, plan.stet)
+- **A class eats where its form says:** at the sitting that she chose, or from the cooler on its
+  bus. It keeps its usual sitting if it's back in time, or if its form has yet to say where it eats.
+  On a trip, this covers the children who go. (answers.stet, day.stet, plan.stet)
+- **A question about a trip, a sitting or who stays applies just when the answers before it call
+  for it.** (answers.stet)
+- **A late trip with sacks has a meal in its cooler for all who go and need one,** even if the bus
+  time is missing or refused. None of those meals is at a sitting. (day.stet, plan.stet)
+- **Children who stay behind eat hot at their host's sitting,** or at their own usual one if the
+  host is missing or can't host. Those who stay are the children that she named and the number of
+  others that she gave, as far as they need a meal. (day.stet, stay.stet, plan.stet)
 - **Staying behind only moves a meal.** A class has as many regular meals and the same allergy meals,
   whoever stays and whatever becomes of the host. (order.stet, plan.stet)
-- **A child with an allergy goes without a meal only if she has said so by name.** That's her answer
-  under "No lunch" while that's the reason, and otherwise her mark in the head count. No other edit
-  gives that answer or makes that mark. (day.stet, order.stet, plan.stet)
-- **A question that no longer applies has no effect.** Two days that agree on the questions that
-  are asked have the same plan, whatever else was once answered. That includes the head count of a
-  class with "No lunch", the answers about trays under any other reason, who stays while that isn't
-  asked, and the host while nobody stays. (answers.stet, plan.stet)
-- **An edit changes only what it's about.** An answer or a head count is kept for the classes that
-  it was given for, and changes no other's. Unchecking a class forgets its own answers and head
-  count, and nobody else's. Checking a class, or parting or joining a grade's forms, changes no head
-  count. An answer changes no other answer on its form, and a number never cancels an allergy meal.
-  Clearing the head counts puts them all back to the usual, and changes nothing else.
-  (answers.stet, day.stet)
-- **Unchecking a class or joining two forms loses nothing unless she agrees.** Each class keeps its
-  answers and its head count, except those that she has agreed to. Asking her is only tested.
-  (day.stet)
-- **"Everyone brings lunch" changes only its own class's number bringing lunch,** and never who is
-  absent. The class then orders no regular meal, even if she goes on to change the number absent. Its
-  allergy meals are as they were, nobody drops out of its count for seats, and a second press changes
-  nothing. (day.stet, plan.stet)
-- **A slip in a head count leaves no trace.** If her next entry corrects it, the class needs the
-  meals that it would have without the slip, and the same children stay. (head_count.stet)
+- **A child with an allergy goes without a meal only if she has said so by name.** She says so under
+  "No lunch" if that's the class's reason, and otherwise in its head count. No other edit says it
+  for her. A no under "No lunch" still counts after she changes the date, and she isn't asked again.
+  (day.stet, order.stet, plan.stet)
 - **Each allergy meal that's needed is in exactly one place, where that child eats.** That's the
   class's sitting, or its one cooler on its bus, or the sitting of those who stay. Only a name moves
   it off the bus, and never a number. With "No lunch" it's at the class's usual sitting, where that
   class takes no portion and no seat. (day.stet, order.stet, plan.stet)
+- **A question that no longer applies has no effect.** The plan depends only on the questions that
+  are asked now. So it ignores the head count under "No lunch", the answers about trays under any
+  other reason, who stays while that isn't asked, and the host while nobody stays.
+  (answers.stet, plan.stet)
+- **An edit changes only what it's about.** An answer or a head count changes only the classes that
+  it's given for, and none of their other answers. Unchecking a class forgets only its own entries.
+  Checking a class, or parting or joining a grade's forms, changes no head count. Clearing the head
+  counts puts them all back to the usual, and changes nothing else. (answers.stet, day.stet)
+- **Unchecking a class or joining two forms loses nothing unless she agrees.** Asking her is only
+  tested. (day.stet)
+- **"Everyone brings lunch" changes only its own class's number bringing lunch,** and never who is
+  absent. The class then orders no regular meal, even if she goes on to change the number absent. Its
+  allergy meals are as they were, and a second press changes nothing. Children who eat with the class
+  keep their seats. Those who were to stay behind from a trip lose theirs at the host's sitting, which
+  can hide a warning of too few seats. (day.stet, plan.stet)
+- **Correcting a slip in a head count is as good as entering it right.** If her next entry corrects
+  it, the class needs the same meals, and the same children stay. But a number that she enters
+  replaces any larger one that was remembered, so it won't go back up if she lowers the absences.
+  (head_count.stet)
 - **Pans round up.** A sitting has a portion for each hot lunch that isn't an allergy tray. Its pans
   hold just those portions and the spare, which is less than one pan. (menu.stet, plan.stet)
 - **A form counts as unfinished just when an answer that it needs is missing or refused,** which
   includes a host. If none is unfinished, every class on a trip takes sacks, or is back before its
   lunch starts, and every child who counts as staying has a host. (answers.stet, day.stet)
-- **The coolers to pack are all those with a meal in them,** in order of departure, after those
-  with no bus time, which are in class order. A sitting never counts as closed while it has a meal
-  to serve, or a class is counted at it. (plan.stet)
+- **The coolers to pack are just those with a meal in them.** Any with no bus time come first, in
+  class order, and then the rest in order of departure. (plan.stet)
+- **A sitting is open** if it has a meal to serve, or a class is counted at it. (plan.stet)
 
 ## What's only tested
 
@@ -156,7 +158,8 @@ a class that isn't checked, the page says so and starts from a normal day.
 - Each class's head count has a button, "Everyone brings lunch", so there's none under "No lunch". It
   counts all of the class's children without allergies who aren't absent as bringing lunch, and also
   any whose absence she takes back afterwards. That's an ordinary head count, which she can change by
-  hand. The children keep their seats, and don't count as staying while they bring lunch.
+  hand. The children keep their seats with their class. They don't count as staying while they bring
+  lunch, so they take no seats with a host.
 - That button leaves each child with an allergy as she has marked them. One who needs a meal still
   gets it, and still stays behind if she has said so. A line under the button names those children.
 - A sitting stays open while a class is counted at it, even with no meals to serve.
