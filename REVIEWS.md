@@ -63,3 +63,59 @@ These follow README.md's rules, so they aren't counted as bugs. I saw each of th
 Two gaps that you've already settled are as README.md says. A return of 10:30 am, typed for pm,
 gives a final sheet with no sacks. A bus that leaves after lunch gets sacks, with a remark on the
 form and none on the sheet.
+
+## 2027-01-08, a second review, at 1b30724
+
+One bug, in the layout, and again no wrong count. The code hasn't changed since the review above, so
+its two bugs and four questions still stand.
+
+### What I tried
+
+All of it was on the release build, in Chromium, and chosen because the review above left it out.
+
+- 600 random days, sent from another tab to a form and a sheet that were already open. The board's
+  marks and lanes, the tags, the cooler figures, the loading times and the note on who needs no
+  allergy meal agreed with a model. Each pan figure agreed with its sum. On every fourth day I also
+  compared the open tabs with a fresh load, and they matched.
+- About 8,000 random key presses, with the controls compared with a fresh load as I went. No answer
+  or dialog lost the focus. The time picker, the mouse wheel, undo and an input method.
+- A typed date followed at once by a click or a tap on Print or "New day". Back with a question
+  open, Back after another tab had started a new day, and odd addresses.
+- Storage that's blocked or cleared, a restart, a killed browser, and a plan in the oldest layout.
+- Six locales, high contrast, the controls' names for a screen reader, and zoom up to 400%, which I
+  emulated by the window's size and scale. Printing in landscape, on Legal and half Letter, and at
+  150%, of which I checked only the text.
+
+### Bug
+
+**1. The bar at the foot of the form can cover the whole form.**
+
+- Input: zoom to 400% in a window of 1280 × 720, which leaves the page 320 × 180. Check kindergarten
+  and the first, second and third grades, and go on to the questions.
+- Right answer: she can scroll to each question and answer it. The page is meant to fit 320 px, and
+  someone with poor sight may work at this zoom.
+- What it did: the bar with "Still to answer" and "See the kitchen sheet" grows with its list, and
+  stays over the questions however she scrolls. None of the 16 choices can be seen or clicked. With
+  three grades checked, they can. At 1366 × 640, with all six grades checked, the first step's bar
+  hides all of its checkboxes too.
+- It's milder on a phone of 320 × 568. With all six grades checked, the bar takes 209 px, and Tab
+  puts the focus on controls that are wholly behind it, such as "Head count: 0 absent".
+
+### For the owner to decide
+
+None of these breaks a rule in README.md, so they aren't counted as bugs. I saw each of them.
+
+1. **A crash can silently put an allergy meal back on the bus.** On the zoo day, let Maya stay with
+   2A: 183 + 38 + 63. I killed the browser 20 seconds later. It came back with 182 + 39 + 63, as a
+   final sheet with Maya's sack in the cooler, and no warning. After 70 seconds nothing was lost.
+   README.md names this gap. Is it acceptable, given that the older plan looks finished?
+2. **A final sheet can say "Sacks on the 8:45 am bus" when there are none.** Send 4A on a trip
+   that's back at 2:00 pm, with sacks on that bus, and press "Everyone brings lunch". The top of the
+   sheet and 4A's line use those words, while the coolers' chapter rightly says "There are none to
+   pack". Should they say that the class takes no sacks? It's akin to bug 2 of the review above.
+3. **A class in which every child is absent can host.** Make all 24 of 2B absent, send 3A on that
+   trip, and let Maya stay with 2B. The sheet is final, and plates her tray "with 2B". Should that
+   ask for another host?
+4. **The built page doesn't open from a file.** Opening site/dist/index.html gives "This page doesn't
+   run from a file. Put it on a web server." Any host of plain files will do. Is that what the
+   spec's "no server" means?
