@@ -75,6 +75,48 @@ test "a remembered head count is cleared too, and the answers under No lunch are
   expect totals(tab) == "221 + 0 + 63"
 }
 
+fn open_with_no_for_priya() -> BrowserTab {
+  tab = open_questions(["3B, Mr. Brennan"])
+  for target in ["No lunch", tray_choice(:priya, false)] { tab.click(target) }
+  expect totals(tab) == "204 + 0 + 80"
+  tab
+}
+
+test "a new date asks about a no under No lunch, and clearing puts it back to yes" {
+  (answer, date, expected, trays) = each<(Str, Str, Str, List<Str>)>(
+    ("Clear them", "2027-03-05", "205 + 0 + 79", ["Jonah K.", "Priya S."]),
+    ("Keep them", "2027-03-05", "204 + 0 + 80", ["Jonah K."]),
+    ("Cancel", "2027-03-02", "204 + 0 + 80", ["Jonah K."]),
+  )
+  tab = open_with_no_for_priya()
+  move_to_friday(tab)
+  expect is_asked(tab)
+  expect tab.has_text(css("#carryover-detail"), "every no under “No lunch” back to yes")
+  tab.click(answer)
+  tab.reload()
+  expect tab.value("Date") == date and totals(tab) == expected and tab.is_checked("No lunch")
+
+  tab.click("Kitchen sheet")
+  sent = tab.texts(css("li.allergy", showing: "Send it to the classroom."))
+  expect sent.size == trays.size and trays.all(name => sent.any(line => line.contains(name)))
+}
+
+test "a new date asks about a no that's only remembered" {
+  tab = open_with_no_for_priya()
+  tab.click("Head count")
+  expect totals(tab) == "221 + 0 + 63"
+  move_to_friday(tab)
+  for target in ["Clear them", "No lunch"] { tab.click(target) }
+  expect totals(tab) == "205 + 0 + 79"
+}
+
+test "nothing is asked about a no that she has put back to yes" {
+  tab = open_with_no_for_priya()
+  tab.click(tray_choice(:priya, true))
+  move_to_friday(tab)
+  expect not is_asked(tab) and open_tab("/").value("Date") == "2027-03-05"
+}
+
 // Only Chromium has the parts of a date field, and asking for its box moves the test there.
 fn press_keys_in_date(tab: BrowserTab, keys: Str) {
   _ = tab.bounding_box("Date")
