@@ -2,7 +2,8 @@
 import locale
 import time
 import widgets/dialog
-import ./state { Carryover }
+import ./rules/day { Carryover }
+import ./state
 
 pub view DateField() {
   // A date that's in the field, but isn't saved until she has said what to do with the head counts.

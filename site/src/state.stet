@@ -4,15 +4,12 @@ import locale
 import storage
 import time
 import ./rules/answers { Answer }
-import ./rules/day { Day, Discard, Party }
+import ./rules/day { Carryover, Day, Discard, Party }
 import ./rules/example
 import ./rules/head_count { Attendance }
 import ./rules/menu { Menu }
 import ./rules/plan { Plan }
 import ./rules/school { Grade, Pupil, Room }
-
-// What becomes of the head counts when the date changes.
-pub type Carryover = clear | keep
 
 data Saved { date: time.Date, menu: Menu, day: Day }
 Saved is Json
@@ -57,11 +54,8 @@ pub fn load_example() {
 // Returns false, and changes nothing, if she has yet to say what becomes of the head counts.
 pub fn set_date(chosen: time.Date, carryover: Carryover?) -> Bool {
   @saved.change(it => {
-    if carryover is none and chosen != it.date and not it.day.has_usual_head_counts() {
-      return false
-    }
-
-    if carryover is some(:clear) { it.day.clear_head_counts() }
+    is_ready = it.day.carry_over(carryover)
+    if not is_ready and chosen != it.date { return false }
     it.date = chosen
     true
   })

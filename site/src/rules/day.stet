@@ -466,7 +466,32 @@ fn Day.recount(edit self, room: Room, change: fn(edit HeadCount)) {
   @head_counts[count.room] = count
 }
 
-pub fn Day.clear_head_counts(edit self) {
+// What she wants done with the head counts when the date changes.
+pub type Carryover = clear | keep
+
+// Readies the day for a new date. Returns false if she has to be asked first.
+pub fn Day.carry_over(edit self, carryover: Carryover?) -> Bool {
+  // Nothing that she has said of a child by name is left, unless she chose to keep it.
+  claim if result and carryover is not some(:keep) {
+    every pupil: Pupil { says_nothing_of(pupil, self) }
+  }
+
+  // She's asked just when there's something to clear.
+  spec has_no_declined_tray = every pupil: Pupil { old @wants_tray(pupil) }
+  claim result == (carryover is not none or (old @has_usual_head_counts() and has_no_declined_tray))
+
+  claim if carryover is some(:clear) {
+    identical(@forms, old @forms)
+      and every room: Room { @head_count(room) == HeadCount.usual(room) }
+  } else {
+    identical(self, old self)
+  }
+
+  if carryover is some(:clear) { @clear_head_counts() }
+  carryover is not none or @has_usual_head_counts()
+}
+
+fn Day.clear_head_counts(edit self) {
   claim only_head_counts_differ(old self, self)
   claim every room: Room { @head_count(room) == HeadCount.usual(room) }
 
@@ -496,6 +521,13 @@ spec fn lacks_a_host(party: Party, day: Day) -> Bool {
   any room: Room {
     covers(party, room) and day.has_anyone_staying(room) and day.host(room) is none
   }
+}
+
+spec fn says_nothing_of(pupil: Pupil, day: Day) -> Bool {
+  count = day.head_count(pupil.room)
+  day.wants_tray(pupil)
+    and count.attendance(pupil) == :needs_meal
+    and not count.named_to_stay.has(pupil)
 }
 
 spec fn carries_out(discard: Discard, before: Day, after: Day) -> Bool {

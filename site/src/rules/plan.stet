@@ -1,7 +1,7 @@
 // The kitchen's plan for a day: what to cook for each sitting, and what to pack for each bus.
 import ./answers { Answers, Bus, agree_on }
 import ./clock { Time }
-import ./day { Day, Party, keeps_who_eats }
+import ./day { Carryover, Day, Party, keeps_who_eats }
 import ./menu { Batch, Dish }
 import ./order { Order, eats_with_class, needs_meal }
 import ./school { Pupil, Room, Sitting }
@@ -355,6 +355,19 @@ pub proof fn only_a_name_cancels_an_allergy_meal(day: Day, pupil: Pupil) {
     prove day.place(pupil.room) is :bus(_)
     prove Plan(day).coolers.any(it => it.order.room == pupil.room)
   }
+}
+
+// Whatever she said for the old date, each child with an allergy has a meal on the new one, and has
+// it with the class, unless she chose to keep what she had said.
+pub proof fn a_new_date_feeds_every_child(day: Day, carryover: Carryover?, pupil: Pupil) {
+  require carryover is not some(:keep)
+  claim if on_new_date(day, carryover) is some(next) {
+    Order(next, pupil.room).allergy_meals.has(pupil)
+  }
+}
+
+fn on_new_date(take day: Day, carryover: Carryover?) -> Day? {
+  if day.carry_over(carryover) { day } else { none }
 }
 
 // Staying behind only moves a meal. Whoever stays, and whatever becomes of the host or of any other
