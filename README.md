@@ -32,7 +32,8 @@ may not be able to eat what's at a potluck. So it keeps those meals, and says wh
 
 These hold for every set of answers, whenever the code returns. Working out the classes' meals, the
 sittings and the coolers is also proved to end and never to panic. The rest of the code isn't. The
-proofs are about one day's answers, and say nothing of its date. The files are in site/src/rules.
+proofs are about the answers, and say nothing of which date they're for. The files are in
+site/src/rules.
 
 - **Every child is counted exactly once.** In each class, the meals and the children with no meal
   add up to the class. The sittings' hot lunches, the coolers' sacks and the children with no meal
@@ -52,8 +53,11 @@ proofs are about one day's answers, and say nothing of its date. The files are i
   whoever stays and whatever becomes of the host. (order.stet, plan.stet)
 - **A child with an allergy goes without a meal only if she has said so by name.** She says so under
   "No lunch" if that's the class's reason, and otherwise in its head count. No other edit says it
-  for her. A no under "No lunch" still counts after she changes the date, and she isn't asked again.
-  (day.stet, order.stet, plan.stet)
+  for her. (day.stet, order.stet, plan.stet)
+- **Nothing that she said of a child by name carries to a new date unless she keeps it.** Otherwise
+  every child with an allergy has a meal there, with the class. She has to be asked just when a head
+  count isn't as usual or a no is held. Clearing puts those back, and changes no form. That the date
+  field goes by this rule is only tested. (day.stet, plan.stet)
 - **Each allergy meal that's needed is in exactly one place, where that child eats.** That's the
   class's sitting, or its one cooler on its bus, or the sitting of those who stay. Only a name moves
   it off the bus, and never a number. With "No lunch" it's at the class's usual sitting, where that
@@ -64,8 +68,8 @@ proofs are about one day's answers, and say nothing of its date. The files are i
   (answers.stet, plan.stet)
 - **An edit changes only what it's about.** An answer or a head count changes only the classes that
   it's given for, and none of their other answers. Unchecking a class forgets only its own entries.
-  Checking a class, or parting or joining a grade's forms, changes no head count. Clearing the head
-  counts puts them all back to the usual, and changes nothing else. (answers.stet, day.stet)
+  Checking a class, or parting or joining a grade's forms, changes no head count.
+  (answers.stet, day.stet)
 - **Unchecking a class or joining two forms loses nothing unless she agrees.** Asking her is only
   tested. (day.stet)
 - **"Everyone brings lunch" changes only its own class's number bringing lunch,** and never who is
@@ -94,9 +98,7 @@ printed, the tags, the "Draft" notice and the other warnings, the figures, the o
 times, saving, two tabs at once, and the layout on a phone and in print. So are the dishes of a
 menu, the portions in a pan, the day's total of pans, the list of children who need no allergy meal,
 a sitting's total of seats, that an empty sitting is closed, and that parting a grade gives each
-class a form. The school's tables are taken as given. Telling whether the head counts are all as
-usual is proved, but that a new date then asks, and does as she answers, is only tested. So is where
-the focus goes.
+class a form. So is where the focus goes. The school's tables are taken as given.
 
 The page tests compare what's shown with answers that were worked out by hand. sheet/sheet.tests
 also fills in the form for generated days, and compares the coolers, tags, pans and counts with a
@@ -111,11 +113,11 @@ a class that isn't checked, the page says so and starts from a normal day.
 
 ## Rules that the brief left open
 
-- Changing the date asks whether to clear the head counts or keep them, unless all are as usual,
-  remembered ones included. Clearing puts every number and every mark by name back to the usual,
-  with nobody staying and no host. It leaves the other answers alone, among them a no under "No
-  lunch". Backing out changes nothing, not even the date. A date that she types is asked about when
-  she presses Enter or leaves the field.
+- Changing the date asks whether to clear the head counts or keep them, unless all are as usual and
+  no child has a no under "No lunch", remembered ones included. Clearing puts every number and every
+  mark by name back to the usual, with nobody staying and no host, and every no back to yes. It
+  leaves the other answers alone, so a class still has "No lunch". Backing out changes nothing, not
+  even the date. A date that she types is asked about when she presses Enter or leaves the field.
 - A return before 10:00 am is taken for a slip of am for pm, and isn't accepted. A class that's really
   back so early eats as usual, so "Head count" will do. A later slip, such as 10:30 am for 10:30 pm,
   can't be caught.

@@ -1,4 +1,5 @@
-// The plan's date. Changing it asks about the head counts, which were given for the old date.
+// The plan's date. Changing it asks about the head counts and any no under "No lunch", which were
+// given for the old date.
 import locale
 import time
 import widgets/dialog
@@ -63,7 +64,8 @@ view AskCarryover(date: time.Date, on.answer: Carryover?) {
     <h2 id="carryover-title">"Clear the head counts for {locale.date(date, style: :full)}?"</h2>
     <p id="carryover-detail">
       "Clearing puts the absences and the lunches from home back to the usual, with nobody staying "
-      "behind from a trip and no host. It leaves your other answers alone. "
+      "behind from a trip and no host. It puts every no under “No lunch” back to yes, so each "
+      "child with an allergy gets a meal, and leaves your other answers alone. "
       "If you keep them, they count on the new date too, children marked by name included."
     </p>
     <footer class="row">

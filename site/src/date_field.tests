@@ -65,12 +65,12 @@ test "any one entry is asked about, until it's put back to the usual" {
   expect not is_asked(tab) and open_tab("/").value("Date") == "2027-03-05"
 }
 
-test "a remembered head count is cleared too, and the answers under No lunch aren't" {
+test "a remembered head count is cleared too, along with a no under No lunch" {
   tab = open_with_absences()
   for target in ["No lunch", tray_choice(:priya, false)] { tab.click(target) }
   move_to_friday(tab)
   tab.click("Clear them")
-  expect tab.is_checked(tray_choice(:priya, false)) and totals(tab) == "204 + 0 + 80"
+  expect tab.is_checked(tray_choice(:priya, true)) and totals(tab) == "205 + 0 + 79"
   tab.click("Head count")
   expect totals(tab) == "221 + 0 + 63"
 }

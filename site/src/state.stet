@@ -51,7 +51,7 @@ pub fn load_example() {
   @saved.change(it => if it.day.parties().is_empty() { it.day = example.zoo_day() })
 }
 
-// Returns false, and changes nothing, if she has yet to say what becomes of the head counts.
+// Returns false, and changes nothing, if she has yet to say what carries over to that date.
 pub fn set_date(chosen: time.Date, carryover: Carryover?) -> Bool {
   @saved.change(it => {
     is_ready = it.day.carry_over(carryover)

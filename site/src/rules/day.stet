@@ -466,7 +466,7 @@ fn Day.recount(edit self, room: Room, change: fn(edit HeadCount)) {
   @head_counts[count.room] = count
 }
 
-// What she wants done with the head counts when the date changes.
+// What she wants done with the head counts and the declined trays when the date changes.
 pub type Carryover = clear | keep
 
 // Readies the day for a new date. Returns false if she has to be asked first.
@@ -487,15 +487,8 @@ pub fn Day.carry_over(edit self, carryover: Carryover?) -> Bool {
     identical(self, old self)
   }
 
-  if carryover is some(:clear) { @clear_head_counts() }
-  carryover is not none or @has_usual_head_counts()
-}
-
-fn Day.clear_head_counts(edit self) {
-  claim only_head_counts_differ(old self, self)
-  claim every room: Room { @head_count(room) == HeadCount.usual(room) }
-
-  @head_counts = Map()
+  if carryover is some(:clear) { self = Day { ..Day.normal(), forms: @forms } }
+  carryover is not none or (@has_usual_head_counts() and Pupil.all.all(pupil => @wants_tray(pupil)))
 }
 
 // Does nothing if the class has been unchecked.

@@ -62,7 +62,7 @@ test "who stays and the host are part of the head count, even while they aren't 
   }
 
   expect not day.has_usual_head_counts()
-  day.clear_head_counts()
+  expect day.carry_over(:clear)
   expect day == fifth_grade_has_exams()
 }
 
