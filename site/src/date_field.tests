@@ -130,12 +130,7 @@ fn press_keys_in_date(tab: BrowserTab, keys: Str) {
 test "she can type a whole date, and is asked when she presses Enter or leaves the field" {
   tab = open_with_absences()
   press_keys_in_date(tab, "0 4 1 2 2 0 2 8")
-  match each("enter", "tab", "click") {
-    "enter" => tab.press("enter")
-    "tab" => while tab.is_focused("Date") { tab.press("tab") }
-    else => tab.click(css("h1"))
-  }
-
+  leave_date(tab, each("enter", "tab", "click"))
   expect tab.is_visible("Clear the head counts for Wednesday, April 12, 2028?")
   tab.click("Clear them")
   expect tab.value("Date") == "2028-04-12" and totals(tab) == "221 + 0 + 63"
@@ -154,4 +149,42 @@ test "a date from the field's calendar is asked about at once" {
   press_keys_in_date(tab, "space right right right")
   tab.press("enter")
   expect tab.is_visible("Clear the head counts for Friday, March 5, 2027?")
+}
+
+fn leave_date(tab: BrowserTab, how: Str) {
+  match how {
+    "enter" => tab.press("enter")
+    "tab" => while tab.is_focused("Date") { tab.press("tab") }
+    else => tab.click(css("h1"))
+  }
+}
+
+fn sheet_date(tab: BrowserTab) -> Text { tab.texts(css("#step-heading")).join("") }
+
+test "a date that's impossible, unfinished or refused leaves the plan where it was" {
+  keys = each("0 4 3 1 2 0 2 7", "0 2 2 9 2 0 2 7", "0 1 0 3 2 8", "0 4 backspace")
+  tab = open_tab("/")
+  for target in ["Try a zoo day", "Kitchen sheet"] { tab.click(target) }
+  press_keys_in_date(tab, keys)
+  leave_date(tab, each("enter", "click"))
+  expect sheet_date(tab) == "Tuesday, March 2, 2027" and tab.value("Date") == "2027-03-02"
+  tab.reload()
+  expect sheet_date(tab) == "Tuesday, March 2, 2027"
+
+  press_keys_in_date(tab, "0 2 2 9 2 0 2 8")
+  tab.press("enter")
+  expect sheet_date(tab) == "Tuesday, February 29, 2028"
+}
+
+test "nothing is asked about an impossible date, and she can go on to type a real one" {
+  tab = open_questions(["3B, Mr. Brennan"])
+  tab.click("Head count")
+  tab.type("Absent in 3B", "3")
+  press_keys_in_date(tab, "0 4 3 1 2 0 2 7")
+  leave_date(tab, each("enter", "click"))
+  expect not is_asked(tab) and tab.value("Date") == "2027-03-02" and totals(tab) == "218 + 0 + 66"
+
+  press_keys_in_date(tab, "0 4 3 0 2 0 2 7")
+  tab.press("enter")
+  expect tab.is_visible("Clear the head counts for Friday, April 30, 2027?")
 }
