@@ -188,3 +188,71 @@ test "nothing is asked about an impossible date, and she can go on to type a rea
   tab.press("enter")
   expect tab.is_visible("Clear the head counts for Friday, April 30, 2027?")
 }
+
+table Key   | word: Str {
+  zero      | "0"
+  one       | "1"
+  two       | "2"
+  three     | "3"
+  nine      | "9"
+  backspace | "backspace"
+  up        | "up"
+  left      | "left"
+  right     | "right"
+}
+
+type Stroke = press(Key) | click_year
+type Strokes = List<Stroke> where it.size <= 10
+
+fn saved_date(tab: BrowserTab) -> Text {
+  saved = tab.stored(:local, "odd-day") else panic("nothing is saved")
+  (saved.cut_text(`"date":"`).1 else panic("no date is saved")).first_bytes(10)
+}
+
+fn expect_only_the_last_date_counts(strokes: [Stroke], how: Str, has_absences: Bool) {
+  tab = if has_absences { open_with_absences() } else { open_questions(["Third grade"]) }
+  press_keys_in_date(tab, "")
+  for stroke in strokes {
+    match stroke {
+      :press(key) => tab.press(key.word)
+      :click_year => {
+        tab.point_at("Date", 85.0, 18.0)
+        tab.pointer_down()
+        tab.pointer_up()
+      }
+    }
+
+    expect saved_date(tab) == "2027-03-02" and not is_asked(tab)
+  }
+
+  // The field holds nothing while its date is impossible or unfinished.
+  held = tab.value("Date")
+  has_full_year = held.size == 10 and not held.starts_with("0")
+  expected = if has_full_year { held } else { "2027-03-02" }
+  leave_date(tab, how)
+  expect is_asked(tab) == (has_absences and expected != "2027-03-02")
+  if is_asked(tab) { tab.click("Keep them") }
+
+  tab.click(css("h1"))
+  expect saved_date(tab) == expected and tab.value("Date") == expected and not is_asked(tab)
+}
+
+test "whatever she types, the plan only takes a whole date that she leaves in the field" (
+  strokes: Strokes,
+  presses_enter: Bool,
+  has_absences: Bool,
+) {
+  set_time_limit(120s)
+  how = if presses_enter { "enter" } else { "click" }
+  expect_only_the_last_date_counts(strokes, how, has_absences)
+}
+
+// Chromium turns a lone 0 into 01 when the focus leaves that part of the field.
+test "a month or a day that's only begun doesn't move the plan" {
+  strokes = each<List<Stroke>>(
+    [:press(:zero)],
+    [:press(:nine), :press(:zero)],
+    [:press(:nine), :press(:zero), :click_year, :press(:two)],
+  )
+  expect_only_the_last_date_counts(strokes, each("enter", "click"), each(false, true))
+}
