@@ -117,7 +117,11 @@ a class that isn't checked, the page says so and starts from a normal day.
   no child has a no under "No lunch", remembered ones included. Clearing puts every number and every
   mark by name back to the usual, with nobody staying and no host, and every no back to yes. It
   leaves the other answers alone, so a class still has "No lunch". Backing out changes nothing, not
-  even the date. A date that she types is asked about when she presses Enter or leaves the field.
+  even the date.
+- A date counts, or is asked about, once she picks it from the calendar, presses Enter, leaves the
+  field or prints. Until then the plan keeps its date. If what she leaves is impossible, unfinished
+  or refused, nothing is asked, and the field shows the plan's date again. A month or a day that's
+  only a 0 is unfinished. Going to another window counts as leaving the field.
 - A return before 10:00 am is taken for a slip of am for pm, and isn't accepted. A class that's really
   back so early eats as usual, so "Head count" will do. A later slip, such as 10:30 am for 10:30 pm,
   can't be caught.

@@ -6,50 +6,97 @@ import widgets/dialog
 import ./rules/day { Carryover }
 import ./state
 
+// The browser reports a new date at every key, so a typed one waits for Enter or for her to leave
+// the field. A date from its calendar is whole, and counts at once. Typing is `unfinished` if her
+// last key left no date, though Chromium may go on to make one, by turning a lone 0 into 01.
+type Entry = picking | typing | unfinished
+
+// What's in the field. It's none while that's impossible, unfinished or refused.
+var held: time.Date? = state.date
+
+// The date that the plan will have if she leaves the field now, and agrees to what she's asked.
+pub live pending = @held else state.date
+
+task follow_plan {
+  restart on state.date
+
+  @held = state.date
+}
+
 pub view DateField() {
-  // A date that's in the field, but isn't saved until she has said what to do with the head counts.
+  var entry = Entry.picking
+  live whole_date = if @entry == :unfinished { none } else { @held }
+
+  // A date that isn't saved until she has said what carries over to it.
   var proposed: time.Date? = none
-  var is_asking = false
 
-  // The browser reports a new date at every key, so the question waits for Enter or for her to
-  // leave the field. A date from its calendar is whole, and is asked about at once.
-  var is_typing = false
+  // It's the field's key, since only a new field forgets a digit that she had begun.
+  var restarts = 0
 
-  fn ask() { @is_asking = @proposed is not none }
+  // The browser's own Print can come while she's still in the field.
+  task settle_before_printing {
+    loop {
+      await Window.wait_for(["beforeprint"])
+      settle()
+    }
+  }
 
-  fn propose(date: time.Date) {
-    @proposed = if state.set_date(date, none) { none } else { date }
-    if not @is_typing { ask() }
+  fn settle() {
+    if @whole_date is none { @held = state.date }
+    if @pending != state.date and not state.set_date(@pending, none) { @proposed = @pending }
+  }
+
+  action restart_field() {
+    skip if running
+
+    @restarts += 1
+    await next_draw()
+    @held = state.date
+    @entry = :picking
+    Window.focus("date")
   }
 
   fn finish(date: time.Date, choice: Carryover?) {
     if choice is not none { _ = state.set_date(date, choice) }
     @proposed = none
-    @is_asking = false
+    @held = state.date
 
     // If the question opened as she left the field, the browser has nowhere to put the focus back.
     Window.focus("date")
   }
 
+  fn press(event: KeyEvent) {
+    if event.key == "Enter" and @whole_date != state.date {
+      // Otherwise the same key would go on to press one of the question's buttons.
+      event.prevent_default()
+      if @whole_date is none { restart_field() } else { settle() }
+    } else if event.key is " " | "Enter" | "F4" or (event.alt and event.key == "ArrowDown") {
+      @entry = :picking
+    } else if event.key is not "Tab" | "Shift" {
+      @entry = :typing
+    }
+  }
+
   <input
     id="date"
+    key={@restarts}
     type="date"
     aria-label="Date"
-    value={@proposed else state.date}
-    on.change={propose(value)}
-    on.blur={ask()}
-    on.pointerdown={@is_typing = false}
-    on.keydown={
-      opens_calendar = event.alt or event.key is " " | "Enter" | "F4"
-      @is_typing = not opens_calendar
-      if event.key == "Enter" and @proposed is not none {
-        // Otherwise the same key would go on to press one of the question's buttons.
-        event.prevent_default()
-        ask()
+    value={edit @held}
+    on.change={if @entry == :picking { settle() }}
+    on.blur={
+      settle()
+      @entry = :picking
+    }
+    on.click={@entry = :picking}
+    on.keydown={press(event)}
+    on.keyup={
+      if @entry != :picking {
+        @entry = if @held is none { :unfinished } else { :typing }
       }
     }
   />
-  if @is_asking and @proposed is some(date) {
+  if @proposed is some(date) {
     <AskCarryover date={date} on.answer={finish(date, value)}/>
   }
 }

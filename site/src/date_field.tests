@@ -1,4 +1,4 @@
-import test_tabs { BrowserTab, css, open_tab }
+import test_tabs { BrowserTab, css, open_tab, role, wait }
 import ./helpers { open_questions, open_zoo_day_sheet, totals, tray_choice }
 
 with test_tabs
@@ -226,9 +226,9 @@ fn expect_only_the_last_date_counts(strokes: [Stroke], how: Str, has_absences: B
   }
 
   // The field holds nothing while its date is impossible or unfinished.
-  held = tab.value("Date")
-  has_full_year = held.size == 10 and not held.starts_with("0")
-  expected = if has_full_year { held } else { "2027-03-02" }
+  last = tab.value("Date")
+  has_full_year = last.size == 10 and not last.starts_with("0")
+  expected = if has_full_year { last } else { "2027-03-02" }
   leave_date(tab, how)
   expect is_asked(tab) == (has_absences and expected != "2027-03-02")
   if is_asked(tab) { tab.click("Keep them") }
@@ -255,4 +255,30 @@ test "a month or a day that's only begun doesn't move the plan" {
     [:press(:nine), :press(:zero), :click_year, :press(:two)],
   )
   expect_only_the_last_date_counts(strokes, each("enter", "click"), each(false, true))
+}
+
+test "a typed date is on the sheet if she goes straight to Print, or to the browser's own" {
+  tab = open_zoo_day_sheet()
+  press_keys_in_date(tab, "0 4 3 0")
+  if each(true, false) { tab.click("Print") } else { tab.set_printing(true) }
+  expect sheet_date(tab) == "Friday, April 30, 2027" and saved_date(tab) == "2027-04-30"
+}
+
+test "the warning about a past date doesn't move Print as she leaves the field for it" {
+  (days, keys, warnings) = each((2, "0 4 3 0", 0), (0, "0 2 2 6", 1))
+  tab = open_zoo_day_sheet()
+  wait(24h * days)
+  press_keys_in_date(tab, keys)
+  expect not tab.screen().contains("February 26")
+  aimed_at = tab.bounding_box("Print")
+  tab.focus("Print")
+  expect tab.bounding_box("Print") == aimed_at and tab.texts(role(:alert)).size == warnings
+}
+
+test "the field follows another tab's date, and passing through it doesn't bring back the old one" {
+  tab = open_zoo_day_sheet()
+  tab.focus("Date")
+  move_to_friday(open_tab("/"))
+  tab.focus("Menu")
+  expect tab.value("Date") == "2027-03-05" and saved_date(tab) == "2027-03-05"
 }

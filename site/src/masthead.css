@@ -15,6 +15,7 @@ h1 { margin: 0; font-size: clamp(1.4rem, 5vw, 2.1rem); line-height: 1; text-tran
 .settings { display: flex; flex-wrap: wrap; gap: 0.5rem }
 .settings > * { width: auto }
 .alert { flex-basis: 100%; margin: 0 }
+.is-pending { visibility: hidden }
 
 @media (max-width: 38rem) {
   .settings { flex: 1 0 100%; justify-content: space-between }

@@ -41,9 +41,11 @@ pub view Masthead() {
         <Icon name={icons.rotate_ccw}/>"New day"
       </button>
     </div>
-    if state.is_past {
-      <p class="alert warning" role="alert">
-        "This plan was for {locale.date(state.date, style: :full)}. Start a new day, or change the date to use it again."
+    // It takes or gives up its room as she types. If it waited for her to leave the date, it would
+    // move the button that she had just pressed, and her click would miss.
+    if date_field.pending < state.today {
+      <p class="alert warning" class.is-pending={date_field.pending != state.date} role="alert">
+        "This plan was for {locale.date(date_field.pending, style: :full)}. Start a new day, or change the date to use it again."
       </p>
     }
     if state.is_unreadable {

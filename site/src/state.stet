@@ -14,7 +14,7 @@ import ./rules/school { Grade, Pupil, Room }
 data Saved { date: time.Date, menu: Menu, day: Day }
 Saved is Json
 
-var today = read_calendar()
+pub var today = read_calendar()
 
 live saved = storage.slot("odd-day", blank(@today))
 
@@ -22,7 +22,6 @@ pub live day = @saved.value.day
 pub live plan = Plan(@day)
 pub live date = @saved.value.date
 pub live menu = @saved.value.menu
-pub live is_past = @date < @today
 pub live is_unreadable = @saved.is_unreadable
 
 // The page may stay open on the kitchen's computer for days.
