@@ -32,16 +32,19 @@ class Printer:
                 return reply["result"]
 
     def evaluate(self, code):
-        return self.call("Runtime.evaluate", expression=code)["result"].get("value")
+        return self.call("Runtime.evaluate", expression=code, returnByValue=True)["result"].get("value")
 
     def visit(self, path, until):
         self.call("Page.navigate", url=self.url + path)
         while not self.evaluate(until):
             time.sleep(0.1)
 
-    def print_sheet(self, saved, inches):
+    def store(self, saved):
         self.visit("/licenses.txt", until="location.pathname == '/licenses.txt'")
         self.evaluate(f"localStorage['odd-day'] = {json.dumps(json.dumps(saved))}")
+
+    def print_sheet(self, saved, inches):
+        self.store(saved)
         self.visit("/?step=sheet", until="document.querySelector('.roll td') != null")
         pdf = self.call("Page.printToPDF", paperWidth=inches[0], paperHeight=inches[1])
         return pages_of(base64.b64decode(pdf["data"]))
