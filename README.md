@@ -17,7 +17,7 @@ The answers are saved in the browser until you choose "New day". There's no serv
     stet run --watch    # serves it at http://127.0.0.1:8080, with Node 22.15 or later
     stet prove          # proves the claims
     stet test           # runs the tests, a few of which need Chromium
-    stet test --scripts # also prints the sheet to PDFs and reads them, with Python and Chromium
+    stet test --scripts # also checks printouts and small windows, with Python and Chromium
     stet release        # writes the site to site/dist
 
 It's written in Stet, whose pages are experimental. It has only been tried in Chromium.
@@ -103,7 +103,10 @@ class a form. So is where the focus goes. The school's tables are taken as given
 The page tests compare what's shown with answers that were worked out by hand. sheet/sheet.tests
 also fills in the form for generated days, and compares the coolers, tags, pans and counts with a
 plain model. test/paper.py prints it on Letter and A4, and checks that each page has the date, says
-if it's a draft, and doesn't split a job or the count by class.
+if it's a draft, and doesn't split a job or the count by class. test/reach.py gives each control of
+the first two steps the focus, in windows from 320 × 160 up, and checks that it can be clicked.
+date_field.tests types generated keys in the date, and checks that only a whole date that's left
+there moves the plan.
 
 ## What's checked as it runs
 
@@ -174,6 +177,8 @@ a class that isn't checked, the page says so and starts from a normal day.
 - Each class on a trip has its own cooler, so two buses never share one.
 - One sitting's spare portions aren't carried over to the next.
 - A sitting with more than 130 children gets a warning, but is still planned.
+- The bar at the foot of the first two steps stays in sight if the window is at least 512 px high.
+  In a lower one it comes after the form. From 320 × 160 up, it keeps no control out of reach.
 - A narrow screen hides the "Lunch" column of the count by class.
 
 ## The code

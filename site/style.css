@@ -56,19 +56,25 @@ h1, h2, h3, h4 { font-family: var(--font-heading); font-weight: 700; letter-spac
 [role="tabpanel"] { margin: 0; padding: 0 }
 
 @media (max-width: 30rem) {
-  .steps { justify-content: space-between; gap: 0.25rem }
+  .steps { flex-wrap: wrap; justify-content: space-between; gap: 0.25rem }
   .steps [role="tab"] { gap: 0.3rem; font-size: 1rem }
 }
 
-/* The way on stays in sight, and a field that gets the focus scrolls clear of it. */
-html { scroll-padding-bottom: 5rem }
 .step-footer {
-  position: sticky; bottom: 0; display: flex; justify-content: space-between; align-items: center;
-  gap: 1rem; margin-top: 0.9rem; padding: 0.7rem 0; border-top: 1px solid var(--rule); background: var(--desk);
+  display: flex; flex-wrap: wrap; justify-content: end; align-items: center; gap: 0.4rem 1rem;
+  margin-top: 0.9rem; padding: 0.7rem 0; border-top: 1px solid var(--rule); background: var(--desk);
 }
 
-.step-footer p { margin: 0; color: var(--muted-foreground); font-size: 0.9rem }
+.step-footer p { flex: 1 1 14rem; margin: 0; color: var(--muted-foreground); font-size: 0.9rem }
 .step-footer button { flex: none }
+
+/* The way on stays in sight if the window has room for it. A control that gets the focus scrolls
+   clear of the bar at its tallest, which is with twelve classes on the narrowest phone. */
+@media (min-height: 32rem) {
+  html { scroll-padding-bottom: 12rem }
+  .step-footer { position: sticky; bottom: 0 }
+}
+
 .empty { border: 1px solid var(--rule); border-radius: var(--radius); background: var(--paper) }
 
 @media print {
