@@ -1,8 +1,9 @@
-import test_tabs { css, open_tab }
+import test_tabs { BrowserTab, css, open_tab }
 import ../helpers {
   choose, choose_host, fill, host_field, leave_the_three, open_questions, open_zoo_day_sheet,
   send_with_sacks, totals,
 }
+import ../rules/school { Room }
 
 with test_tabs
 
@@ -174,6 +175,49 @@ test "it's a draft for as long as the host can't host" {
   choose(tab, "Fifth grade", "New schedule")
   tab.click("Kitchen sheet")
   expect not tab.is_visible("Draft") and tab.texts(css(".who b"))[3] == "44 hot lunches"
+}
+
+// Sends 3A on a trip, and has Maya stay with a class whose head count is open.
+fn leave_maya_with(host: Room) -> BrowserTab {
+  tab = open_questions(["3A, Ms. Okafor", "{host.label}, {host.teacher}"])
+  send_with_sacks(tab, "Class 3A", "08:45", "")
+  for target in [css(".staying summary"), "Maya R. stays"] { tab.click(target) }
+  choose_host(tab, :three_a, host)
+  choose(tab, "Class {host.label}", "Head count")
+  tab
+}
+
+test "a class can host while one child in it is at school, even with a lunch from home" {
+  tab = leave_maya_with(:four_b)
+  expect totals(tab) == "201 + 20 + 63"
+  tab.type("Absent in 4B", "24")
+  for (oscar, total, is_draft, number, host) in [
+    ("Needs a meal", "182 + 20 + 82", false, "2.3", "4B"),
+    ("Absent", "181 + 20 + 83", true, "2.2", "no host"),
+    ("Brings lunch", "181 + 20 + 83", false, "2.3", "4B"),
+  ] {
+    tab.type("Oscar L.", oscar)
+    tab.click("Kitchen sheet")
+    expect totals(tab) == total and tab.is_visible("Draft") == is_draft
+    expect tab.has_text(css("[data-job='{number}']"), "tray for Maya R., 3A, with {host}.")
+    tab.click("Questions")
+  }
+}
+
+test "a host with nobody at school says so, still shows as her choice, and can't be chosen afresh" {
+  tab = leave_maya_with(:two_b)
+  option = css(".host option[value=two_b]")
+  expect tab.attribute(option, "disabled") is none
+  tab.type("Absent in 2B", "24")
+  expect tab.texts(css(".problem")) == [
+    "Nobody in 2B is at school, so it can't host. Choose another class for the children who stay "
+      + "from 3A. For now, they're counted at 11:30 am.",
+  ]
+  expect tab.value(host_field(:three_a)) == "two_b"
+    and tab.attribute(option, "disabled") is not none
+
+  choose_host(tab, :three_a, :two_a)
+  expect tab.count(option) == 0 and tab.is_visible("Nothing is left to answer.")
 }
 
 test "those who stay take seats at their hosts' sitting" {
