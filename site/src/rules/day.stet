@@ -203,7 +203,11 @@ pub fn Day.has_anyone_staying(self, room: Room) -> Bool {
 
 pub fn Day.can_host(self, room: Room) -> Bool {
   spec reason = @answers_for(room)?.reason
-  claim result == (reason is none | some(:new_schedule) | some(:head_count))
+  spec count = @head_count(room)
+  spec has_anyone_at_school = count.absent < room.without_allergies()
+    or any pupil: Pupil { pupil.room == room and count.attendance(pupil) != :absent }
+  claim result
+    == (has_anyone_at_school and (reason is none | some(:new_schedule) | some(:head_count)))
 
   // Nobody is left with a class that doesn't come to the cafeteria.
   claim if result { @place(room) is :cafeteria(_) }

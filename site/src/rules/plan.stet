@@ -394,6 +394,14 @@ spec fn has_meal_for(pupil: Pupil, order: Order) -> Bool {
   order.allergy_meals.has(pupil) or order.stay.allergy_meals.has(pupil)
 }
 
+// Children who stay with a host find some of that class in the cafeteria, at their own sitting.
+pub proof fn nobody_is_left_with_an_empty_class(day: Day, room: Room) {
+  spec stay = Order(day, room).stay
+  claim if stay.host is some(host) {
+    Order(day, host).present > 0 and Order(day, host).place == :cafeteria(stay.sitting)
+  }
+}
+
 // An allergy meal that's needed is at one sitting or in one cooler, and never at both or neither.
 pub proof fn an_allergy_meal_is_in_one_place(day: Day, pupil: Pupil) {
   require needs_meal(day, pupil)

@@ -24,7 +24,8 @@ type Few = Int where 0 <= it <= 9
 // What she says about one class. `excused` is the first child with an allergy, if there is one.
 // If she `declines_tray`, she says under "No lunch" that the last such child needs no meal. If she
 // `keeps_pupil`, she says that the same child stays at school, and `staying` is how many others do.
-// If the class `has_picnic`, she presses "Everyone brings lunch" after all that.
+// If the class `has_picnic`, she presses "Everyone brings lunch" after all that. If it
+// `has_flu`, all of its children without allergies are absent, whatever the numbers say.
 type Excuse = absent | from_home
 
 data Entry {
@@ -38,6 +39,7 @@ data Entry {
   staying: Few = 0,
   host: Room? = none,
   has_picnic: Bool = false,
+  has_flu: Bool = false,
 }
 
 type Entries = List<Entry> where it.size <= 4
@@ -62,7 +64,7 @@ fn Entry.allergy_meals(self) -> List<Pupil> {
 }
 
 fn Entry.meals(self) -> Int {
-  if @lunch is :away or @has_picnic { return @allergy_meals().size }
+  if @lunch is :away or @has_picnic or @has_flu { return @allergy_meals().size }
   @room.enrolled - @absent - @from_home - if @excused_pupil() is none { 0 } else { 1 }
 }
 
@@ -73,6 +75,7 @@ fn Entry.kept_pupils(self) -> List<Pupil> {
 }
 
 fn Entry.kept_others(self) -> Int {
+  if @has_flu { return 0 }
   min(@staying, @room.enrolled - pupils_in(@room).size - @absent - @from_home)
 }
 
@@ -91,14 +94,21 @@ fn Entry.pupils_going(self) -> List<Pupil> {
 
 fn Entry.meals_going(self) -> Int { @meals() - @meals_staying() }
 
+fn Entry.can_host(self) -> Bool {
+  is_empty = @has_flu and pupils_in(@room).all(it => @excused_pupil() == it and @excused == :absent)
+  @lunch is :hot(_) and not is_empty
+}
+
 fn Entry.has_host(self, classes: [Entry]) -> Bool {
-  classes.any(it => it.room == @host and it.lunch is :hot(_))
+  classes.any(it => it.room == @host and it.can_host())
 }
 
 // Where those who stay eat, and with whom.
 fn Entry.hosted(self, classes: [Entry]) -> (Sitting, Text) {
   for it in classes {
-    if it.room == @host and it.lunch is :hot(sitting) { return (sitting, "with {it.room.label}") }
+    if it.room == @host and it.can_host() and it.lunch is :hot(sitting) {
+      return (sitting, "with {it.room.label}")
+    }
   }
 
   (@room.grade.sitting, "with no host")
@@ -137,6 +147,10 @@ fn enter(tab: BrowserTab, entry: Entry, is_host_offered: Bool) {
   choose(tab, party, "Head count")
   tab.type("Absent in {room.label}", "{entry.absent}")
   tab.type("Bringing lunch in {room.label}", "{entry.from_home}")
+  if entry.has_flu {
+    tab.type("Absent in {room.label}", "{room.enrolled - pupils_in(room).size}")
+  }
+
   if entry.excused_pupil() is some(pupil) {
     tab.type(pupil.label, if entry.excused == :absent { "Absent" } else { "Brings lunch" })
   }
@@ -307,7 +321,7 @@ fn expect_sheet(entries: [Entry], menu: Menu) {
   var entered = Map<Room, Entry>()
   for entry in entries {
     if entered.has(entry.room) { continue }
-    is_host_away = entered.any((room, it) => room == entry.host and it.lunch is not :hot(_))
+    is_host_away = entered.any((room, it) => room == entry.host and not it.can_host())
     enter(tab, entry, entry.host != entry.room and not is_host_away)
     entered[entry.room] = entry
   }
@@ -348,6 +362,14 @@ test "the sheet is right when children from every other class stay with one" {
   })
 
   expect_sheet(trips + [host], :pizza)
+}
+
+test "the sheet is right when the host has no child at school, or only those with allergies" {
+  room = each(Room.ka, Room.kb, Room.three_b)
+  excused = each<Excuse?>(none, Excuse.absent, Excuse.from_home)
+  host = Entry { ..plain_entry(room, :hot(:late)), has_flu: true, excused }
+  trip = Entry { ..plain_entry(:three_a, :sacks(:morning)), keeps_pupil: true, host: room }
+  expect_sheet([trip, host], :ziti)
 }
 
 test "the sheet is right when everyone in the school brings lunch" {
