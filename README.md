@@ -49,6 +49,9 @@ site/src/rules.
 - **Children who stay behind eat hot at their host's sitting,** or at their own usual one if the
   host is missing or can't host. Those who stay are the children that she named and the number of
   others that she gave, as far as they need a meal. (day.stet, stay.stet, plan.stet)
+- **Nobody is left with an empty class.** A class can host just when it has no trip, doesn't have
+  "No lunch", and has a child who isn't absent. Some of it then have seats at its guests' sitting.
+  (day.stet, plan.stet)
 - **Staying behind only moves a meal.** A class has as many regular meals and the same allergy meals,
   whoever stays and whatever becomes of the host. (order.stet, plan.stet)
 - **A child with an allergy goes without a meal only if she has said so by name.** She says so under
@@ -143,9 +146,10 @@ a class that isn't checked, the page says so and starts from a normal day.
   number. If the head count leaves too few, the number comes down, and goes back up when she undoes
   that. Children who stay with a lunch from home aren't moved for the seat count.
 - While anyone in a class stays, it needs a host. That's any class, checked or not, whose reason
-  isn't "Field trip" or "No lunch", and one class can host several. The children eat hot at the
-  sitting where the host is counted, and take their portions, trays and seats there. The count by
-  class keeps them on their own class's line.
+  isn't "Field trip" or "No lunch", and that has a child at school. One is enough, with or without
+  an allergy, and even with a lunch from home. One class can host several. The children eat hot at
+  the sitting where the host is counted, and take their portions, trays and seats there. The count
+  by class keeps them on their own class's line.
 - If the host is missing, or can no longer host, the trip's form is unfinished. The children still
   stay, and eat hot at their own class's usual sitting, which they keep open.
 - Who stays and the host are part of the class's head count. Unchecking the host leaves it the host.

@@ -111,8 +111,13 @@ pub view WhoStays(party: Party) {
 fn why_no_host(room: Room) -> Text {
   children = "the children who stay from {room.label}"
   chosen = state.day.head_count(room).host else return "Choose a class for {children}."
-  reason = if state.day.place(chosen) is :away { "“No lunch”" } else { "a field trip" }
-  "{chosen.label} has {reason}, so it can't host. Choose another class for {children}."
+  why = match state.day.answers_for(chosen)?.reason {
+    some(:no_lunch) => "{chosen.label} has “No lunch”"
+    some(:trip) => "{chosen.label} has a field trip"
+    some(:new_schedule | :head_count) | none => "Nobody in {chosen.label} is at school"
+  }
+
+  "{why}, so it can't host. Choose another class for {children}."
 }
 
 view RoomStay(count: HeadCount) {

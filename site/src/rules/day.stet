@@ -213,6 +213,7 @@ pub fn Day.can_host(self, room: Room) -> Bool {
   claim if result { @place(room) is :cafeteria(_) }
 
   @answers_for(room)?.reason is not some(:trip | :no_lunch)
+    and @head_count(room).all_absent() < room.enrolled
 }
 
 // The class that those who stay join. It's none unless the one that she chose is needed and can
