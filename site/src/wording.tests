@@ -1,5 +1,6 @@
 import test_tabs { BrowserTab, css }
 import ./helpers { choose_host, fill, open_questions, send_with_sacks, totals }
+import ./rules/school { Room }
 
 with test_tabs
 
@@ -52,4 +53,60 @@ test "a class needs no sacks if all who need a meal stay" {
   choose_host(tab, :four_a, :two_a)
   expect words_for_fourth_grade(tab)[..3] == [no_sacks, no_sacks, "{no_sacks}; 19 stay with 2A"]
   expect totals(tab) == "221 + 0 + 63"
+}
+
+// What becomes of a class's regular meals, and of Oscar's in 4B.
+type Fate = goes | absent | from_home | stays
+
+// All of the class's regular meals meet this fate, or all but one if it `spares_one`.
+data Fates { fate: Fate, spares_one: Bool }
+
+fn enter_fates(tab: BrowserTab, room: Room, fates: Fates) {
+  spared = if fates.spares_one { 1 } else { 0 }
+  meals = room.without_allergies() - room.from_home - spared
+  match fates.fate {
+    :goes => {}
+    :absent => tab.type("Absent in {room.label}", "{meals}")
+    :from_home => tab.type("Bringing lunch in {room.label}", "{room.from_home + meals}")
+    :stays => tab.type(css("[aria-label$=' staying in {room.label}']"), "{meals}")
+  }
+}
+
+test "the words name sacks just when there are some to pack, whatever became of the rest" (
+  in_4a: Fates,
+  in_4b: Fates,
+  oscar: Fate,
+  has_bus_time: Bool,
+) {
+  set_time_limit(120s)
+  tab = open_questions(["Fourth grade"])
+  send_with_sacks(tab, "Fourth grade", if has_bus_time { "08:45" } else { "" }, "")
+  for target in [head_count, css(".staying summary")] { tab.click(target) }
+  enter_fates(tab, :four_a, in_4a)
+  enter_fates(tab, :four_b, in_4b)
+  match oscar {
+    :goes => {}
+    :absent => tab.type("Oscar L.", "Absent")
+    :from_home => tab.type("Oscar L.", "Brings lunch")
+    :stays => tab.click("Oscar L. stays")
+  }
+
+  if in_4a.fate == :stays { choose_host(tab, :four_a, :two_a) }
+  if in_4b.fate == :stays or oscar == :stays { choose_host(tab, :four_b, :two_a) }
+
+  packs_4a = in_4a.fate == :goes or in_4a.spares_one
+  packs_4b = in_4b.fate == :goes or in_4b.spares_one or oscar == :goes
+  with_sacks = if has_bus_time { on_the_bus } else { "Sacks, bus time missing" }
+  expected = [packs_4a or packs_4b, packs_4a, packs_4b].map(
+    packs => Text(if packs { with_sacks } else { no_sacks })
+  )
+
+  words = words_for_fourth_grade(tab).map(it => Text(it.cut(';').0))
+  expect words[1..] == expected
+  expect words[0] == if has_bus_time { expected[0] } else { "Needs an answer" }
+  expect tab.is_visible("Draft") != has_bus_time
+  if not has_bus_time {
+    counted = if packs_4a or packs_4b { "as sacks" } else { "as needing no meal" }
+    expect tab.texts(css(".notice p"))[0].contains("Fourth grade {counted}.")
+  }
 }

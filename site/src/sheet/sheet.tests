@@ -286,6 +286,7 @@ fn expect_pans(tab: BrowserTab, classes: [Entry], menu: Menu) {
 
 fn expect_count(tab: BrowserTab, classes: [Entry]) {
   rows = tab.texts(css(".roll td")).chunks(6).map(cells => cells[2..5].join(" + "))
+  lunches = tab.texts(css(".roll td:nth-child(2)"))
   var all_hot = 0, all_sacks = 0
   for i, entry in classes {
     (hot, sacks) = if entry.lunch is :sacks(_) {
@@ -295,6 +296,8 @@ fn expect_count(tab: BrowserTab, classes: [Entry]) {
     }
 
     expect rows[i] == "{hot} + {sacks} + {entry.room.enrolled - entry.meals()}"
+    expect lunches[i].starts_with("Sacks") == (sacks > 0)
+    expect lunches[i].starts_with("No sacks needed") == (entry.lunch is :sacks(_) and sacks == 0)
     all_hot += hot
     all_sacks += sacks
   }
