@@ -136,6 +136,10 @@ a class that isn't checked, the page says so and starts from a normal day.
   cooler, allergy meals included, even if the departure is missing or refused. Such coolers come
   before all the others, in class order, and say that the bus time is missing. The form is still
   unfinished.
+- If such a class has no sack to pack, for whatever reason, its finished form, the top of the sheet
+  and its line in the count say "No sacks needed", and a draft's notice counts it "as needing no
+  meal". That's said of a grade only if neither class has a sack. A missing bus time still makes a
+  draft.
 - Any other class whose form is unfinished is counted at its usual sitting, unless all that it lacks
   is a host. An unfinished form makes the sheet a draft, whose notice says where each such class is
   counted.

@@ -14,11 +14,14 @@ pub fn party_name(party: Party) -> Text {
   }
 }
 
+pub fn has_sacks(orders: [Order]) -> Bool { orders.any(order => order.sacks() > 0) }
+
 // `orders` are those of the classes that are at this place.
 pub fn place_name(place: Place, orders: [Order]) -> Text {
   trays = orders.sum(order => order.allergy_meals.size)
   match place {
     :cafeteria(sitting) => "{sitting.label}, {spoken(sitting.starts)}"
+    :bus(_) if not has_sacks(orders) => "No sacks needed"
     :bus(bus) if bus.leaves is some(leaves) => "Sacks on the {spoken(leaves)} bus"
     :bus(_) => "Sacks, bus time missing"
     :away if trays > 0 =>

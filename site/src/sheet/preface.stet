@@ -7,7 +7,7 @@ import ../rules/order { Order }
 import ../rules/plan { Plan, stays_of }
 import ../rules/stay { Stay }
 import ../steps
-import ../wording { crowding, listed, party_name, place_name, stay_name }
+import ../wording { crowding, has_sacks, listed, party_name, place_name, stay_name }
 
 // If a party ends up at its usual sitting, all that can be different is how many it orders.
 fn difference(party: Party, place: Place, plan: Plan) -> Text {
@@ -24,19 +24,24 @@ fn difference(party: Party, place: Place, plan: Plan) -> Text {
 
 // Says where the sheet has put each party whose form is unfinished, and those who stay behind.
 fn where_counted(day: Day, plan: Plan) -> Text {
-  var phrases = List<Text>(), with_sacks = List<Text>(), as_usual = List<Text>()
+  var phrases = List<Text>()
+  var with_sacks = List<Text>(), with_no_meal = List<Text>(), as_usual = List<Text>()
   for party in day.unfinished() {
-    (place, stays) = (day.place(party.first_room()), stays_of(plan.orders_of(party)))
-    if stays.is_empty() {
-      edit names = if place is :bus(_) { with_sacks } else { as_usual }
+    (place, orders) = (day.place(party.first_room()), plan.orders_of(party))
+    stays = stays_of(orders)
+    if not stays.is_empty() {
+      phrases.append(stays.map(where_staying))
+      phrases.push("the rest of {party_name(party)} {where_going(place, orders)}")
+    } else if place is :bus(_) {
+      edit names = if has_sacks(orders) { with_sacks } else { with_no_meal }
       names.push(party_name(party))
     } else {
-      phrases.append(stays.map(where_staying))
-      phrases.push("the rest of {party_name(party)} {where_going(place, plan.orders_of(party))}")
+      as_usual.push(party_name(party))
     }
   }
 
   if not with_sacks.is_empty() { phrases.push("{listed(with_sacks)} as sacks") }
+  if not with_no_meal.is_empty() { phrases.push("{listed(with_no_meal)} as needing no meal") }
   if not as_usual.is_empty() { phrases.push("{listed(as_usual)} at their usual sitting") }
   phrases.join(", and ")
 }
@@ -48,7 +53,7 @@ fn where_staying(stay: Stay) -> Text {
 
 fn where_going(place: Place, orders: [Order]) -> Text {
   if place is :cafeteria(sitting) { return "at the {spoken(sitting.starts)} sitting" }
-  if orders.any(order => order.sacks() > 0) { "as sacks" } else { "as needing no meal" }
+  if has_sacks(orders) { "as sacks" } else { "as needing no meal" }
 }
 
 pub view Preface(day: Day, plan: Plan) {

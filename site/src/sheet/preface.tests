@@ -80,6 +80,17 @@ test "the draft's notice says where each unfinished class is counted" {
   ]
 }
 
+test "the draft's notice tells the classes with sacks from those that need none" {
+  tab = open_questions(["KB, Mr. Lindqvist", "2B, Ms. Whitlock", "4A, Mrs. Tanaka"])
+  for party in ["Class 2B", "Class 4A"] { send_with_sacks(tab, party, "", "") }
+  tab.click(css("[aria-label='Class 2B'] details:not(.staying) summary"))
+  for target in ["Everyone brings lunch in 2B", "Kitchen sheet"] { tab.click(target) }
+  expect tab.has_text(
+    css(".notice"),
+    "Class 4A as sacks, and Class 2B as needing no meal, and Class KB at their usual sitting.",
+  )
+}
+
 test "a sitting with too few seats is flagged on the form and on the sheet" {
   warning = "The 12:10 pm sitting has 131 children for 130 seats."
   tab = open_questions(["3A, Ms. Okafor"])
