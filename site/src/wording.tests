@@ -55,16 +55,14 @@ test "a class needs no sacks if all who need a meal stay" {
   expect totals(tab) == "221 + 0 + 63"
 }
 
-// What becomes of a class's regular meals, and of Oscar's in 4B.
+// What becomes of the grade's regular meals, and of Oscar's in 4B.
 type Fate = goes | absent | from_home | stays
 
 // All of the class's regular meals meet this fate, or all but one if it `spares_one`.
-data Fates { fate: Fate, spares_one: Bool }
-
-fn enter_fates(tab: BrowserTab, room: Room, fates: Fates) {
-  spared = if fates.spares_one { 1 } else { 0 }
+fn enter_fate(tab: BrowserTab, room: Room, fate: Fate, spares_one: Bool) {
+  spared = if spares_one { 1 } else { 0 }
   meals = room.without_allergies() - room.from_home - spared
-  match fates.fate {
+  match fate {
     :goes => {}
     :absent => tab.type("Absent in {room.label}", "{meals}")
     :from_home => tab.type("Bringing lunch in {room.label}", "{room.from_home + meals}")
@@ -73,8 +71,9 @@ fn enter_fates(tab: BrowserTab, room: Room, fates: Fates) {
 }
 
 test "the words name sacks just when there are some to pack, whatever became of the rest" (
-  in_4a: Fates,
-  in_4b: Fates,
+  fate: Fate,
+  spares_in_4a: Bool,
+  spares_in_4b: Bool,
   oscar: Fate,
   has_bus_time: Bool,
 ) {
@@ -82,8 +81,8 @@ test "the words name sacks just when there are some to pack, whatever became of 
   tab = open_questions(["Fourth grade"])
   send_with_sacks(tab, "Fourth grade", if has_bus_time { "08:45" } else { "" }, "")
   for target in [head_count, css(".staying summary")] { tab.click(target) }
-  enter_fates(tab, :four_a, in_4a)
-  enter_fates(tab, :four_b, in_4b)
+  enter_fate(tab, :four_a, fate, spares_in_4a)
+  enter_fate(tab, :four_b, fate, spares_in_4b)
   match oscar {
     :goes => {}
     :absent => tab.type("Oscar L.", "Absent")
@@ -91,11 +90,11 @@ test "the words name sacks just when there are some to pack, whatever became of 
     :stays => tab.click("Oscar L. stays")
   }
 
-  if in_4a.fate == :stays { choose_host(tab, :four_a, :two_a) }
-  if in_4b.fate == :stays or oscar == :stays { choose_host(tab, :four_b, :two_a) }
+  if fate == :stays { choose_host(tab, :four_a, :two_a) }
+  if fate == :stays or oscar == :stays { choose_host(tab, :four_b, :two_a) }
 
-  packs_4a = in_4a.fate == :goes or in_4a.spares_one
-  packs_4b = in_4b.fate == :goes or in_4b.spares_one or oscar == :goes
+  packs_4a = fate == :goes or spares_in_4a
+  packs_4b = fate == :goes or spares_in_4b or oscar == :goes
   with_sacks = if has_bus_time { on_the_bus } else { "Sacks, bus time missing" }
   expected = [packs_4a or packs_4b, packs_4a, packs_4b].map(
     packs => Text(if packs { with_sacks } else { no_sacks })
