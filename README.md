@@ -12,7 +12,8 @@ menus are made up, and the allergy meals aren't dietary advice.
    needs a meal. A trip that misses its sitting asks who stays at school, and which class they join.
 3. **Kitchen sheet.** Print it. It has the coolers, the pans, a count by class and a tag for each lid.
 
-The answers are saved in the browser until you choose "New day". There's no server.
+The answers are saved in the browser until you choose "New day". There's no server of its own, but
+the built page needs a host for plain files, and doesn't open from a file.
 
     stet run --watch    # serves it at http://127.0.0.1:8080, with Node 22.15 or later
     stet prove          # proves the claims
@@ -21,12 +22,6 @@ The answers are saved in the browser until you choose "New day". There's no serv
     stet release        # writes the site to site/dist
 
 It's written in Stet, whose pages are experimental. It has only been tried in Chromium.
-
-## Open question
-
-Should "Everyone brings lunch" also cancel a class's allergy meals? It was asked to count all who
-aren't absent, but a child with an allergy may go without a meal only if she has said so by name, and
-may not be able to eat what's at a potluck. So it keeps those meals, and says whose they are.
 
 ## What's proved
 
@@ -177,8 +172,9 @@ a class that isn't checked, the page says so and starts from a normal day.
   any whose absence she takes back afterwards. That's an ordinary head count, which she can change by
   hand. The children keep their seats with their class. They don't count as staying while they bring
   lunch, so they take no seats with a host.
-- That button leaves each child with an allergy as she has marked them. One who needs a meal still
-  gets it, and still stays behind if she has said so. A line under the button names those children.
+- That button never cancels an allergy meal, and leaves each of those children as she has marked
+  them. One who needs a meal still gets it, and still stays behind if she has said so. A line under
+  the button names those children.
 - A sitting stays open while a class is counted at it, even with no meals to serve.
 - A class makes a sitting if it's back ten minutes before that starts.
 - Children with allergies are marked absent by name, so a number never cancels their meal.
