@@ -45,8 +45,8 @@ site/src/rules.
   host is missing or can't host. Those who stay are the children that she named and the number of
   others that she gave, as far as they need a meal. (day.stet, stay.stet, plan.stet)
 - **Nobody is left with an empty class.** A class can host just when it has no trip, doesn't have
-  "No lunch", and has a child who isn't absent. Some of it then have seats at its guests' sitting.
-  (day.stet, plan.stet)
+  "No lunch", and has a child who isn't absent. Those who stay with it share a sitting with at least
+  one of its children. (day.stet, plan.stet)
 - **Staying behind only moves a meal.** A class has as many regular meals and the same allergy meals,
   whoever stays and whatever becomes of the host. (order.stet, plan.stet)
 - **A child with an allergy goes without a meal only if she has said so by name.** She says so under
@@ -122,7 +122,8 @@ a class that isn't checked, the page says so and starts from a normal day.
 - A date counts, or is asked about, once she picks it from the calendar, presses Enter, leaves the
   field or prints. Until then the plan keeps its date. If what she leaves is impossible, unfinished
   or refused, nothing is asked, and the field shows the plan's date again. A month or a day that's
-  only a 0 is unfinished. Going to another window counts as leaving the field.
+  only a 0 is unfinished. The keys that open the calendar first put back the plan's date, if the
+  field has none. Going to another window counts as leaving the field.
 - A return before 10:00 am is taken for a slip of am for pm, and isn't accepted. A class that's really
   back so early eats as usual, so "Head count" will do. A later slip, such as 10:30 am for 10:30 pm,
   can't be caught.

@@ -11,6 +11,10 @@ import ./state
 // last key left no date, though Chromium may go on to make one, by turning a lone 0 into 01.
 type Entry = picking | typing | unfinished
 
+fn can_finish_a_date(key: Str) -> Bool {
+  key.to_int() is not none or key is "ArrowUp" | "ArrowDown"
+}
+
 // What's in the field. It's none while that's impossible, unfinished or refused.
 var held: time.Date? = state.date
 
@@ -37,7 +41,7 @@ pub view DateField() {
   task settle_before_printing {
     loop {
       await Window.wait_for(["beforeprint"])
-      settle()
+      if @whole_date is not none { settle() }
     }
   }
 
@@ -66,13 +70,17 @@ pub view DateField() {
   }
 
   fn press(event: KeyEvent) {
-    if event.key == "Enter" and @whole_date != state.date {
+    opens_calendar = event.key is " " | "Enter" | "F4" or (event.alt and event.key == "ArrowDown")
+    if opens_calendar and @whole_date is none {
+      event.prevent_default()
+      restart_field()
+    } else if event.key == "Enter" and @pending != state.date {
       // Otherwise the same key would go on to press one of the question's buttons.
       event.prevent_default()
-      if @whole_date is none { restart_field() } else { settle() }
-    } else if event.key is " " | "Enter" | "F4" or (event.alt and event.key == "ArrowDown") {
+      settle()
+    } else if opens_calendar {
       @entry = :picking
-    } else if event.key is not "Tab" | "Shift" {
+    } else if @entry == :picking or can_finish_a_date(event.key) {
       @entry = :typing
     }
   }

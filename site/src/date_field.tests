@@ -282,3 +282,20 @@ test "the field follows another tab's date, and passing through it doesn't bring
   tab.focus("Menu")
   expect tab.value("Date") == "2027-03-05" and saved_date(tab) == "2027-03-05"
 }
+
+test "a day that's only begun doesn't count if she leaves by a shortcut, the calendar or printing" {
+  tab = open_zoo_day_sheet()
+  press_keys_in_date(tab, "0 4 0")
+  match each("shortcut", "calendar", "printing") {
+    "shortcut" => tab.key_down("alt")
+    "calendar" => for key in ["space", "escape"] { tab.press(key) }
+    else => {
+      tab.key_down("ctrl")
+      for is_printing in [true, false] { tab.set_printing(is_printing) }
+      tab.key_up("ctrl")
+    }
+  }
+
+  tab.focus("Menu")
+  expect saved_date(tab) == "2027-03-02" and tab.value("Date") == "2027-03-02"
+}
