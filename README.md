@@ -122,8 +122,9 @@ a class that isn't checked, the page says so and starts from a normal day.
 - A date counts, or is asked about, once she picks it from the calendar, presses Enter, leaves the
   field or prints. Until then the plan keeps its date. If what she leaves is impossible, unfinished
   or refused, nothing is asked, and the field shows the plan's date again. A month or a day that's
-  only a 0 is unfinished. The keys that open the calendar first put back the plan's date, if the
-  field has none. Going to another window counts as leaving the field.
+  only a 0 is unfinished, until she moves on within the field and sees it become 01. The keys that
+  open the calendar first put back the plan's date, if the field has none. Going to another window
+  counts as leaving the field.
 - A return before 10:00 am is taken for a slip of am for pm, and isn't accepted. A class that's really
   back so early eats as usual, so "Head count" will do. A later slip, such as 10:30 am for 10:30 pm,
   can't be caught.

@@ -34,9 +34,6 @@ pub view DateField() {
   // A date that isn't saved until she has said what carries over to it.
   var proposed: time.Date? = none
 
-  // It's the field's key, since only a new field forgets a digit that she had begun.
-  var restarts = 0
-
   // The browser's own Print can come while she's still in the field.
   task settle_before_printing {
     loop {
@@ -50,13 +47,12 @@ pub view DateField() {
     if @pending != state.date and not state.set_date(@pending, none) { @proposed = @pending }
   }
 
+  // Chromium only forgets a digit that she had begun when the focus leaves the field.
   action restart_field() {
     skip if running
 
-    @restarts += 1
+    Window.focus("around-date")
     await next_draw()
-    @held = state.date
-    @entry = :picking
     Window.focus("date")
   }
 
@@ -85,25 +81,26 @@ pub view DateField() {
     }
   }
 
-  <input
-    id="date"
-    key={@restarts}
-    type="date"
-    aria-label="Date"
-    value={edit @held}
-    on.change={if @entry == :picking { settle() }}
-    on.blur={
-      settle()
-      @entry = :picking
-    }
-    on.click={@entry = :picking}
-    on.keydown={press(event)}
-    on.keyup={
-      if @entry != :picking {
-        @entry = if @held is none { :unfinished } else { :typing }
+  <div id="around-date" tabindex="-1">
+    <input
+      id="date"
+      type="date"
+      aria-label="Date"
+      value={edit @held}
+      on.change={if @entry == :picking { settle() }}
+      on.blur={
+        settle()
+        @entry = :picking
       }
-    }
-  />
+      on.click={@entry = :picking}
+      on.keydown={press(event)}
+      on.keyup={
+        if @entry != :picking {
+          @entry = if @held is none { :unfinished } else { :typing }
+        }
+      }
+    />
+  </div>
   if @proposed is some(date) {
     <AskCarryover date={date} on.answer={finish(date, value)}/>
   }

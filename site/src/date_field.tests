@@ -187,6 +187,8 @@ test "nothing is asked about an impossible date, and she can go on to type a rea
   press_keys_in_date(tab, "0 4 3 0 2 0 2 7")
   tab.press("enter")
   expect tab.is_visible("Clear the head counts for Friday, April 30, 2027?")
+  tab.click("Keep them")
+  expect tab.texts(role(:alert)).is_empty()
 }
 
 table Key   | word: Str {
