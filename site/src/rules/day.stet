@@ -110,6 +110,11 @@ pub fn Day.unfinished(self) -> List<Party> {
 }
 
 pub fn Day.is_finished(self, party: Party) -> Bool {
+  claim result
+    == (@answers(party) is some(given)
+      and not lacks_an_answer(party, given)
+      and not lacks_a_host(party, self))
+
   @answers(party)?.is_finished(party.usual_sitting()) == true
     and not party.rooms().any(room => @has_anyone_staying(room) and @host(room) is none)
 }
