@@ -1,7 +1,8 @@
 import json { Json }
 import test_tabs { BrowserTab, css, open_blank_tab, open_tab }
 import ./helpers {
-  choose, choose_host, fill, leave_the_three, open_questions, send_with_sacks, totals, tray_choice,
+  change_date, choose, choose_host, fill, leave_jonah_and_two_others, open_head_count,
+  open_questions, open_who_stays, send_with_sacks, totals, tray_choice,
 }
 import ./rules/day { Day }
 import ./rules/school { Room }
@@ -56,9 +57,8 @@ test "every step fits a phone" {
   tab.click("Try a zoo day")
   tab.type("Destination", "W".repeat(40))
   if each(false, true) {
-    for target in [css(".staying summary"), "Jonah K. stays", "Priya S. stays"] {
-      tab.click(target)
-    }
+    open_who_stays(tab, "Third grade")
+    for box in ["Jonah K. stays", "Priya S. stays"] { tab.click(box) }
   }
 
   for step in ["Classes", "Questions", "Kitchen sheet"] {
@@ -142,8 +142,7 @@ test "a tab that's behind still asks about the head counts on a new date" {
   tab = open_questions(["3B, Mr. Brennan"])
   tab.click("Head count")
   unheard_by(tab, other => other.type("Jonah K.", "Absent"))
-  tab.type("Date", "2027-03-05")
-  tab.press("enter")
+  change_date(tab, "2027-03-05")
   tab.click("Clear them")
   expect tab.value("Jonah K.") == "needs_meal" and totals(tab) == "221 + 0 + 63"
 }
@@ -168,10 +167,10 @@ fn change_who_stays(tab: BrowserTab, change: StayEdit) {
 }
 
 test "a tab that's behind keeps what another has said of who stays" {
-  tab = leave_the_three(:two_a)
+  tab = leave_jonah_and_two_others(:two_a)
   last = each(StayEdit.pupil, StayEdit.number, StayEdit.host)
   unheard_by(tab, other => {
-    other.click(css(".staying summary"))
+    open_who_stays(other, "Third grade")
     for it in StayEdit.all.filter(change => change != last) { change_who_stays(other, it) }
   })
 
@@ -193,8 +192,7 @@ fn change_plans(tab: BrowserTab) {
   choose(tab, "Fifth grade", "New schedule")
 
   tab.type("Menu", "Enchilada bake and corn")
-  tab.type("Date", "2027-03-04")
-  tab.press("enter")
+  change_date(tab, "2027-03-04")
   tab.click("Keep them")
 }
 
@@ -223,7 +221,7 @@ test "each control saves the same day, whether or not its tab is behind" {
     unheard_by(tab, change_plans)
     if browser == "up to date" { tab.reload() }
 
-    tab.click(css("[aria-label='Fifth grade'] summary"))
+    open_head_count(tab, "Fifth grade")
     if text.is_empty() { tab.click(target) } else { tab.type(target, text) }
     tab.focus("New day")
     if target == "Date" { tab.click("Keep them") }

@@ -1,20 +1,9 @@
 import test_tabs { BrowserTab, css, open_tab, role, wait }
-import ./helpers { open_questions, open_zoo_day_sheet, totals, tray_choice }
+import ./helpers {
+  change_date, open_3b_with_absences, open_questions, open_zoo_day_sheet, totals, tray_choice,
+}
 
 with test_tabs
-
-fn open_with_absences() -> BrowserTab {
-  tab = open_questions(["3B, Mr. Brennan"])
-  tab.click("Head count")
-  tab.type("Jonah K.", "Absent")
-  tab.type("Absent in 3B", "3")
-  tab
-}
-
-fn move_to_friday(tab: BrowserTab) {
-  tab.type("Date", "2027-03-05")
-  tab.press("enter")
-}
 
 fn is_asked(tab: BrowserTab) -> Bool { tab.is_visible("Clear them") }
 
@@ -25,9 +14,9 @@ test "a new date clears the head counts or keeps them, and backing out changes n
     ("Cancel", "2027-03-02", "Tuesday, March 2, 2027", "217 + 0 + 67"),
     ("escape", "2027-03-02", "Tuesday, March 2, 2027", "217 + 0 + 67"),
   )
-  tab = open_with_absences()
+  tab = open_3b_with_absences()
   tab.click("Kitchen sheet")
-  move_to_friday(tab)
+  change_date(tab, "2027-03-05")
   expect tab.is_visible("Clear the head counts for Friday, March 5, 2027?")
   if answer == "escape" { tab.press(answer) } else { tab.click(answer) }
 
@@ -42,7 +31,7 @@ test "a new date clears the head counts or keeps them, and backing out changes n
 
 test "nothing is asked about a day with no head counts" {
   tab = open_zoo_day_sheet()
-  move_to_friday(tab)
+  change_date(tab, "2027-03-05")
   expect not is_asked(tab) and tab.is_visible("Friday, March 5, 2027")
   expect totals(tab) == "182 + 39 + 63"
 }
@@ -56,19 +45,19 @@ test "any one entry is asked about, until it's put back to the usual" {
   tab = open_questions(["3B, Mr. Brennan"])
   tab.click("Head count")
   tab.type(field, odd)
-  move_to_friday(tab)
+  change_date(tab, "2027-03-05")
   expect is_asked(tab)
   tab.click("Cancel")
 
   tab.type(field, usual)
-  move_to_friday(tab)
+  change_date(tab, "2027-03-05")
   expect not is_asked(tab) and open_tab("/").value("Date") == "2027-03-05"
 }
 
 test "a remembered head count is cleared too, along with a no under No lunch" {
-  tab = open_with_absences()
+  tab = open_3b_with_absences()
   for target in ["No lunch", tray_choice(:priya, false)] { tab.click(target) }
-  move_to_friday(tab)
+  change_date(tab, "2027-03-05")
   tab.click("Clear them")
   expect tab.is_checked(tray_choice(:priya, true)) and totals(tab) == "205 + 0 + 79"
   tab.click("Head count")
@@ -89,7 +78,7 @@ test "a new date asks about a no under No lunch, and clearing puts it back to ye
     ("Cancel", "2027-03-02", "204 + 0 + 80", ["Jonah K."]),
   )
   tab = open_with_no_for_priya()
-  move_to_friday(tab)
+  change_date(tab, "2027-03-05")
   expect is_asked(tab)
   expect tab.has_text(css("#carryover-detail"), "every no under “No lunch” back to yes")
   tab.click(answer)
@@ -105,7 +94,7 @@ test "a new date asks about a no that's only remembered" {
   tab = open_with_no_for_priya()
   tab.click("Head count")
   expect totals(tab) == "221 + 0 + 63"
-  move_to_friday(tab)
+  change_date(tab, "2027-03-05")
   for target in ["Clear them", "No lunch"] { tab.click(target) }
   expect totals(tab) == "205 + 0 + 79"
 }
@@ -113,7 +102,7 @@ test "a new date asks about a no that's only remembered" {
 test "nothing is asked about a no that she has put back to yes" {
   tab = open_with_no_for_priya()
   tab.click(tray_choice(:priya, true))
-  move_to_friday(tab)
+  change_date(tab, "2027-03-05")
   expect not is_asked(tab) and open_tab("/").value("Date") == "2027-03-05"
 }
 
@@ -128,7 +117,7 @@ fn press_keys_in_date(tab: BrowserTab, keys: Str) {
 }
 
 test "she can type a whole date, and is asked when she presses Enter or leaves the field" {
-  tab = open_with_absences()
+  tab = open_3b_with_absences()
   press_keys_in_date(tab, "0 4 1 2 2 0 2 8")
   leave_date(tab, each("enter", "tab", "click"))
   expect tab.is_visible("Clear the head counts for Wednesday, April 12, 2028?")
@@ -138,14 +127,14 @@ test "she can type a whole date, and is asked when she presses Enter or leaves t
 }
 
 test "nothing is asked if she ends up at the same date" {
-  tab = open_with_absences()
+  tab = open_3b_with_absences()
   press_keys_in_date(tab, "up down")
   tab.focus("Menu")
   expect not is_asked(tab) and totals(tab) == "217 + 0 + 67"
 }
 
 test "a date from the field's calendar is asked about at once" {
-  tab = open_with_absences()
+  tab = open_3b_with_absences()
   press_keys_in_date(tab, "space right right right")
   tab.press("enter")
   expect tab.is_visible("Clear the head counts for Friday, March 5, 2027?")
@@ -212,7 +201,7 @@ fn saved_date(tab: BrowserTab) -> Text {
 }
 
 fn expect_only_the_last_date_counts(strokes: [Stroke], how: Str, has_absences: Bool) {
-  tab = if has_absences { open_with_absences() } else { open_questions(["Third grade"]) }
+  tab = if has_absences { open_3b_with_absences() } else { open_questions(["Third grade"]) }
   press_keys_in_date(tab, "")
   for stroke in strokes {
     match stroke {
@@ -280,7 +269,7 @@ test "the warning about a past date doesn't move Print as she leaves the field f
 test "the field follows another tab's date, and passing through it doesn't bring back the old one" {
   tab = open_zoo_day_sheet()
   tab.focus("Date")
-  move_to_friday(open_tab("/"))
+  change_date(open_tab("/"), "2027-03-05")
   tab.focus("Menu")
   expect tab.value("Date") == "2027-03-05" and saved_date(tab) == "2027-03-05"
 }

@@ -26,6 +26,21 @@ pub fn send_with_sacks(tab: BrowserTab, party: Str, leaves: Str, destination: St
   fill(tab, party, "Destination", destination)
 }
 
+// These two unfold a card's last questions, or fold them if they're open.
+pub fn open_head_count(tab: BrowserTab, party: Str) {
+  tab.click(css("[aria-label='{party}'] details:not(.staying) summary"))
+}
+
+pub fn open_who_stays(tab: BrowserTab, party: Str) {
+  tab.click(css("[aria-label='{party}'] .staying summary"))
+}
+
+// Types a date such as "2027-03-05", and presses Enter.
+pub fn change_date(tab: BrowserTab, date: Str) {
+  tab.type("Date", date)
+  tab.press("enter")
+}
+
 // One of the two answers to whether a child with "No lunch" still needs a meal.
 pub fn tray_choice(pupil: Pupil, is_wanted: Bool) -> Text {
   label = if is_wanted { "Yes, send a tray" } else { "No" }
@@ -35,13 +50,22 @@ pub fn tray_choice(pupil: Pupil, is_wanted: Bool) -> Text {
 // The numbers of hot lunches, sacks and children with no meal that the page shows.
 pub fn totals(tab: BrowserTab) -> Text { tab.texts(css(".totals b"))[..3].join(" + ") }
 
-// Opens the sheet for the day in the brief: the third grade is at the zoo, and the fifth eats late.
+// Opens the sheet for the zoo day: the third grade is at the zoo, and the fifth eats late.
 pub fn open_zoo_day_sheet() -> BrowserTab {
   tab = open_questions(["Third grade", "Fifth grade"])
   send_with_sacks(tab, "Third grade", "08:45", "Zoo")
   choose(tab, "Fifth grade", "New schedule")
   choose(tab, "Fifth grade", "Late sitting")
   tab.click("See the kitchen sheet")
+  tab
+}
+
+// Opens the questions with 3B's head count, in which Jonah and three others are absent.
+pub fn open_3b_with_absences() -> BrowserTab {
+  tab = open_questions(["3B, Mr. Brennan"])
+  tab.click("Head count")
+  tab.type("Absent in 3B", "3")
+  tab.type("Jonah K.", "Absent")
   tab
 }
 
@@ -52,10 +76,10 @@ pub fn choose_host(tab: BrowserTab, room: Room, host: Room) {
 }
 
 // Opens the zoo day's questions, and has Jonah and two others of 3B stay at school.
-pub fn leave_the_three(host: Room?) -> BrowserTab {
+pub fn leave_jonah_and_two_others(host: Room?) -> BrowserTab {
   tab = open_tab("/")
   tab.click("Try a zoo day")
-  tab.click(css(".staying summary"))
+  open_who_stays(tab, "Third grade")
   tab.click("Jonah K. stays")
   tab.type("Others staying in 3B", "2")
   if host is some(chosen) { choose_host(tab, :three_b, chosen) }
@@ -66,3 +90,17 @@ pub fn leave_the_three(host: Room?) -> BrowserTab {
 pub fn job(tab: BrowserTab, number: Str) -> List<Text> {
   tab.texts(css("[data-job='{number}'] :is(h4, p, li)"))
 }
+
+// One line of the count by class. `counts` is written as `totals` writes the whole school's.
+pub data RollLine { text: Text, lunch: Text, counts: Text }
+
+// The count by class has a line for each class, and then one for the whole school.
+pub fn roll_lines(tab: BrowserTab) -> List<RollLine> {
+  tab.texts(css(".roll td")).chunks(6).map(cells => RollLine {
+    text: cells.join(" | "),
+    lunch: cells[1],
+    counts: cells[2..5].join(" + "),
+  })
+}
+
+pub fn roll_line(tab: BrowserTab, room: Room) -> RollLine { roll_lines(tab)[Int(room)] }

@@ -1,5 +1,5 @@
 import test_tabs { css, open_tab, role, wait }
-import ./helpers { job, open_zoo_day_sheet, totals }
+import ./helpers { change_date, job, open_zoo_day_sheet, totals }
 
 with test_tabs
 
@@ -7,13 +7,11 @@ with test_tabs
 test "the sheet is for tomorrow, until she chooses another date" {
   tab = open_zoo_day_sheet()
   expect tab.is_visible("Tuesday, March 2, 2027")
-  tab.type("Date", "2027-03-05")
-  tab.press("enter")
+  change_date(tab, "2027-03-05")
   tab.reload()
   expect tab.is_visible("Friday, March 5, 2027") and totals(tab) == "182 + 39 + 63"
 
-  tab.type("Date", "")
-  tab.press("enter")
+  change_date(tab, "")
   expect tab.is_visible("Friday, March 5, 2027")
 }
 

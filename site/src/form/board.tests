@@ -1,5 +1,5 @@
 import test_tabs { BrowserTab, css, open_tab }
-import ../helpers { choose, leave_the_three, open_questions, send_with_sacks }
+import ../helpers { choose, leave_jonah_and_two_others, open_questions, send_with_sacks }
 
 with test_tabs
 
@@ -69,7 +69,7 @@ test "the classes whose bus has no time share a lane, ahead of the other buses" 
 }
 
 test "the marks of those who stay move to the sitting where they eat" {
-  tab = leave_the_three(:two_a)
+  tab = leave_jonah_and_two_others(:two_a)
   expect top_to_bottom(tab).contains("Middle sitting 42 hot, 2A, 2B, 3B, 12:10 pm")
   expect top_to_bottom(tab).ends_with("36 sacks, 3A, 3B")
   expect marks_of(tab, :three_b) == [2, 14, 2, 6] and tab.count(css("[data-mark]")) == 284

@@ -1,11 +1,11 @@
 import test_tabs { css, open_tab }
-import ../helpers { choose, open_questions, totals, tray_choice }
+import ../helpers { choose, open_head_count, open_questions, totals, tray_choice }
 
 with test_tabs
 
 test "a head count is worth asking about, even on a blank form" {
   tab = open_questions(["Third grade"])
-  tab.click(css("summary"))
+  open_head_count(tab, "Third grade")
   tab.type("Jonah K.", "Absent")
   for target in ["Classes", "Third grade"] { tab.click(target) }
   expect tab.is_visible("Forget the answers for 3B?")

@@ -1,22 +1,14 @@
 import test_tabs { BrowserTab, css, open_tab }
 import ../helpers {
-  choose, choose_host, fill, host_field, job, leave_the_three, open_questions, send_with_sacks,
-  totals,
+  change_date, choose, host_field, job, leave_jonah_and_two_others, open_3b_with_absences,
+  open_head_count, open_questions, open_who_stays, roll_line, send_with_sacks, totals,
 }
 
 with test_tabs
 
-fn recount_3b() -> BrowserTab {
-  tab = open_questions(["3B, Mr. Brennan"])
-  tab.click("Head count")
-  tab.type("Absent in 3B", "3")
-  tab.type("Bringing lunch in 3B", "8")
-  tab.type("Jonah K.", "Absent")
-  tab
-}
-
 test "children who are absent or bring lunch need no meal" {
-  tab = recount_3b()
+  tab = open_3b_with_absences()
+  tab.type("Bringing lunch in 3B", "8")
   expect tab.texts(css("summary")) == ["Head count: 4 absent, 8 bringing lunch"]
   expect totals(tab) == "215 + 0 + 69"
   tab.type("Priya S.", "Brings lunch")
@@ -26,13 +18,15 @@ test "children who are absent or bring lunch need no meal" {
 }
 
 test "more absences leave fewer to bring lunch" {
-  tab = recount_3b()
+  tab = open_3b_with_absences()
+  tab.type("Bringing lunch in 3B", "8")
   tab.type("Absent in 3B", "21")
   expect tab.value("Bringing lunch in 3B") == "1" and totals(tab) == "204 + 0 + 80"
 }
 
 test "correcting too many absences brings back the lunches from home" {
-  tab = recount_3b()
+  tab = open_3b_with_absences()
+  tab.type("Bringing lunch in 3B", "8")
   tab.type("Absent in 3B", "22")
   if each(false, true) { tab.reload() }
   tab.type("Absent in 3B", "3")
@@ -40,13 +34,15 @@ test "correcting too many absences brings back the lunches from home" {
 }
 
 test "there's no head count for a class that has no lunch" {
-  tab = recount_3b()
+  tab = open_3b_with_absences()
+  tab.type("Bringing lunch in 3B", "8")
   tab.click("No lunch")
   expect tab.count(css("summary")) == 0 and totals(tab) == "205 + 0 + 79"
 }
 
 test "unchecking a class forgets its head count" {
-  tab = recount_3b()
+  tab = open_3b_with_absences()
+  tab.type("Bringing lunch in 3B", "8")
   tab.back()
   tab.click("3B, Mr. Brennan")
   for target in ["Forget them", "3B, Mr. Brennan"] {
@@ -56,7 +52,8 @@ test "unchecking a class forgets its head count" {
 }
 
 test "a class keeps its head count as its neighbor is checked, joined, parted and unchecked" {
-  tab = recount_3b()
+  tab = open_3b_with_absences()
+  tab.type("Bringing lunch in 3B", "8")
   for target in ["Classes", "3A, Ms. Okafor", "Questions"] { tab.click(target) }
   choose(tab, "Class 3A", "Head count")
   tab.type("Absent in 3A", "2")
@@ -95,7 +92,7 @@ test "who stays is asked once a trip has sacks, or a later sitting that it makes
 }
 
 test "the form says how many stay even when it's folded" {
-  tab = leave_the_three(:two_a)
+  tab = leave_jonah_and_two_others(:two_a)
   expect not tab.is_visible(host_field(:three_a))
   tab.reload()
   expect not tab.is_visible("Jonah K. stays") and totals(tab) == "185 + 36 + 63"
@@ -103,7 +100,7 @@ test "the form says how many stay even when it's folded" {
 }
 
 test "any class can host, unless it has a trip or no lunch" {
-  tab = leave_the_three(none)
+  tab = leave_jonah_and_two_others(none)
   tab.click("Answer for 5A and 5B separately")
   choose(tab, "Class 5B", "No lunch")
   expect tab.value(host_field(:three_b)) == ""
@@ -112,15 +109,15 @@ test "any class can host, unless it has a trip or no lunch" {
 }
 
 test "those who stay follow their host, even once it's unchecked" {
-  tab = leave_the_three(:five_a)
+  tab = leave_jonah_and_two_others(:five_a)
   expect sittings(tab) == "63 hot, 39 hot, 39 hot, 44 hot"
   for target in ["Classes", "Fifth grade", "Forget them"] { tab.click(target) }
   expect sittings(tab) == "63 hot, 39 hot, 83 hot, closed"
 }
 
 test "absences bring the number who stay down, until she undoes them" {
-  tab = leave_the_three(:two_a)
-  tab.click(css("[aria-label='Third grade'] details:not(.staying) summary"))
+  tab = leave_jonah_and_two_others(:two_a)
+  open_head_count(tab, "Third grade")
   tab.type("Absent in 3B", "15")
   expect tab.value("Others staying in 3B") == "1" and totals(tab) == "184 + 22 + 78"
   tab.type("Absent in 3B", "0")
@@ -133,12 +130,12 @@ test "absences bring the number who stay down, until she undoes them" {
 }
 
 test "no more can stay than need a meal" {
-  tab = leave_the_three(:two_a)
+  tab = leave_jonah_and_two_others(:two_a)
   expect tab.texts(css("[aria-label='Others staying in 3B'] option")).last() == "16"
 }
 
 test "who stays is remembered, and has no effect, while it isn't asked" {
-  tab = leave_the_three(:ka)
+  tab = leave_jonah_and_two_others(:ka)
   tab.click("10:30 am")
   expect staying(tab).is_empty() and sittings(tab) == "63 hot, 78 hot, 39 hot, 41 hot"
   tab.click("2:00 pm")
@@ -146,7 +143,7 @@ test "who stays is remembered, and has no effect, while it isn't asked" {
 }
 
 test "parting and joining leave who stays alone, and a new date asks" {
-  tab = leave_the_three(:two_a)
+  tab = leave_jonah_and_two_others(:two_a)
   join = each("Use 3A's answers for both", "Use 3B's answers for both")
   for button in ["Answer for 3A and 3B separately", join] {
     tab.click(button)
@@ -154,33 +151,29 @@ test "parting and joining leave who stays alone, and a new date asks" {
     expect totals(tab) == "185 + 36 + 63"
   }
 
-  tab.type("Date", "2027-03-05")
-  tab.press("enter")
+  change_date(tab, "2027-03-05")
   tab.click("Keep them")
   expect totals(tab) == "185 + 36 + 63"
 
-  tab.type("Date", "2027-03-08")
-  tab.press("enter")
+  change_date(tab, "2027-03-08")
   for button in ["Clear them", "Kitchen sheet"] { tab.click(button) }
   expect totals(tab) == "182 + 39 + 63" and not tab.is_visible("Draft")
   expect tab.is_visible("No gluten: seal and label 1 sack for Jonah K., 3B.")
 
-  for target in ["Questions", css(".staying summary"), "Jonah K. stays"] { tab.click(target) }
+  tab.click("Questions")
+  open_who_stays(tab, "Third grade")
+  tab.click("Jonah K. stays")
   expect staying(tab) == ["Staying at school: 1 child from 3B (with no host)"]
 }
 
 test "unchecking a class asks first, and forgets who stays" {
-  tab = leave_the_three(:two_a)
+  tab = leave_jonah_and_two_others(:two_a)
   for target in ["Classes", "3B, Mr. Brennan", "Forget them", "3B, Mr. Brennan", "Questions"] {
     tab.click(target)
   }
 
   tab.click("Use 3A's answers for both")
   expect staying(tab) == ["Staying at school: nobody"] and totals(tab) == "182 + 39 + 63"
-}
-
-fn open_head_count(tab: BrowserTab, party: Str) {
-  tab.click(css("[aria-label='{party}'] details:not(.staying) summary"))
 }
 
 fn open_picnic_for_2b() -> BrowserTab {
@@ -220,7 +213,7 @@ test "each class has its own button for everyone bringing lunch, except under No
 }
 
 test "the focus stays on the button when everyone brings lunch" {
-  tab = leave_the_three(none)
+  tab = leave_jonah_and_two_others(none)
   open_head_count(tab, "Third grade")
   tab.focus("Everyone brings lunch in 3B")
   for key in ["enter", "space"] {
@@ -265,8 +258,7 @@ test "everyone brings lunch in one class, and its neighbor and their form are as
     "22 hot lunches for 5A and 5B.",
     "Put 1 pan of baked ziti in the oven at 12:15 pm. Serve 21, with 3 spare.",
   ]
-  expect tab.texts(css(".roll tbody tr:nth-child(11) td")).join(" | ")
-    == "5A, Ms. Novak | Late sitting, 1:00 pm | 22 | 0 | 6 | 28"
+  expect roll_line(tab, :five_a).text == "5A, Ms. Novak | Late sitting, 1:00 pm | 22 | 0 | 6 | 28"
 }
 
 test "when everyone brings lunch, so do those who turn out not to be absent" {
@@ -291,7 +283,7 @@ fn is_draft(tab: BrowserTab) -> Bool {
 
 test "nobody counts as staying while everyone brings lunch" {
   tab = open_trip_for_4a()
-  tab.click(css(".staying summary"))
+  open_who_stays(tab, "Class 4A")
   tab.type("Children staying in 4A", "2")
   expect is_draft(tab) and totals(tab) == "204 + 17 + 63"
 
@@ -331,8 +323,7 @@ test "a new date asks about a class in which everyone brings lunch" {
   (answer, expected, from_home) =
     each(("Keep them", "200 + 0 + 84", "24"), ("Clear them", "221 + 0 + 63", "3"))
   tab = open_picnic_for_2b()
-  tab.type("Date", "2027-03-05")
-  tab.press("enter")
+  change_date(tab, "2027-03-05")
   tab.click(answer)
   expect totals(tab) == expected and tab.value("Bringing lunch in 2B") == from_home
 }
@@ -371,7 +362,7 @@ test "when everyone brings lunch, a child with an allergy is fed until she says 
 }
 
 test "when everyone brings lunch on a trip, the allergy meals stay where they were" {
-  tab = leave_the_three(:two_a)
+  tab = leave_jonah_and_two_others(:two_a)
   open_head_count(tab, "Third grade")
   tab.click("Everyone brings lunch in 3B")
   expect staying(tab) == ["Staying at school: 1 child from 3B (with 2A)"]

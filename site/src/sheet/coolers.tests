@@ -1,6 +1,7 @@
 import test_tabs { BrowserTab, css }
 import ../helpers {
-  choose, fill, job, leave_the_three, open_questions, open_zoo_day_sheet, send_with_sacks, totals,
+  choose, fill, job, leave_jonah_and_two_others, open_head_count, open_questions,
+  open_zoo_day_sheet, roll_line, send_with_sacks, totals,
 }
 
 with test_tabs
@@ -93,8 +94,7 @@ test "sacks are packed first if their bus has no time, on a draft" {
   ]
   expect tab.texts(css(".cooler-tag:first-child p"))
     == ["Bus time missing · Farm", "KA", "Ms. Abara, 15 sacks", "◆ No egg: Theo B."]
-  expect tab.texts(css(".roll td"))[..6].join(" | ")
-    == "KA, Ms. Abara | Sacks, bus time missing | 0 | 15 | 5 | 20"
+  expect roll_line(tab, :ka).text == "KA, Ms. Abara | Sacks, bus time missing | 0 | 15 | 5 | 20"
 
   expect job(tab, "2.1")[1..3] == [
     "48 hot lunches for KB, 1A and 1B.",
@@ -126,7 +126,7 @@ test "a class that's back in time needs no cooler, and no time for its bus" {
 }
 
 test "a cooler's job and its tag say which meals stay at school" {
-  tab = leave_the_three(:two_a)
+  tab = leave_jonah_and_two_others(:two_a)
   tab.click("Kitchen sheet")
   expect job(tab, "1.2")[1..5] == [
     "15 sacks for Mr. Brennan's class. Destination: City Zoo",
@@ -142,8 +142,8 @@ test "a cooler's job and its tag say which meals stay at school" {
 }
 
 test "a child who was to stay, but is absent, has no tray and no sack" {
-  tab = leave_the_three(:two_a)
-  tab.click(css("[aria-label='Third grade'] details:not(.staying) summary"))
+  tab = leave_jonah_and_two_others(:two_a)
+  open_head_count(tab, "Third grade")
   tab.type("Jonah K.", "Absent")
   tab.click("Kitchen sheet")
   expect not tab.texts(css(".chapter")).join(" ").contains("Jonah")
@@ -152,8 +152,8 @@ test "a child who was to stay, but is absent, has no tray and no sack" {
 }
 
 test "a number never takes an allergy meal off the bus, even when absences leave too few others" {
-  tab = leave_the_three(:two_a)
-  tab.click(css("[aria-label='Third grade'] details:not(.staying) summary"))
+  tab = leave_jonah_and_two_others(:two_a)
+  open_head_count(tab, "Third grade")
   tab.type("Absent in 3B", "15")
   tab.click("Kitchen sheet")
   expect tab.texts(css(".cooler-tag:last-child p"))[2..] == [
@@ -164,7 +164,7 @@ test "a number never takes an allergy meal off the bus, even when absences leave
 }
 
 test "if every meal stays, there's no cooler to pack" {
-  tab = leave_the_three(:two_a)
+  tab = leave_jonah_and_two_others(:two_a)
   tab.type("Others staying in 3B", "16")
   for target in ["Priya S. stays", "Kitchen sheet"] { tab.click(target) }
   expect totals(tab) == "200 + 21 + 63" and tab.texts(css(".who b"))[1] == "57 hot lunches"

@@ -1,7 +1,7 @@
 import test_tabs { css, open_tab }
 import ../helpers {
-  choose, choose_host, job, leave_the_three, open_questions, open_zoo_day_sheet, totals,
-  tray_choice,
+  choose, choose_host, job, leave_jonah_and_two_others, open_questions, open_who_stays,
+  open_zoo_day_sheet, roll_line, totals, tray_choice,
 }
 import ../rules/school { Pupil }
 
@@ -65,7 +65,7 @@ test "a class with no lunch is sent its allergy trays, which take no portion" {
     "No gluten: plate 1 tray for Jonah K., 3B. Chicken and a baked potato. Send it to the classroom.",
     "No dairy: plate 1 tray for Priya S., 3B. Chicken, rice and peas, no butter. Send it to the classroom.",
   ]
-  expect tab.texts(css(".roll tbody tr:nth-child(8) td")).join(" | ")
+  expect roll_line(tab, :three_b).text
     == "3B, Mr. Brennan | Only 2 allergy trays, to the classroom | 2 | 0 | 22 | 24"
 }
 
@@ -90,7 +90,7 @@ test "trays for the classroom keep their sitting open, until she says no to them
 }
 
 test "a sitting's job has the children who stay, with their class and their host" {
-  tab = leave_the_three(:two_a)
+  tab = leave_jonah_and_two_others(:two_a)
   tab.click("Kitchen sheet")
   expect job(tab, "2.2")[1..] == [
     "42 hot lunches for 2A, 2B and 3 children from 3B (with 2A).",
@@ -100,7 +100,8 @@ test "a sitting's job has the children who stay, with their class and their host
     "No gluten: plate 1 tray for Jonah K., 3B, with 2A. Chicken and a baked potato.",
   ]
 
-  for target in ["Questions", css(".staying summary")] { tab.click(target) }
+  tab.click("Questions")
+  open_who_stays(tab, "Third grade")
   tab.type("Others staying in 3A", "1")
   choose_host(tab, :three_a, :two_a)
   tab.click("Kitchen sheet")
@@ -111,7 +112,7 @@ test "a sitting's job has the children who stay, with their class and their host
 }
 
 test "a tray follows its host's sitting" {
-  tab = leave_the_three(:five_a)
+  tab = leave_jonah_and_two_others(:five_a)
   tray = "No gluten: plate 1 tray for Jonah K., 3B, with 5A."
   tab.click("Kitchen sheet")
   expect tab.texts(css("[data-job='2.4'] .allergy b")).last() == tray
@@ -121,7 +122,7 @@ test "a tray follows its host's sitting" {
 }
 
 test "those who stay take no portion at their own class's later sitting" {
-  tab = leave_the_three(:ka)
+  tab = leave_jonah_and_two_others(:ka)
   tab.click("12:00 pm")
   choose(tab, "Third grade", "Noon sitting")
   tab.click("Kitchen sheet")
@@ -144,7 +145,7 @@ test "those who stay take no portion at their own class's later sitting" {
 }
 
 test "children with no host keep their usual sitting open" {
-  tab = leave_the_three(none)
+  tab = leave_jonah_and_two_others(none)
   for target in ["Classes", "Second grade", "Questions"] { tab.click(target) }
   for answer in ["New schedule", "Late sitting"] { choose(tab, "Second grade", answer) }
   tab.click("Kitchen sheet")

@@ -1,7 +1,7 @@
 import test_tabs { BrowserTab, css, open_tab }
 import ../helpers {
-  choose, choose_host, fill, host_field, leave_the_three, open_questions, open_zoo_day_sheet,
-  send_with_sacks, totals,
+  choose, choose_host, fill, host_field, leave_jonah_and_two_others, open_head_count,
+  open_questions, open_who_stays, open_zoo_day_sheet, send_with_sacks, totals,
 }
 import ../rules/school { Room }
 
@@ -83,7 +83,7 @@ test "the draft's notice says where each unfinished class is counted" {
 test "the draft's notice tells the classes with sacks from those that need none" {
   tab = open_questions(["KB, Mr. Lindqvist", "2B, Ms. Whitlock", "4A, Mrs. Tanaka"])
   for party in ["Class 2B", "Class 4A"] { send_with_sacks(tab, party, "", "") }
-  tab.click(css("[aria-label='Class 2B'] details:not(.staying) summary"))
+  open_head_count(tab, "Class 2B")
   for target in ["Everyone brings lunch in 2B", "Kitchen sheet"] { tab.click(target) }
   expect tab.has_text(
     css(".notice"),
@@ -100,7 +100,7 @@ test "a sitting with too few seats is flagged on the form and on the sheet" {
   expect tab.texts(css(".notice p")) == [warning]
 
   tab.back()
-  tab.click(css("summary"))
+  open_head_count(tab, "Class 3A")
   tab.type("Absent in 3A", "1")
   expect tab.count(css(".party .alert")) == 0
 }
@@ -118,7 +118,7 @@ test "the sheet names each allergy meal that isn't to be made" {
 }
 
 test "the top of the sheet says how many stay" {
-  tab = leave_the_three(:two_a)
+  tab = leave_jonah_and_two_others(:two_a)
   tab.click("Kitchen sheet")
   expect tab.texts(css(".changes dd"))[..2]
     == ["Sacks on the 8:45 am bus", "Staying at school: 3 children from 3B (with 2A)"]
@@ -130,10 +130,10 @@ test "with no host it's a draft, which says where those who stay and the rest ar
     ("Sack lunches", "as sacks", "185 + 36 + 63"),
     ("Noon sitting", "at the 12:10 pm sitting", "221 + 0 + 63"),
   )
-  tab = leave_the_three(none)
+  tab = leave_jonah_and_two_others(none)
   tab.click("12:00 pm")
   choose(tab, "Third grade", lunch)
-  tab.click(css(".staying summary"))
+  open_who_stays(tab, "Third grade")
   expect tab.texts(css(".outcome"))[0] == "Needs an answer"
   expect tab.is_visible(
     "Choose a class for the children who stay from 3B. For now, they're counted at 11:30 am."
@@ -153,9 +153,9 @@ test "with no host it's a draft, which says where those who stay and the rest ar
 }
 
 test "a draft that only lacks its bus time counts those who stay with their host" {
-  tab = leave_the_three(:five_a)
+  tab = leave_jonah_and_two_others(:five_a)
   for target in ["Priya S. stays", "Answer for 3A and 3B separately"] { tab.click(target) }
-  tab.click(css("[aria-label='Class 3B'] .staying summary"))
+  open_who_stays(tab, "Class 3B")
   tab.type("Others staying in 3B", "16")
   fill(tab, "Class 3B", "Bus leaves", "")
   tab.click("Kitchen sheet")
@@ -167,7 +167,7 @@ test "a draft that only lacks its bus time counts those who stay with their host
 }
 
 test "it's a draft for as long as the host can't host" {
-  tab = leave_the_three(:five_a)
+  tab = leave_jonah_and_two_others(:five_a)
   for (reason, why, total) in [
     ("No lunch", "“No lunch”", "145 + 36 + 103"),
     ("Field trip", "a field trip", "185 + 36 + 63"),
@@ -192,7 +192,8 @@ test "it's a draft for as long as the host can't host" {
 fn leave_maya_with(host: Room) -> BrowserTab {
   tab = open_questions(["3A, Ms. Okafor", "{host.label}, {host.teacher}"])
   send_with_sacks(tab, "Class 3A", "08:45", "")
-  for target in [css(".staying summary"), "Maya R. stays"] { tab.click(target) }
+  open_who_stays(tab, "Class 3A")
+  tab.click("Maya R. stays")
   choose_host(tab, :three_a, host)
   choose(tab, "Class {host.label}", "Head count")
   tab
@@ -237,7 +238,8 @@ test "those who stay take seats at their hosts' sitting" {
     tab.click(target)
   }
 
-  for target in [css(".staying summary"), "Maya R. stays"] { tab.click(target) }
+  open_who_stays(tab, "Third grade")
+  tab.click("Maya R. stays")
   tab.type("Others staying in 3A", "20")
   tab.type("Others staying in 3B", "3")
   choose_host(tab, :three_a, :four_a)

@@ -1,11 +1,11 @@
-import test_tabs { css }
-import ../helpers { leave_the_three, open_zoo_day_sheet, totals }
+import test_tabs
+import ../helpers { leave_jonah_and_two_others, open_zoo_day_sheet, roll_line, roll_lines, totals }
 
 with test_tabs
 
 test "the roll accounts for each class, and agrees with the totals at the top" {
   tab = open_zoo_day_sheet()
-  expect tab.texts(css(".roll td")).chunks(6).map(cells => cells.join(" | ")) == [
+  expect roll_lines(tab).map(line => line.text) == [
     "KA, Ms. Abara | Early sitting, 10:50 am | 15 | 0 | 5 | 20",
     "KB, Mr. Lindqvist | Early sitting, 10:50 am | 15 | 0 | 4 | 19",
     "1A, Mrs. Patel | Early sitting, 10:50 am | 18 | 0 | 4 | 22",
@@ -24,9 +24,10 @@ test "the roll accounts for each class, and agrees with the totals at the top" {
 }
 
 test "those who stay are on their own class's line, and not on their host's" {
-  tab = leave_the_three(:two_a)
+  tab = leave_jonah_and_two_others(:two_a)
   tab.click("Kitchen sheet")
-  lines = tab.texts(css(".roll td")).chunks(6).map(cells => cells.join(" | "))
-  expect lines[4] == "2A, Mr. Castillo | Middle sitting, 11:30 am | 18 | 0 | 5 | 23"
-  expect lines[7] == "3B, Mr. Brennan | Sacks on the 8:45 am bus; 3 stay with 2A | 3 | 15 | 6 | 24"
+  expect roll_line(tab, :two_a).text
+    == "2A, Mr. Castillo | Middle sitting, 11:30 am | 18 | 0 | 5 | 23"
+  expect roll_line(tab, :three_b).text
+    == "3B, Mr. Brennan | Sacks on the 8:45 am bus; 3 stay with 2A | 3 | 15 | 6 | 24"
 }

@@ -1,7 +1,10 @@
 // Fills in the form for a generated day, and compares the whole sheet with a plain model. The model
 // shares only the school's tables and `spoken` with the page. Keep it from calling any other rule.
 import test_tabs { BrowserTab, css, open_tab }
-import ../helpers { choose, choose_host, fill, send_with_sacks, totals, tray_choice }
+import ../helpers {
+  choose, choose_host, fill, open_head_count, open_who_stays, roll_lines, send_with_sacks, totals,
+  tray_choice,
+}
 import ../rules/clock { Time, at, spoken }
 import ../rules/menu { Menu }
 import ../rules/school { Pupil, Room, Sitting }
@@ -162,14 +165,14 @@ fn enter(tab: BrowserTab, entry: Entry, is_host_offered: Bool) {
 
   send_with_sacks(tab, party, "09:30", "Farm {room.label}")
   if entry.kept_others() + entry.kept_pupils().size > 0 {
-    tab.click(css("[aria-label='{party}'] .staying summary"))
+    open_who_stays(tab, party)
     tab.type(css("[aria-label$=' staying in {room.label}']"), "{entry.kept_others()}")
     for pupil in entry.kept_pupils() { tab.click("{pupil.label} stays") }
     if is_host_offered and entry.host is some(host) { choose_host(tab, room, host) }
   }
 
   if entry.has_picnic {
-    tab.click(css("[aria-label='{party}'] details:not(.staying) summary"))
+    open_head_count(tab, party)
     tab.click("Everyone brings lunch in {room.label}")
   }
 
@@ -285,8 +288,7 @@ fn expect_pans(tab: BrowserTab, classes: [Entry], menu: Menu) {
 }
 
 fn expect_count(tab: BrowserTab, classes: [Entry]) {
-  rows = tab.texts(css(".roll td")).chunks(6).map(cells => cells[2..5].join(" + "))
-  lunches = tab.texts(css(".roll td:nth-child(2)"))
+  lines = roll_lines(tab)
   var all_hot = 0, all_sacks = 0
   for i, entry in classes {
     (hot, sacks) = if entry.lunch is :sacks(_) {
@@ -295,15 +297,16 @@ fn expect_count(tab: BrowserTab, classes: [Entry]) {
       (entry.meals(), 0)
     }
 
-    expect rows[i] == "{hot} + {sacks} + {entry.room.enrolled - entry.meals()}"
-    expect lunches[i].starts_with("Sacks") == (sacks > 0)
-    expect lunches[i].starts_with("No sacks needed") == (entry.lunch is :sacks(_) and sacks == 0)
+    expect lines[i].counts == "{hot} + {sacks} + {entry.room.enrolled - entry.meals()}"
+    expect lines[i].lunch.starts_with("Sacks") == (sacks > 0)
+    expect lines[i].lunch.starts_with("No sacks needed")
+      == (entry.lunch is :sacks(_) and sacks == 0)
     all_hot += hot
     all_sacks += sacks
   }
 
   expect totals(tab) == "{all_hot} + {all_sacks} + {284 - all_hot - all_sacks}"
-  expect rows[classes.size..] == [totals(tab)]
+  expect lines[classes.size..].map(line => line.counts) == [totals(tab)]
 }
 
 fn expect_notices(tab: BrowserTab, classes: [Entry]) {
