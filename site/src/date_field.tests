@@ -1,4 +1,4 @@
-import test_tabs { BrowserTab, css, open_tab, role, wait }
+import test_tabs { BrowserTab, becomes_true, css, open_tab, role, wait }
 import ./helpers {
   change_date, open_3b_with_absences, open_questions, open_zoo_day_sheet, totals, tray_choice,
 }
@@ -137,6 +137,9 @@ test "a date from the field's calendar is asked about at once" {
   tab = open_3b_with_absences()
   press_keys_in_date(tab, "space right right right")
   tab.press("enter")
+
+  // The calendar is a window of its own, which may hand over its date a moment after the key.
+  expect becomes_true(1s, () => tab.value("Date") == "2027-03-05")
   expect tab.is_visible("Clear the head counts for Friday, March 5, 2027?")
 }
 
