@@ -90,6 +90,17 @@ test "a new date asks about a no under No lunch, and clearing puts it back to ye
   expect sent.size == trays.size and trays.all(name => sent.any(line => line.contains(name)))
 }
 
+test "a no that was kept is asked about again, even on going back to the old date" {
+  tab = open_with_no_for_priya()
+  change_date(tab, "2027-03-05")
+  tab.click("Keep them")
+  change_date(tab, "2027-03-02")
+  expect tab.is_visible("Clear the head counts for Tuesday, March 2, 2027?")
+  tab.click("Cancel")
+  expect tab.value("Date") == "2027-03-05" and saved_date(tab) == "2027-03-05"
+  expect totals(tab) == "204 + 0 + 80"
+}
+
 test "a new date asks about a no that's only remembered" {
   tab = open_with_no_for_priya()
   tab.click("Head count")
@@ -256,6 +267,36 @@ test "a typed date is on the sheet if she goes straight to Print, or to the brow
   press_keys_in_date(tab, "0 4 3 0")
   if each(true, false) { tab.click("Print") } else { tab.set_printing(true) }
   expect sheet_date(tab) == "Friday, April 30, 2027" and saved_date(tab) == "2027-04-30"
+}
+
+test "the browser's own Print has the old date while the question about a new one waits" {
+  tab = open_questions(["3B, Mr. Brennan"])
+  tab.click("Head count")
+  tab.type("Absent in 3B", "3")
+  tab.click("Kitchen sheet")
+  press_keys_in_date(tab, "0 4 3 0")
+  tab.set_printing(true)
+  expect sheet_date(tab) == "Tuesday, March 2, 2027" and totals(tab) == "218 + 0 + 66"
+
+  tab.set_printing(false)
+  expect tab.is_visible("Clear the head counts for Friday, April 30, 2027?")
+  tab.click("Clear them")
+  expect sheet_date(tab) == "Friday, April 30, 2027" and totals(tab) == "221 + 0 + 63"
+}
+
+test "a year of five digits doesn't count, and a past date counts with a warning" {
+  tab = open_zoo_day_sheet()
+  press_keys_in_date(tab, "0 4 3 0 2 0 2 7 7")
+  leave_date(tab, each("enter", "click"))
+  expect tab.value("Date") == "2027-03-02" and saved_date(tab) == "2027-03-02"
+
+  change_date(tab, "2027-02-26")
+  expect tab.texts(css("header .alert")) == [
+    "This plan was for Friday, February 26, 2027. Start a new day, or change the date to use it again.",
+  ]
+  change_date(tab, "2027-03-01")
+  expect tab.count(css("header .alert")) == 0 and totals(tab) == "182 + 39 + 63"
+  expect sheet_date(tab) == "Monday, March 1, 2027"
 }
 
 test "the warning about a past date doesn't move Print as she leaves the field for it" {

@@ -86,6 +86,14 @@ pub fn leave_jonah_and_two_others(host: Room?) -> BrowserTab {
   tab
 }
 
+// Sends 3A on a trip with sacks on the 8:45 am bus, and has Maya stay at school.
+pub fn leave_maya(tab: BrowserTab, host: Room?) {
+  send_with_sacks(tab, "Class 3A", "08:45", "")
+  open_who_stays(tab, "Class 3A")
+  tab.click("Maya R. stays")
+  if host is some(chosen) { choose_host(tab, :three_a, chosen) }
+}
+
 // The heading and instructions of one of the sheet's numbered jobs.
 pub fn job(tab: BrowserTab, number: Str) -> List<Text> {
   tab.texts(css("[data-job='{number}'] :is(h4, p, li)"))

@@ -1,5 +1,8 @@
-import test_tabs { css, open_tab, role, wait }
-import ./helpers { change_date, job, open_zoo_day_sheet, totals }
+import test_tabs { BrowserTab, css, open_tab, role, wait }
+import ./helpers {
+  change_date, job, open_questions, open_who_stays, open_zoo_day_sheet, send_with_sacks, totals,
+  tray_choice,
+}
 
 with test_tabs
 
@@ -25,6 +28,19 @@ test "another menu changes the pans, and not the count" {
   ]
 }
 
+test "a menu has its own pans and oven times, and is kept for a new day" {
+  tab = open_zoo_day_sheet()
+  tab.type("Menu", "Enchilada bake and corn")
+  expect job(tab, "2.1")[2..4] == [
+    "Put 4 pans of enchilada bake in the oven at 10:10 am. Serve 61, with 19 spare.",
+    "Put 2 pans of roasted corn in the oven at 10:30 am. Serve 61, with 29 spare.",
+  ]
+
+  for target in ["New day", "Clear the answers", "Kitchen sheet"] { tab.click(target) }
+  expect tab.value("Menu") == "enchiladas" and totals(tab) == "221 + 0 + 63"
+  expect tab.is_visible("12 pans of enchilada bake and 6 pans of roasted corn in all")
+}
+
 test "a plan is flagged once its day is over, and a new day clears it" {
   tab = open_zoo_day_sheet()
   wait(24h)
@@ -45,6 +61,13 @@ test "backing out of a new day keeps the answers" {
   expect totals(tab) == "182 + 39 + 63"
 }
 
+fn reload_with_change(tab: BrowserTab, good: Str, bad: Str) {
+  saved = tab.stored(:local, "odd-day") else ""
+  expect saved.contains(good)
+  tab.store(:local, "odd-day", saved.replace(good, bad))
+  tab.reload()
+}
+
 test "saved answers that would count a child twice, or hide a head count, are refused, and she's told" {
   (good, bad) = each(
     (`{"room":"ka"}`, `{"room":"three_a"}`),
@@ -57,9 +80,20 @@ test "saved answers that would count a child twice, or hide a head count, are re
   tab.type("Absent in KA", "1")
   for target in ["Classes", "Third grade"] { tab.click(target) }
 
-  saved = tab.stored(:local, "odd-day") else ""
-  expect saved.contains(good)
-  tab.store(:local, "odd-day", saved.replace(good, bad))
-  tab.reload()
+  reload_with_change(tab, good, bad)
   expect tab.has_text(role(:alert), "couldn't be read") and totals(tab) == "221 + 0 + 63"
+}
+
+test "saved answers with a no for an unchecked class, or too many staying, are refused" {
+  (good, bad) = each((`"priya"`, `"theo"`), (`"given_staying":2`, `"given_staying":23`))
+  tab = open_questions(["3B, Mr. Brennan"])
+  send_with_sacks(tab, "Class 3B", "08:45", "")
+  open_who_stays(tab, "Class 3B")
+  tab.type("Others staying in 3B", "2")
+  for target in ["No lunch", tray_choice(:priya, false)] { tab.click(target) }
+
+  reload_with_change(tab, good, bad)
+  expect tab.texts(role(:alert))
+    == ["The saved answers couldn't be read, so this is a normal day again."]
+  expect totals(tab) == "221 + 0 + 63"
 }

@@ -1,5 +1,5 @@
 import test_tabs { css, open_tab }
-import ../helpers { choose, open_head_count, open_questions, totals, tray_choice }
+import ../helpers { choose, job, leave_maya, open_head_count, open_questions, totals, tray_choice }
 
 with test_tabs
 
@@ -37,4 +37,19 @@ test "unchecking a class forgets its own children's declined trays, and not its 
 
   choose(tab, "Class 3B", "No lunch")
   expect tab.is_checked(tray_choice(:maya, false)) and tab.is_checked(tray_choice(:priya, true))
+}
+
+test "unchecking a host that had nobody at school lets it host again" {
+  tab = open_questions(["2B, Ms. Whitlock", "3A, Ms. Okafor"])
+  leave_maya(tab, :two_b)
+  choose(tab, "Class 2B", "Head count")
+  tab.type("Absent in 2B", "24")
+  expect totals(tab) == "180 + 20 + 84" and tab.is_visible("Still to answer: Class 3A")
+
+  for target in ["Classes", "2B, Ms. Whitlock"] { tab.click(target) }
+  expect tab.is_visible("An unchecked class goes back to its usual sitting and head count.")
+  for target in ["Forget them", "Kitchen sheet"] { tab.click(target) }
+  expect totals(tab) == "201 + 20 + 63" and not tab.is_visible("Draft")
+  expect job(tab, "2.2")[0] == "2.2 Middle sitting, 11:30 am"
+  expect tab.has_text(css("[data-job='2.2']"), "plate 1 tray for Maya R., 3A, with 2B.")
 }

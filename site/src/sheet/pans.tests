@@ -1,6 +1,6 @@
 import test_tabs { css, open_tab }
 import ../helpers {
-  choose, choose_host, job, leave_jonah_and_two_others, open_questions, open_who_stays,
+  choose, choose_host, job, leave_jonah_and_two_others, leave_maya, open_questions, open_who_stays,
   open_zoo_day_sheet, roll_line, totals, tray_choice,
 }
 import ../rules/school { Pupil }
@@ -119,6 +119,25 @@ test "a tray follows its host's sitting" {
   for target in ["Classes", "Fifth grade", "Forget them", "Kitchen sheet"] { tab.click(target) }
   expect tab.texts(css("[data-job='2.3'] .allergy b")).last() == tray
   expect job(tab, "2.4").is_empty() and not tab.is_visible("Draft")
+}
+
+test "a tray is at its host's usual sitting until the host's form gives another" {
+  tray = "No nuts: plate 1 tray for Maya R., 3A, with 5A."
+  tab = open_questions(["3A, Ms. Okafor", "5A, Ms. Novak"])
+  choose(tab, "Class 5A", "New schedule")
+  leave_maya(tab, :five_a)
+  expect totals(tab) == "201 + 20 + 63" and tab.is_visible("Still to answer: Class 5A")
+  tab.click("Kitchen sheet")
+  expect tab.is_visible("Draft") and tab.has_text(css("[data-job='2.3']"), tray)
+  expect tab.texts(css("[data-job='2.3'] :is(h4, .who b)"))
+    == ["2.3 Noon sitting, 12:10 pm", "81 hot lunches"]
+
+  tab.click("Questions")
+  choose(tab, "Class 5A", "Late sitting")
+  tab.click("Kitchen sheet")
+  expect not tab.is_visible("Draft") and tab.has_text(css("[data-job='2.4']"), tray)
+  expect job(tab, "2.4")[..2]
+    == ["2.4 Late sitting, 1:00 pm", "23 hot lunches for 5A and 1 child from 3A (with 5A)."]
 }
 
 test "those who stay take no portion at their own class's later sitting" {

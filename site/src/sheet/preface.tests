@@ -1,6 +1,6 @@
 import test_tabs { BrowserTab, css, open_tab }
 import ../helpers {
-  choose, choose_host, fill, host_field, leave_jonah_and_two_others, open_head_count,
+  choose, choose_host, fill, host_field, leave_jonah_and_two_others, leave_maya, open_head_count,
   open_questions, open_who_stays, open_zoo_day_sheet, send_with_sacks, totals,
 }
 import ../rules/school { Room }
@@ -89,6 +89,23 @@ test "the draft's notice tells the classes with sacks from those that need none"
     css(".notice"),
     "Class 4A as sacks, and Class 2B as needing no meal, and Class KB at their usual sitting.",
   )
+}
+
+test "the draft's notice begins with those who stay, and then groups the other classes" {
+  tab = open_questions([
+    "KB, Mr. Lindqvist", "2B, Ms. Whitlock", "3A, Ms. Okafor", "4A, Mrs. Tanaka",
+  ])
+  leave_maya(tab, none)
+  for party in ["Class 2B", "Class 4A"] { send_with_sacks(tab, party, "", "") }
+  open_head_count(tab, "Class 2B")
+  for target in ["Everyone brings lunch in 2B", "Kitchen sheet"] { tab.click(target) }
+  expect totals(tab) == "161 + 39 + 84" and tab.texts(css(".cooler-tag .room")) == ["4A", "3A"]
+  expect tab.texts(css(".notice p")) == [
+    "Answers are missing for Class KB, Class 2B, Class 3A and Class 4A. For now, this sheet counts "
+      + "1 child from 3A (with no host) as staying to eat hot at their usual 11:30 am sitting, "
+      + "and the rest of Class 3A as sacks, and Class 4A as sacks, and Class 2B as needing no meal, "
+      + "and Class KB at their usual sitting. Finish the questions",
+  ]
 }
 
 test "a sitting with too few seats is flagged on the form and on the sheet" {
@@ -191,10 +208,7 @@ test "it's a draft for as long as the host can't host" {
 // Sends 3A on a trip, and has Maya stay with a class whose head count is open.
 fn leave_maya_with(host: Room) -> BrowserTab {
   tab = open_questions(["3A, Ms. Okafor", "{host.label}, {host.teacher}"])
-  send_with_sacks(tab, "Class 3A", "08:45", "")
-  open_who_stays(tab, "Class 3A")
-  tab.click("Maya R. stays")
-  choose_host(tab, :three_a, host)
+  leave_maya(tab, host)
   choose(tab, "Class {host.label}", "Head count")
   tab
 }
