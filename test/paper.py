@@ -1,9 +1,10 @@
 #!/usr/bin/env python3
 """Checks what lands on each sheet of paper, which a page test can't see."""
-import itertools, os, pathlib, re, shutil, signal, sys
+import base64, itertools, re, sys
 
 sys.dont_write_bytecode = True
-from support.printer import open_printer
+from support.browser import SACKS, open_tab
+from support.pdf import pages_of
 
 LETTER, A4 = (8.5, 11), (8.27, 11.69)
 GRADES = ["first", "second", "third", "fourth", "fifth"]
@@ -11,12 +12,13 @@ PUPILS = {
     "one_a": [], "one_b": ["amara"], "two_a": ["felix"], "two_b": [], "three_a": ["maya"],
     "three_b": ["jonah", "priya"], "four_a": [], "four_b": ["oscar"], "five_a": ["wren"], "five_b": [],
 }
-SACKS = {"reason": "trip", "back": 840, "late_lunch": "sacks"}
 
 
-def saved(forms, head_counts=()):
-    day = {"forms": forms, "head_counts": head_counts}
-    return {"date": "2027-03-02", "menu": "ziti", "day": day}
+def print_sheet(tab, paper, forms, head_counts=()):
+    tab.save_day(forms, head_counts)
+    tab.visit("/?step=sheet", until="document.querySelector('.roll td') != null")
+    pdf = tab.call("Page.printToPDF", paperWidth=paper[0], paperHeight=paper[1])
+    return pages_of(base64.b64decode(pdf["data"]))
 
 
 def staying_with_kb(room, pupils):
@@ -24,18 +26,18 @@ def staying_with_kb(room, pupils):
     return [room, {**count, "given_staying": 9, "named_to_stay": pupils, "host": "kb"}]
 
 
-def a_draft_says_so_on_the_page_with_the_pans(printer):
+def a_draft_says_so_on_the_page_with_the_pans(tab):
     # KA's trip has no return yet, so Theo's meal is down as a tray, though he may be away.
     forms = [[{"grade": "third"}, {**SACKS, "leaves": 525}], [{"room": "ka"}, {"reason": "trip"}]]
-    [page] = [page for page in printer.print_sheet(saved(forms), LETTER) if "trayfortheo" in page]
+    [page] = [page for page in print_sheet(tab, LETTER, forms) if "trayfortheo" in page]
     assert "draft" in page, page
 
 
-def each_page_stands_alone(printer, trips, is_draft, paper, head_counts=()):
+def each_page_stands_alone(tab, trips, is_draft, paper, head_counts=()):
     forms = [[{"grade": grade}, {**SACKS, "leaves": 525}] for grade in GRADES[:trips]]
     if is_draft:
         forms.append([{"room": "ka"}, SACKS])
-    pages = printer.print_sheet(saved(forms, head_counts), paper)
+    pages = print_sheet(tab, paper, forms, head_counts)
     assert "".join(pages).count("mealsstayatschool") == 2 * len(head_counts)
     assert len(pages) > 1 and "".join(pages).count("fig.1.") == 2 * trips + is_draft
     assert ("1.1coolerka,bustimemissing" in pages[0]) == is_draft
@@ -52,17 +54,10 @@ def each_page_stands_alone(printer, trips, is_draft, paper, head_counts=()):
         assert ("draft" in page) == is_draft, where
 
 
-chromium = shutil.which("chromium")
-if not chromium:
-    pathlib.Path(os.environ["SKIP_FILE"]).write_text("chromium isn't on the PATH")
-    sys.exit()
-
-signal.signal(signal.SIGALRM, lambda *_: sys.exit("Chromium took over five minutes"))
-signal.alarm(300)
-with open_printer(chromium, os.environ["SITE"]) as printer:
-    a_draft_says_so_on_the_page_with_the_pans(printer)
+with open_tab() as tab:
+    a_draft_says_so_on_the_page_with_the_pans(tab)
     for trips, is_draft, paper in itertools.product(range(6), [False, True], [LETTER, A4]):
-        each_page_stands_alone(printer, trips, is_draft, paper)
+        each_page_stands_alone(tab, trips, is_draft, paper)
     staying = [staying_with_kb(room, pupils) for room, pupils in PUPILS.items()]
     for is_draft, paper in itertools.product([False, True], [LETTER, A4]):
-        each_page_stands_alone(printer, 5, is_draft, paper, staying)
+        each_page_stands_alone(tab, 5, is_draft, paper, staying)

@@ -1,9 +1,9 @@
 #!/usr/bin/env python3
 """Checks that nothing covers or cuts off a control, in more windows than a page test has time for."""
-import itertools, os, pathlib, shutil, signal, sys
+import itertools, sys
 
 sys.dont_write_bytecode = True
-from support.printer import open_printer
+from support.browser import SACKS, open_tab
 
 WIDTHS = [320, 390, 640, 1366]
 HEIGHTS = [160, 180, 320, 512, 568, 800]
@@ -11,11 +11,7 @@ GRADES = ["kindergarten", "first", "second", "third", "fourth", "fifth"]
 ROOMS = ["ka", "kb"] + [f"{n}_{ab}" for n in ["one", "two", "three", "four", "five"] for ab in "ab"]
 
 # Between them these have every question, and none is finished, so the bar lists every class.
-BRANCHES = [
-    {"reason": "trip", "back": 840, "late_lunch": "sacks"},
-    {"reason": "new_schedule"},
-    {"reason": "trip", "back": 480},
-]
+BRANCHES = [SACKS, {"reason": "new_schedule"}, {"reason": "trip", "back": 480}]
 STAYING = {"room": "three_a", "absent": 0, "from_home": 0, "pupils": [], "named_to_stay": ["maya"]}
 DAYS = {
     "no class": ([], []),
@@ -52,17 +48,10 @@ FIND_HIDDEN = """(() => {
   return {tried: controls.length, hidden};
 })()"""
 
-chromium = shutil.which("chromium")
-if not chromium:
-    pathlib.Path(os.environ["SKIP_FILE"]).write_text("chromium isn't on the PATH")
-    sys.exit()
-
-signal.signal(signal.SIGALRM, lambda *_: sys.exit("Chromium took over five minutes"))
-signal.alarm(300)
 failures = []
-with open_printer(chromium, os.environ["SITE"]) as tab:
+with open_tab() as tab:
     for (day, (forms, head_counts)), step in itertools.product(DAYS.items(), ["classes", "questions"]):
-        tab.store({"date": "2027-03-02", "menu": "ziti", "day": {"forms": forms, "head_counts": head_counts}})
+        tab.save_day(forms, head_counts)
         tab.visit(f"/?step={step}", until="document.querySelector('.step-footer') != null")
         assert not tab.evaluate("document.body.innerText.includes('be read')"), day
         for width, height in itertools.product(WIDTHS, HEIGHTS):

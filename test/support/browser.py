@@ -1,6 +1,9 @@
-"""Prints the built site's kitchen sheet to a PDF in Chromium, and reads back each page's text."""
-import base64, contextlib, functools, http.server, json, os, re
-import subprocess, tempfile, threading, time, zlib
+"""Opens the built site in Chromium, for the scripts in test/."""
+import contextlib, functools, http.server, json, os, pathlib, shutil, signal
+import subprocess, sys, tempfile, threading, time
+
+# The saved answers of a trip that has reached sacks, and has no bus time yet.
+SACKS = {"reason": "trip", "back": 840, "late_lunch": "sacks"}
 
 
 class Handler(http.server.SimpleHTTPRequestHandler):
@@ -8,7 +11,7 @@ class Handler(http.server.SimpleHTTPRequestHandler):
         pass
 
 
-class Printer:
+class Tab:
     """Talks to one tab, by Chromium's DevTools protocol."""
 
     def __init__(self, browser, url):
@@ -39,19 +42,24 @@ class Printer:
         while not self.evaluate(until):
             time.sleep(0.1)
 
-    def store(self, saved):
+    def save_day(self, forms, head_counts):
+        """Saves a plan for March 2, 2027, which the next visit loads."""
+        saved = {"date": "2027-03-02", "menu": "ziti", "day": {"forms": forms, "head_counts": head_counts}}
         self.visit("/licenses.txt", until="location.pathname == '/licenses.txt'")
         self.evaluate(f"localStorage['odd-day'] = {json.dumps(json.dumps(saved))}")
 
-    def print_sheet(self, saved, inches):
-        self.store(saved)
-        self.visit("/?step=sheet", until="document.querySelector('.roll td') != null")
-        pdf = self.call("Page.printToPDF", paperWidth=inches[0], paperHeight=inches[1])
-        return pages_of(base64.b64decode(pdf["data"]))
-
 
 @contextlib.contextmanager
-def open_printer(chromium, site):
+def open_tab():
+    """Serves the site to a new tab. It skips the script if there's no Chromium, and ends it if that hangs."""
+    chromium = shutil.which("chromium")
+    if not chromium:
+        pathlib.Path(os.environ["SKIP_FILE"]).write_text("chromium isn't on the PATH")
+        sys.exit()
+
+    signal.signal(signal.SIGALRM, lambda *_: sys.exit("Chromium took over five minutes"))
+    signal.alarm(300)
+    site = os.environ["SITE"]
     server = http.server.ThreadingHTTPServer(("127.0.0.1", 0), functools.partial(Handler, directory=site))
     threading.Thread(target=server.serve_forever, daemon=True).start()
     with tempfile.TemporaryDirectory(ignore_cleanup_errors=True) as profile:
@@ -62,40 +70,7 @@ def open_printer(chromium, site):
             command, stdin=subprocess.PIPE, stdout=subprocess.PIPE, env={**os.environ, "HOME": profile}
         )
         try:
-            yield Printer(browser, f"http://127.0.0.1:{server.server_port}")
+            yield Tab(browser, f"http://127.0.0.1:{server.server_port}")
         finally:
             browser.terminate()
             browser.wait()
-
-
-def pages_of(pdf):
-    """The text of each page, in lower case and without spaces. It reads only what Chromium writes."""
-    objects = dict(re.findall(rb"\n(\d+) 0 obj\n(.*?)\nendobj", pdf, re.S))
-
-    def stream(owner, key):
-        body = objects[re.search(key + rb" (\d+) 0 R", owner)[1]]
-        return zlib.decompress(body.split(b"stream\n", 1)[1]).decode("latin-1")
-
-    def letters_of(font):
-        table, letters = stream(font, b"/ToUnicode").split("endcodespacerange")[1], {}
-        for first, last, text in re.findall(r"^<(\w+)> (?:<(\w+)> )?<(\w+)>$", table, re.M):
-            for i in range(int(last or first, 16) - int(first, 16) + 1):
-                code = f"{int(first, 16) + i:0{len(first)}X}"
-                letters[code] = (int(text, 16) + i).to_bytes(len(text) // 2, "big").decode("utf-16-be")
-        return letters
-
-    def text_of(page):
-        fonts = {name.decode(): letters_of(objects[n]) for name, n in re.findall(rb"/(F\d+) (\d+) 0 R", page)}
-        text = ""
-        for name, codes in re.findall(r"/(F\d+) [\d.]+ Tf|<([0-9A-F]+)> Tj", stream(page, b"/Contents")):
-            if name:
-                letters = fonts[name]
-            width = len(next(iter(letters)))
-            text += "".join(letters.get(codes[i : i + width], "?") for i in range(0, len(codes), width))
-        return squeezed(text)
-
-    return [text_of(body) for body in objects.values() if re.match(rb"<</Type /Page\b", body)]
-
-
-def squeezed(text):
-    return "".join(text.lower().split())
