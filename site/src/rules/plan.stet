@@ -1,4 +1,5 @@
 // The kitchen's plan for a day: what to cook for each sitting, and what to pack for each bus.
+// promises.stet states what holds of every plan, beyond the claims here.
 import ./answers { Answers, Bus, agree_on }
 import ./clock { Time }
 import ./day { Carryover, Day, Party, keeps_who_eats }
@@ -6,6 +7,8 @@ import ./menu { Batch, Dish }
 import ./order { Order, eats_with_class, needs_meal }
 import ./school { Pupil, Room, Sitting }
 import ./stay { Stay, is_hosted_at }
+
+part promises, lemmas
 
 pub const sacks_per_cooler = 28
 
@@ -250,7 +253,7 @@ pub fn Service.batch(self, dish: Dish) -> Batch {
   Batch(dish, @orders.sum(it => it.regular_meals) + @guests.sum(it => it.regular_meals))
 }
 
-// The rest of this file is only for the proofs above.
+// The rest of this file defines the terms that the claims above use.
 
 spec fn is_by_departure(coolers: [Cooler]) -> Bool {
   every later in 0..coolers.size {
@@ -300,280 +303,7 @@ spec fn has_tray_at(sitting: Sitting, pupil: Pupil, order: Order) -> Bool {
     or (order.stay.sitting == sitting and order.stay.allergy_meals.has(pupil))
 }
 
-proof fn trays_are_where_they_eat(day: Day, order: Order) {
-  require order.place == day.place(order.room) and has_own_allergy_meals(order, day)
-  require identical(order.stay, Stay(day, order.room))
-  claim every sitting: Sitting {
-    every pupil: Pupil {
-      has_tray_at(sitting, pupil, order)
-        == (pupil.room == order.room
-          and needs_meal(day, pupil)
-          and is_plated_at(sitting, pupil, day))
-    }
-  }
-}
-
-proof fn classes_add_up(orders: [Order]) {
-  require orders.map(it => it.room) == Room.all
-  claim orders.sum(it => it.room.enrolled) == school.enrollment
-
-  prove orders.sum(it => it.room.enrolled) == orders.map(it => it.room).sum(it => it.enrolled)
-}
-
-proof fn children_add_up(orders: [Order]) {
-  spec fed = orders.sum(it => it.hot()) + orders.sum(it => it.sacks())
-  claim fed + orders.sum(it => it.no_meal) == orders.sum(it => it.room.enrolled)
-
-  if orders.size > 0 { children_add_up(orders[..orders.size - 1]) }
-}
-
 spec fn meals_at(sitting: Sitting, orders: [Order]) -> Int {
   orders.sum(it => if it.sitting() == sitting { it.meals() } else { 0 })
     + orders.sum(it => if it.stay.sitting == sitting { it.stay.meals() } else { 0 })
-}
-
-proof fn sittings_add_up(orders: [Order]) {
-  claim Sitting.all.sum(sitting => meals_at(sitting, orders)) == orders.sum(it => it.hot())
-
-  if orders.size > 0 { sittings_add_up(orders[..orders.size - 1]) }
-}
-
-// A child with an allergy goes without a meal only if she has said so of that child by name.
-pub proof fn only_a_name_cancels_an_allergy_meal(day: Day, pupil: Pupil) {
-  require day.wants_tray(pupil) and day.head_count(pupil.room).attendance(pupil) == :needs_meal
-  claim Plan(day).services.any(it => it.allergy_meals.has(pupil))
-    or Plan(day).coolers.any(it => it.order.allergy_meals.has(pupil))
-
-  prove needs_meal(day, pupil)
-
-  if day.is_staying(pupil) {
-    spec hosted = Stay(day, pupil.room).sitting
-    prove Plan(day).services[Int(hosted)].sitting == hosted
-  } else if Order(day, pupil.room).sitting() is some(sitting) {
-    prove Plan(day).services[Int(sitting)].sitting == sitting
-  } else {
-    prove day.place(pupil.room) is :bus(_)
-    prove Plan(day).coolers.any(it => it.order.room == pupil.room)
-  }
-}
-
-// Whatever she said for the old date, each child with an allergy has a meal on the new one, and has
-// it with the class, unless she chose to keep what she had said.
-pub proof fn a_new_date_feeds_every_child(day: Day, carryover: Carryover?, pupil: Pupil) {
-  require carryover is not some(:keep)
-  claim if on_new_date(day, carryover) is some(next) {
-    Order(next, pupil.room).allergy_meals.has(pupil)
-  }
-}
-
-fn on_new_date(take day: Day, carryover: Carryover?) -> Day? {
-  if day.carry_over(carryover) { day } else { none }
-}
-
-// Staying behind only moves a meal. Whoever stays, and whatever becomes of the host or of any other
-// class, a class has as many regular meals and the same allergy meals.
-pub proof fn staying_only_moves_meals(room: Room, a: Day, b: Day) {
-  require a.place(room) is not :away and b.place(room) is not :away
-  require keeps_who_eats(a.head_count(room), b.head_count(room))
-
-  spec one = Order(a, room)
-  spec other = Order(b, room)
-  claim one.regular_meals + one.stay.regular_meals == other.regular_meals + other.stay.regular_meals
-  claim every pupil: Pupil { has_meal_for(pupil, one) == has_meal_for(pupil, other) }
-  claim one.hot() + one.sacks() == other.hot() + other.sacks()
-
-  prove every pupil: Pupil {
-    pupil.room != room or needs_meal(a, pupil) == needs_meal(b, pupil)
-  }
-
-  prove one.allergy_meals.size + one.stay.allergy_meals.size
-    == other.allergy_meals.size + other.stay.allergy_meals.size
-}
-
-spec fn has_meal_for(pupil: Pupil, order: Order) -> Bool {
-  order.allergy_meals.has(pupil) or order.stay.allergy_meals.has(pupil)
-}
-
-// Children who stay with a host find some of that class in the cafeteria, at their own sitting.
-pub proof fn nobody_is_left_with_an_empty_class(day: Day, room: Room) {
-  spec stay = Order(day, room).stay
-  claim if stay.host is some(host) {
-    Order(day, host).present > 0 and Order(day, host).place == :cafeteria(stay.sitting)
-  }
-}
-
-// An allergy meal that's needed is at one sitting or in one cooler, and never at both or neither.
-pub proof fn an_allergy_meal_is_in_one_place(day: Day, pupil: Pupil) {
-  require needs_meal(day, pupil)
-
-  // It's only off its class's bus if she has said by name that the child stays.
-  spec is_on_bus =
-    day.place(pupil.room) is :bus(_) and not day.head_count(pupil.room).named_to_stay.has(pupil)
-  claim Plan(day).coolers.count(it => it.order.allergy_meals.has(pupil))
-    == if is_on_bus { 1 } else { 0 }
-  claim Plan(day).services.count(it => it.allergy_meals.has(pupil)) == if is_on_bus { 0 } else { 1 }
-
-  prove is_on_bus == (day.place(pupil.room) is :bus(_) and not day.is_staying(pupil))
-  prove every it in Plan(day).coolers {
-    it.order.allergy_meals.has(pupil) == (is_on_bus and it.order.room == pupil.room)
-  }
-
-  prove Plan(day).coolers.count(it => it.order.allergy_meals.has(pupil))
-    == if is_on_bus { Plan(day).coolers.count(it => it.order.room == pupil.room) } else { 0 }
-  one_sitting_plates_it(day, pupil, Plan(day).services)
-}
-
-proof fn one_sitting_plates_it(day: Day, pupil: Pupil, services: [Service]) {
-  require services.map(it => it.sitting) == Sitting.all
-  require every it in services {
-    it.allergy_meals.has(pupil) == is_plated_at(it.sitting, pupil, day)
-  }
-
-  spec is_on_bus = day.place(pupil.room) is :bus(_) and not day.is_staying(pupil)
-  claim services.count(it => it.allergy_meals.has(pupil)) == if is_on_bus { 0 } else { 1 }
-
-  prove services.count(it => it.allergy_meals.has(pupil))
-    == services.map(it => it.sitting).count(it => is_plated_at(it, pupil, day))
-}
-
-// While her choice of sacks applies, the meals of all who go are in a cooler, and none is cooked.
-pub proof fn chosen_sacks_are_packed(day: Day, room: Room, given: Answers) {
-  require day.answers_for(room) == given and given.late_lunch is some(:sacks)
-  require given.questions(room.grade.sitting).has(:late_lunch)
-  claim Plan(day).coolers.any(it => it.order == Order(day, room))
-  claim every service in Plan(day).services { not service.orders.any(it => it.room == room) }
-
-  prove every service in Plan(day).services {
-    every it in orders_at(service.sitting, Plan(day).orders) { it.room != room }
-  }
-}
-
-// A sitting stays open while a class is counted at it, even with no meals to serve.
-pub proof fn a_class_keeps_its_sitting_open(day: Day, room: Room, sitting: Sitting) {
-  require day.place(room) == :cafeteria(sitting)
-  claim Plan(day).services.any(it => it.sitting == sitting and it.is_open())
-
-  spec service = Plan(day).services[Int(sitting)]
-  prove service.sitting == sitting
-  prove Plan(day).orders[Int(room)].sitting() == sitting
-  prove not orders_at(sitting, Plan(day).orders).is_empty()
-}
-
-// After "Everyone brings lunch" a class orders no regular meal, whatever becomes of its absences.
-pub proof fn a_picnic_needs_no_regular_meal(day: Day, room: Room, absent: Int) {
-  require day.is_affected(room) and 0 <= absent <= room.without_allergies()
-
-  spec pressed = Order(with_picnic(day, room), room)
-  spec recounted = Order(with_absent(with_picnic(day, room), room, absent), room)
-  claim pressed.regular_meals == 0 and pressed.stay.regular_meals == 0
-  claim recounted.regular_meals == 0 and recounted.stay.regular_meals == 0
-}
-
-// That button takes no child's allergy meal away, and leaves no child out of the seat count.
-pub proof fn a_picnic_costs_no_allergy_meal_or_seat(day: Day, pressed_for: Room, room: Room) {
-  spec before = Order(day, room)
-  spec after = Order(with_picnic(day, pressed_for), room)
-  claim after.place == before.place
-  claim after.allergy_meals == before.allergy_meals
-  claim after.stay.allergy_meals == before.stay.allergy_meals
-  claim after.present + after.stay.meals() == before.present + before.stay.meals()
-}
-
-fn with_picnic(take day: Day, room: Room) -> Day {
-  day.set_all_from_home(room)
-  day
-}
-
-fn with_absent(take day: Day, room: Room, absent: Int) -> Day {
-  require 0 <= absent <= room.without_allergies()
-
-  day.set_absent(room, absent)
-  day
-}
-
-// Two days that agree on every question that's asked have the same plan, down to the last pan and
-// cooler, whatever is left over from the questions that no longer apply.
-pub proof fn only_asked_questions_shape_the_plan(a: Day, b: Day) {
-  require every room: Room { look_alike(room, a, b) }
-  claim Plan(a) == Plan(b)
-
-  prove every room: Room { identical(Order(a, room), Order(b, room)) } by {
-    orders_agree(room, a, b)
-  }
-
-  prove identical(orders_for(a), orders_for(b))
-}
-
-proof fn orders_agree(room: Room, a: Day, b: Day) {
-  require every other: Room { look_alike(other, a, b) }
-  claim identical(Order(a, room), Order(b, room))
-
-  forms_agree(room, a, b)
-  stays_agree(room, a, b)
-  prove every pupil: Pupil {
-    pupil.room != room or needs_meal(a, pupil) == needs_meal(b, pupil)
-  }
-
-  prove Order(a, room).allergy_meals == Order(b, room).allergy_meals
-
-  // The head counts agree, or the class is away and orders no regular meals.
-  prove Order(a, room).regular_meals == Order(b, room).regular_meals
-  prove every pupil: Pupil {
-    a.place(room) is :away
-      or a.head_count(room).attendance(pupil) == b.head_count(room).attendance(pupil)
-  }
-
-  prove Order(a, room).present == Order(b, room).present
-}
-
-proof fn forms_agree(room: Room, a: Day, b: Day) {
-  require look_alike(room, a, b)
-  claim a.place(room) == b.place(room) and a.can_host(room) == b.can_host(room)
-  claim a.asks_who_stays(room) == b.asks_who_stays(room)
-  claim a.others_staying(room) == b.others_staying(room)
-  claim every pupil: Pupil {
-    pupil.room != room or a.is_staying(pupil) == b.is_staying(pupil)
-  }
-
-  if a.answers_for(room) is some(given) and b.answers_for(room) is some(other) {
-    answers.only_asked_questions_count(given, other, room.grade.sitting)
-  }
-}
-
-// Where they eat depends on the host's form too.
-proof fn stays_agree(room: Room, a: Day, b: Day) {
-  require every other: Room { look_alike(other, a, b) }
-  claim identical(Stay(a, room), Stay(b, room))
-
-  forms_agree(room, a, b)
-  if a.head_count(room).host is some(host) { forms_agree(host, a, b) }
-  prove a.has_anyone_staying(room) == b.has_anyone_staying(room)
-  prove a.host(room) == b.host(room)
-  prove Stay(a, room).allergy_meals == Stay(b, room).allergy_meals
-}
-
-// The head count is a question too. A class that has no lunch is asked about its trays instead.
-spec fn look_alike(room: Room, a: Day, b: Day) -> Bool {
-  given = a.answers_for(room) else return not b.is_affected(room)
-  other = b.answers_for(room) else return false
-  given.questions(room.grade.sitting).all(question => agree_on(question, given, other))
-    and if given.reason is some(:no_lunch) {
-      every pupil: Pupil {
-        pupil.room != room or a.wants_tray(pupil) == b.wants_tray(pupil)
-      }
-    } else {
-      keeps_who_eats(a.head_count(room), b.head_count(room))
-    }
-    and (not a.asks_who_stays(room) or agree_on_who_stays(room, a, b))
-}
-
-// She's only asked about the children who need a meal, and about the host while any of them stays.
-spec fn agree_on_who_stays(room: Room, a: Day, b: Day) -> Bool {
-  (one, other) = (a.head_count(room), b.head_count(room))
-  one.others_staying() == other.others_staying()
-    and (not a.has_anyone_staying(room) or one.host == other.host)
-    and every pupil: Pupil {
-      one.attendance(pupil) != :needs_meal
-        or one.named_to_stay.has(pupil) == other.named_to_stay.has(pupil)
-    }
 }
