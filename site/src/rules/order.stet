@@ -31,16 +31,17 @@ pub fn Order.new(day: Day, room: Room) -> Order {
   claim result.place is :away
     or result.regular_meals + result.stay.regular_meals
       == max(0, room.enrolled - with_allergies - excused)
+
+  // Each allergy meal that's needed is with the class or with those who stay, and is listed once.
+  claim result.allergy_meals
+    == Pupil.all.filter(pupil => pupil.room == room and eats_with_class(day, pupil))
+  claim result.allergy_meals.size + result.stay.allergy_meals.size
+    == Pupil.all.count(pupil => pupil.room == room and needs_meal(day, pupil))
+
+  // This follows from the list above, but the proof of `orders_for` needs a long search without it.
   claim every pupil: Pupil {
     result.allergy_meals.has(pupil) == (pupil.room == room and eats_with_class(day, pupil))
   }
-
-  claim every pupil: Pupil { result.allergy_meals.count(it => it == pupil) <= 1 }
-  claim result.allergy_meals
-    == Pupil.all.filter(pupil => pupil.room == room and eats_with_class(day, pupil))
-
-  claim result.allergy_meals.size + result.stay.allergy_meals.size
-    == Pupil.all.count(pupil => pupil.room == room and needs_meal(day, pupil))
 
   // Everyone who isn't absent or counted as staying needs a seat, even with a lunch from home.
   spec absent_by_name = Pupil.all.count(
@@ -96,11 +97,6 @@ fn by_head_count(
 
 fn allergy_meals_with_class(day: Day, room: Room) -> List<Pupil> {
   claim result == Pupil.all.filter(pupil => pupil.room == room and eats_with_class(day, pupil))
-  claim every pupil: Pupil {
-    result.has(pupil) == (pupil.room == room and eats_with_class(day, pupil))
-  }
-
-  claim every pupil: Pupil { result.count(it => it == pupil) <= 1 }
 
   spec in_all = result.size + Stay(day, room).allergy_meals.size
   claim in_all == Pupil.all.count(pupil => pupil.room == room and needs_meal(day, pupil))
