@@ -6,7 +6,7 @@ import time
 import ./rules/answers { Answer }
 import ./rules/day { Carryover, Day, Discard, Party }
 import ./rules/example
-import ./rules/head_count { Attendance }
+import ./rules/head_count { Entry }
 import ./rules/menu { Menu }
 import ./rules/plan { Plan }
 import ./rules/school { Grade, Pupil, Room }
@@ -77,25 +77,7 @@ pub fn answer(party: Party, given: Answer) { @saved.change(it => it.day.answer(p
 
 pub fn split(grade: Grade) { @saved.change(it => it.day.split(grade)) }
 
-pub fn set_absent(room: Room, absent: Int) { @saved.change(it => it.day.set_absent(room, absent)) }
-
-pub fn set_from_home(room: Room, from_home: Int) {
-  @saved.change(it => it.day.set_from_home(room, from_home))
-}
-
-pub fn set_all_from_home(room: Room) { @saved.change(it => it.day.set_all_from_home(room)) }
-
-pub fn mark(pupil: Pupil, attendance: Attendance) {
-  @saved.change(it => it.day.mark(pupil, attendance))
-}
-
-pub fn set_others_staying(room: Room, staying: Int) {
-  @saved.change(it => it.day.set_others_staying(room, staying))
-}
-
-pub fn set_stays(pupil: Pupil, stays: Bool) { @saved.change(it => it.day.set_stays(pupil, stays)) }
-
-pub fn set_host(room: Room, host: Room?) { @saved.change(it => it.day.set_host(room, host)) }
+pub fn recount(room: Room, entry: Entry) { @saved.change(it => it.day.recount(room, entry)) }
 
 pub fn set_wants_tray(pupil: Pupil, is_wanted: Bool) {
   @saved.change(it => it.day.set_wants_tray(pupil, is_wanted))

@@ -43,14 +43,14 @@ view RoomCount(count: HeadCount) {
       room={room}
       number={count.absent}
       most={room.without_allergies()}
-      on.pick={state.set_absent(room, value)}
+      on.pick={state.recount(room, :absent(value))}
     />
     <NumberPicker
       label="Bringing lunch"
       room={room}
       number={count.from_home()}
       most={room.without_allergies() - count.absent}
-      on.pick={state.set_from_home(room, value)}
+      on.pick={state.recount(room, :from_home(value))}
     />
     <EveryoneBringsLunch count={count}/>
   </div>
@@ -64,7 +64,7 @@ view EveryoneBringsLunch(count: HeadCount) {
   <button
     aria-label="Everyone brings lunch in {room.label}"
     aria-describedby={if names.is_empty() { none } else { "kept-meals-{room.name}" }}
-    on.click={state.set_all_from_home(room)}
+    on.click={state.recount(room, :all_from_home)}
   >
     "Everyone brings lunch"
   </button>
@@ -78,7 +78,11 @@ view EveryoneBringsLunch(count: HeadCount) {
 view PupilAttendance(pupil: Pupil, attendance: Attendance) {
   <label>
     <PupilName pupil={pupil}/>
-    <select aria-label={pupil.label} value={attendance} on.change={state.mark(pupil, value)}>
+    <select
+      aria-label={pupil.label}
+      value={attendance}
+      on.change={state.recount(pupil.room, :attendance(pupil, value))}
+    >
       for choice in Attendance.all { <option value={choice.name}>{describe(choice)}</option> }
     </select>
   </label>
@@ -134,7 +138,7 @@ view RoomStay(count: HeadCount) {
           type="checkbox"
           aria-label="{pupil.label} stays"
           checked={count.is_staying(pupil)}
-          on.change={state.set_stays(pupil, checked)}
+          on.change={state.recount(pupil.room, :stays(pupil, checked))}
         />
       </label>
     }
@@ -143,7 +147,7 @@ view RoomStay(count: HeadCount) {
       room={room}
       number={count.others_staying()}
       most={count.regular_meals()}
-      on.pick={state.set_others_staying(room, value)}
+      on.pick={state.recount(room, :others_staying(value))}
     />
     if state.day.has_anyone_staying(room) { <HostPicker room={room} chosen={count.host}/> }
   </div>
@@ -157,7 +161,7 @@ view HostPicker(room: Room, chosen: Room?) {
       class="host"
       aria-label="Which class do they join from {room.label}?"
       value={chosen?.name else ""}
-      on.change={state.set_host(room, Room.from_name(value))}
+      on.change={state.recount(room, :host(Room.from_name(value)))}
     >
       <option value="">"None chosen"</option>
       for host in Room.all if state.day.can_host(host) or chosen == host {

@@ -1,7 +1,7 @@
 // All that the manager has said about the odd day: which classes are affected, and her answers.
 import json { Json }
 import ./answers { Answer, Answers, Place }
-import ./head_count { Attendance, HeadCount }
+import ./head_count { Entry, HeadCount, records_only }
 import ./school { Grade, Pupil, Room }
 
 // Who one form is about. A grade's two classes usually do the same thing, and can share a form.
@@ -397,83 +397,26 @@ pub fn Day.set_answers(edit self, party: Party, take given: Answers) {
   if @forms.has(party) { @forms[party] = given }
 }
 
-pub fn Day.set_absent(edit self, room: Room, absent: Int) {
-  require 0 <= absent <= room.without_allergies()
-  claim only_recounts(room, old self, self)
+// Does nothing if the class has been unchecked.
+pub fn Day.recount(edit self, room: Room, entry: Entry) {
+  require entry.fits(room)
+  require if entry is :attendance(pupil, _) | :stays(pupil, _) { pupil.room == room } else { true }
+  claim identical(@forms, old @forms) and identical(@declined_trays, old @declined_trays)
   claim if @is_affected(room) {
-    sets_absent(absent, old @head_count(room), @head_count(room))
+    records_only(entry, old @head_count(room), @head_count(room))
   }
 
-  @recount(room, count => count.set_absent(absent))
-}
-
-pub fn Day.set_from_home(edit self, room: Room, from_home: Int) {
-  require 0 <= from_home <= room.without_allergies()
-  claim only_recounts(room, old self, self)
-  claim if @is_affected(room) {
-    sets_from_home(from_home, old @head_count(room), @head_count(room))
+  claim every other: Room {
+    other == room or @head_count(other) == old @head_count(other)
   }
 
-  @recount(room, count => count.set_from_home(from_home))
-}
-
-// "Everyone brings lunch". It doesn't name the children with allergies, so they keep their meals.
-pub fn Day.set_all_from_home(edit self, room: Room) {
-  claim only_recounts(room, old self, self)
-  claim if @is_affected(room) {
-    sets_from_home(room.without_allergies(), old @head_count(room), @head_count(room))
-  }
-
-  // A second press changes nothing.
-  claim if old @head_count(room).given_from_home == room.without_allergies() {
+  // A second press of "Everyone brings lunch" changes nothing.
+  claim if entry is :all_from_home
+      and old @head_count(room).given_from_home == room.without_allergies() {
     @head_count(room) == old @head_count(room)
   }
 
-  // The number covers the absent too, so that they bring lunch if she lowers the absences.
-  @set_from_home(room, room.without_allergies())
-}
-
-pub fn Day.mark(edit self, pupil: Pupil, attendance: Attendance) {
-  claim only_recounts(pupil.room, old self, self)
-  claim if @is_affected(pupil.room) {
-    marks(pupil, attendance, old @head_count(pupil.room), @head_count(pupil.room))
-  }
-
-  @recount(pupil.room, count => count.mark(pupil, attendance))
-}
-
-pub fn Day.set_others_staying(edit self, room: Room, staying: Int) {
-  require 0 <= staying <= room.without_allergies()
-  claim only_recounts(room, old self, self)
-  claim if @is_affected(room) {
-    sets_others_staying(staying, old @head_count(room), @head_count(room))
-  }
-
-  @recount(room, count => count.set_others_staying(staying))
-}
-
-pub fn Day.set_stays(edit self, pupil: Pupil, stays: Bool) {
-  claim only_recounts(pupil.room, old self, self)
-  claim if @is_affected(pupil.room) {
-    sets_stays(pupil, stays, old @head_count(pupil.room), @head_count(pupil.room))
-  }
-
-  @recount(pupil.room, count => count.set_stays(pupil, stays))
-}
-
-pub fn Day.set_host(edit self, room: Room, host: Room?) {
-  claim only_recounts(room, old self, self)
-  claim if @is_affected(room) { sets_host(host, old @head_count(room), @head_count(room)) }
-
-  @recount(room, count => count.set_host(host))
-}
-
-// Does nothing if the class has been unchecked. Its callers claim what it does.
-fn Day.recount(edit self, room: Room, change: fn(edit HeadCount)) {
-  if not @is_affected(room) { return }
-  var count = @head_count(room)
-  change(edit count)
-  @head_counts[count.room] = count
+  if @is_affected(room) { @head_counts[room] = @head_count(room).after(entry) }
 }
 
 // What she wants done with the head counts and the declined trays when the date changes.
@@ -559,80 +502,4 @@ spec fn carries_out(discard: Discard, before: Day, after: Day) -> Bool {
 spec fn only_forms_differ(before: Day, after: Day) -> Bool {
   identical(after.head_counts, before.head_counts)
     and identical(after.declined_trays, before.declined_trays)
-}
-
-spec fn only_head_counts_differ(before: Day, after: Day) -> Bool {
-  identical(after.forms, before.forms) and identical(after.declined_trays, before.declined_trays)
-}
-
-spec fn only_recounts(room: Room, before: Day, after: Day) -> Bool {
-  only_head_counts_differ(before, after) and every other: Room {
-    other == room or after.head_count(other) == before.head_count(other)
-  }
-}
-
-// A number never cancels an allergy meal, or brings one back.
-spec fn keeps_pupils(before: HeadCount, after: HeadCount) -> Bool {
-  every pupil: Pupil { after.attendance(pupil) == before.attendance(pupil) }
-}
-
-spec fn sets_absent(absent: Int, before: HeadCount, after: HeadCount) -> Bool {
-  after.absent == absent
-    and after.given_from_home == before.given_from_home
-    and keeps_pupils(before, after)
-    and keeps_who_stays(before, after)
-}
-
-spec fn sets_from_home(from_home: Int, before: HeadCount, after: HeadCount) -> Bool {
-  after.absent == before.absent
-    and after.given_from_home == from_home
-    and keeps_pupils(before, after)
-    and keeps_who_stays(before, after)
-}
-
-spec fn marks(pupil: Pupil, attendance: Attendance, before: HeadCount, after: HeadCount) -> Bool {
-  after.absent == before.absent
-    and after.given_from_home == before.given_from_home
-    and keeps_who_stays(before, after)
-    and after.attendance(pupil) == attendance
-    and every other: Pupil {
-      other == pupil or after.attendance(other) == before.attendance(other)
-    }
-}
-
-pub spec fn keeps_who_eats(before: HeadCount, after: HeadCount) -> Bool {
-  after.absent == before.absent
-    and after.given_from_home == before.given_from_home
-    and keeps_pupils(before, after)
-}
-
-spec fn keeps_who_stays(before: HeadCount, after: HeadCount) -> Bool {
-  after.given_staying == before.given_staying
-    and identical(after.named_to_stay, before.named_to_stay)
-    and after.host == before.host
-}
-
-// A number never moves an allergy meal.
-spec fn sets_others_staying(staying: Int, before: HeadCount, after: HeadCount) -> Bool {
-  keeps_who_eats(before, after)
-    and after.given_staying == staying
-    and identical(after.named_to_stay, before.named_to_stay)
-    and after.host == before.host
-}
-
-spec fn sets_stays(pupil: Pupil, stays: Bool, before: HeadCount, after: HeadCount) -> Bool {
-  keeps_who_eats(before, after)
-    and after.given_staying == before.given_staying
-    and after.host == before.host
-    and after.named_to_stay.has(pupil) == stays
-    and every other: Pupil {
-      other == pupil or after.named_to_stay.has(other) == before.named_to_stay.has(other)
-    }
-}
-
-spec fn sets_host(host: Room?, before: HeadCount, after: HeadCount) -> Bool {
-  keeps_who_eats(before, after)
-    and after.given_staying == before.given_staying
-    and identical(after.named_to_stay, before.named_to_stay)
-    and after.host == host
 }

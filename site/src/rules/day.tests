@@ -1,3 +1,5 @@
+import ./head_count { Attendance }
+
 const exams = Answers { reason: :new_schedule, sitting: :late }
 
 fn fifth_grade_has_exams() -> Day {
@@ -44,21 +46,21 @@ test "a grade's classes can be answered apart, and then together again" {
 test "nothing is kept for a class that isn't affected" {
   var day = Day.normal()
   day.set_answers(:room(:ka), exams)
-  day.set_absent(:ka, 3)
-  day.set_all_from_home(:ka)
+  day.recount(:ka, :absent(3))
+  day.recount(:ka, :all_from_home)
   day.set_wants_tray(:theo, false)
-  day.set_others_staying(:ka, 2)
-  day.set_stays(:theo, true)
-  day.set_host(:ka, :kb)
+  day.recount(:ka, :others_staying(2))
+  day.recount(:ka, :stays(:theo, true))
+  day.recount(:ka, :host(:kb))
   expect day == Day.normal()
 }
 
 test "who stays and the host are part of the head count, even while they aren't asked" {
   var day = fifth_grade_has_exams()
   match each("number", "name", "host") {
-    "number" => day.set_others_staying(:five_a, 2)
-    "name" => day.set_stays(:wren, true)
-    else => day.set_host(:five_a, :ka)
+    "number" => day.recount(:five_a, :others_staying(2))
+    "name" => day.recount(:five_a, :stays(:wren, true))
+    else => day.recount(:five_a, :host(:ka))
   }
 
   expect not day.has_usual_head_counts()
@@ -68,10 +70,10 @@ test "who stays and the host are part of the head count, even while they aren't 
 
 test "when everyone brings lunch, the absent stay absent and an allergy meal is kept" {
   var day = fifth_grade_has_exams()
-  day.set_absent(:five_a, 2)
+  day.recount(:five_a, :absent(2))
   wren = Attendance.all[each(0..Attendance.all.size)]
-  day.mark(:wren, wren)
-  day.set_all_from_home(:five_a)
+  day.recount(:five_a, :attendance(:wren, wren))
+  day.recount(:five_a, :all_from_home)
 
   count = day.head_count(:five_a)
   expect (count.absent, count.from_home(), count.regular_meals()) == (2, 25, 0)
@@ -100,13 +102,13 @@ test "after any moves, each affected class is on one form, and the day can be sa
       :split(grade) => day.split(grade)
       :share(room) => day.share_with_neighbor(room)
       :answer(given) => if day.parties().first() is some(party) { day.set_answers(party, given) }
-      :mark_absent(pupil) => day.mark(pupil, :absent)
-      :all_from_home(room) => day.set_all_from_home(room)
+      :mark_absent(pupil) => day.recount(pupil.room, :attendance(pupil, :absent))
+      :all_from_home(room) => day.recount(room, :all_from_home)
       :decline_tray(pupil) => day.set_wants_tray(pupil, false)
       :stay(pupil, host) => {
-        day.set_stays(pupil, true)
-        day.set_others_staying(pupil.room, 2)
-        day.set_host(pupil.room, host)
+        day.recount(pupil.room, :stays(pupil, true))
+        day.recount(pupil.room, :others_staying(2))
+        day.recount(pupil.room, :host(host))
       }
     }
   }

@@ -86,68 +86,92 @@ pub fn HeadCount.is_staying(self, pupil: Pupil) -> Bool {
   @named_to_stay.has(pupil) and @attendance(pupil) == :needs_meal
 }
 
-pub fn HeadCount.set_absent(edit self, absent: Int) {
-  require 0 <= absent <= @room.without_allergies()
-
-  @absent = absent
+// Who needs a meal is the same in both, whoever stays and with whom.
+pub spec fn keeps_who_eats(before: HeadCount, after: HeadCount) -> Bool {
+  after.absent == before.absent
+    and after.given_from_home == before.given_from_home
+    and every pupil: Pupil { after.attendance(pupil) == before.attendance(pupil) }
 }
 
-pub fn HeadCount.set_from_home(edit self, from_home: Int) {
-  require 0 <= from_home <= @room.without_allergies()
-
-  @given_from_home = from_home
-}
-
-pub fn HeadCount.mark(edit self, pupil: Pupil, attendance: Attendance) {
-  @pupils[pupil] = attendance
-}
-
-pub fn HeadCount.set_others_staying(edit self, staying: Int) {
-  require 0 <= staying <= @room.without_allergies()
-
-  @given_staying = staying
-}
-
-pub fn HeadCount.set_stays(edit self, pupil: Pupil, stays: Bool) {
-  if stays { @named_to_stay.add(pupil) } else { @named_to_stay.swap_remove(pupil) }
-}
-
-pub fn HeadCount.set_host(edit self, host: Room?) { @host = host }
-
-// One answer to one of a head count's questions. It's only for the proof below.
+// What one control of a head count says. `all_from_home` is "Everyone brings lunch".
 pub type Entry =
-  | absent(Size)
-  | from_home(Size)
-  | pupil(Pupil, Attendance)
-  | others_staying(Size)
+  | absent(Int)
+  | from_home(Int)
+  | all_from_home
+  | attendance(Pupil, Attendance)
+  | others_staying(Int)
   | stays(Pupil, Bool)
+  | host(Room?)
 
-fn HeadCount.after(take self, entry: Entry) -> HeadCount {
-  most = @room.without_allergies()
+// Whether the class has as many children as the entry counts.
+pub fn Entry.fits(self, room: Room) -> Bool {
+  match self {
+    :absent(number) | :from_home(number) | :others_staying(number) =>
+      0 <= number <= room.without_allergies()
+    :all_from_home | :attendance(_, _) | :stays(_, _) | :host(_) => true
+  }
+}
+
+pub fn HeadCount.after(take self, entry: Entry) -> HeadCount {
+  require entry.fits(@room)
+  claim records_only(entry, old self, result)
+
   match entry {
-    :absent(number) => @set_absent(min(number, most))
-    :from_home(number) => @set_from_home(min(number, most))
-    :pupil(pupil, attendance) => @mark(pupil, attendance)
-    :others_staying(number) => @set_others_staying(min(number, most))
-    :stays(pupil, stays) => @set_stays(pupil, stays)
+    :absent(number) => @absent = number
+    :from_home(number) => @given_from_home = number
+    // The number covers the absent too, so that they bring lunch if she lowers the absences.
+    :all_from_home => @given_from_home = @room.without_allergies()
+    :attendance(pupil, attendance) => @pupils[pupil] = attendance
+    :others_staying(number) => @given_staying = number
+    :stays(pupil, true) => @named_to_stay.add(pupil)
+    :stays(pupil, false) => @named_to_stay.swap_remove(pupil)
+    :host(host) => @host = host
   }
 
   self
 }
 
+// The entry is kept, and nothing else changes. So a number never cancels or moves an allergy meal.
+pub spec fn records_only(entry: Entry, before: HeadCount, after: HeadCount) -> Bool {
+  require entry.fits(before.room)
+
+  match entry {
+    :absent(absent) => identical(after, HeadCount { ..before, absent })
+    :from_home(given_from_home) => identical(after, HeadCount { ..before, given_from_home })
+    :all_from_home =>
+      identical(after, HeadCount { ..before, given_from_home: before.room.without_allergies() })
+    :attendance(pupil, attendance) => identical(after, HeadCount { ..before, pupils: after.pupils })
+      and every it: Pupil {
+        after.attendance(it) == if it == pupil { attendance } else { before.attendance(it) }
+      }
+    :others_staying(given_staying) => identical(after, HeadCount { ..before, given_staying })
+    :stays(pupil, stays) => identical(after, HeadCount {
+      ..before,
+      named_to_stay: after.named_to_stay,
+    })
+      and every it: Pupil {
+        after.named_to_stay.has(it)
+          == if it == pupil { stays } else { before.named_to_stay.has(it) }
+      }
+    :host(host) => identical(after, HeadCount { ..before, host })
+  }
+}
+
 spec fn answer_the_same_question(a: Entry, b: Entry) -> Bool {
   match a {
     :absent(_) => b is :absent(_)
-    :from_home(_) => b is :from_home(_)
-    :pupil(pupil, _) => b is :pupil(other, _) and other == pupil
+    :from_home(_) | :all_from_home => b is :from_home(_) | :all_from_home
+    :attendance(pupil, _) => b is :attendance(other, _) and other == pupil
     :others_staying(_) => b is :others_staying(_)
     :stays(pupil, _) => b is :stays(other, _) and other == pupil
+    :host(_) => b is :host(_)
   }
 }
 
 // Once a slip has been corrected, the class orders what it would have without the slip.
 pub proof fn a_corrected_slip_leaves_no_trace(count: HeadCount, slip: Entry, meant: Entry) {
   require answer_the_same_question(slip, meant)
+  require slip.fits(count.room) and meant.fits(count.room)
 
   spec corrected = count.after(slip).after(meant)
   claim corrected.regular_meals() == count.after(meant).regular_meals()
@@ -164,35 +188,35 @@ pub proof fn a_corrected_slip_leaves_no_trace(count: HeadCount, slip: Entry, mea
 test "absent children and home lunches come off the regular meals" {
   var count = HeadCount.usual(:three_b)
   expect count.regular_meals() == 16
-  count.set_absent(2)
-  count.set_from_home(9)
+  count = count.after(:absent(2))
+  count = count.after(:from_home(9))
   expect count.regular_meals() == 11
   expect count.pupils_marked(:needs_meal) == [:jonah, :priya]
 }
 
 test "no child is both absent and eating a lunch from home" {
   var count = HeadCount.usual(:three_b)
-  count.set_absent(20)
+  count = count.after(:absent(20))
   expect (count.from_home(), count.regular_meals()) == (2, 0)
-  count.set_from_home(5)
+  count = count.after(:from_home(5))
   expect (count.from_home(), count.regular_meals()) == (2, 0)
 }
 
 test "a child with an allergy is taken off by name" {
   var count = HeadCount.usual(:three_b)
-  count.mark(:jonah, :absent)
+  count = count.after(:attendance(:jonah, :absent))
   expect count.pupils_marked(:needs_meal) == [:priya]
   expect (count.regular_meals(), count.all_absent(), count.all_from_home()) == (16, 1, 6)
 }
 
 test "only children who need a meal count as staying" {
   var count = HeadCount.usual(:three_b)
-  count.set_others_staying(2)
-  count.set_stays(:jonah, true)
-  count.set_absent(15)
-  count.mark(:jonah, each(Attendance.absent, Attendance.from_home))
+  count = count.after(:others_staying(2))
+  count = count.after(:stays(:jonah, true))
+  count = count.after(:absent(15))
+  count = count.after(:attendance(:jonah, each(Attendance.absent, Attendance.from_home)))
   expect count.others_staying() == 1 and not count.is_staying(:jonah)
-  count.set_absent(0)
-  count.mark(:jonah, :needs_meal)
+  count = count.after(:absent(0))
+  count = count.after(:attendance(:jonah, :needs_meal))
   expect count.others_staying() == 2 and count.is_staying(:jonah)
 }

@@ -2,7 +2,8 @@
 // promises.stet states what holds of every plan, beyond the claims here.
 import ./answers { Answers, Bus, agree_on }
 import ./clock { Time }
-import ./day { Carryover, Day, Party, keeps_who_eats }
+import ./day { Carryover, Day, Party }
+import ./head_count { keeps_who_eats }
 import ./menu { Batch, Dish }
 import ./order { Order, eats_with_class, needs_meal }
 import ./school { Pupil, Room, Sitting }

@@ -47,9 +47,9 @@ test "a class that needs no lunch gets only its allergy meal, and no seats" {
 test "children who stay take their portions, trays and seats to their host's sitting" {
   noon_trip = Answers { reason: :trip, back: at(12, 0), late_lunch: :later(:noon) }
   var day = day_with([(:three_b, noon_trip)])
-  day.set_stays(:jonah, true)
-  day.set_others_staying(:three_b, 2)
-  day.set_host(:three_b, :ka)
+  day.recount(:three_b, :stays(:jonah, true))
+  day.recount(:three_b, :others_staying(2))
+  day.recount(:three_b, :host(:ka))
 
   services = Plan(day).services
   expect services.map(it => (it.meals, it.batch(:ziti).portions, it.seated()))
@@ -70,12 +70,12 @@ test "an allergy meal is made once if it's needed, and otherwise never" (
 ) {
   var day = day_with(forms + on_trips.map(room => (room, sack_trip(at(9, 0)))))
   day.add(pupil.room)
-  day.mark(pupil, attendance)
+  day.recount(pupil.room, :attendance(pupil, attendance))
   day.set_wants_tray(pupil, wants_tray)
   no_meal = Plan(day).no_meal()
-  day.set_stays(pupil, stays)
-  day.set_others_staying(pupil.room, min(Int(others_staying), pupil.room.without_allergies()))
-  day.set_host(pupil.room, host)
+  day.recount(pupil.room, :stays(pupil, stays))
+  day.recount(pupil.room, :others_staying(min(Int(others_staying), pupil.room.without_allergies())))
+  day.recount(pupil.room, :host(host))
 
   plan = Plan(day)
   expect plan.no_meal() == no_meal

@@ -158,14 +158,14 @@ spec fn has_meal_for(pupil: Pupil, order: Order) -> Bool {
 
 // The day after a press of "Everyone brings lunch".
 fn with_picnic(take day: Day, room: Room) -> Day {
-  day.set_all_from_home(room)
+  day.recount(room, :all_from_home)
   day
 }
 
 fn with_absent(take day: Day, room: Room, absent: Int) -> Day {
   require 0 <= absent <= room.without_allergies()
 
-  day.set_absent(room, absent)
+  day.recount(room, :absent(absent))
   day
 }
 
