@@ -3,6 +3,7 @@ import icons { Icon }
 import locale
 import widgets/dialog
 import ./date_field { DateField }
+import ./date_input
 import ./rules/menu { Menu }
 import ./rules/school
 import ./state
@@ -24,6 +25,8 @@ action start_over() {
 }
 
 pub view Masthead() {
+  live date_in_field = date_input.held else state.date
+
   <header>
     <div class="name">
       <span class="logo"><Icon name={icons.bus}/></span>
@@ -43,9 +46,9 @@ pub view Masthead() {
     </div>
     // It takes or gives up its room as she types. If it waited for her to leave the date, it would
     // move the button that she had just pressed, and her click would miss.
-    if date_field.pending < state.today {
-      <p class="alert warning" class.is-pending={date_field.pending != state.date} role="alert">
-        "This plan was for {locale.date(date_field.pending, style: :full)}. Start a new day, or change the date to use it again."
+    if @date_in_field < state.today {
+      <p class="alert warning" class.is-pending={@date_in_field != state.date} role="alert">
+        "This plan was for {locale.date(@date_in_field, style: :full)}. Start a new day, or change the date to use it again."
       </p>
     }
     if state.is_unreadable {
