@@ -1,7 +1,7 @@
 // A card's last questions, which she can skip: who is absent, who brings their own lunch, and who
 // stays behind from a trip.
 import ../rules/clock { spoken }
-import ../rules/day { Party }
+import ../rules/day { Obstacle, Party }
 import ../rules/head_count { Attendance, HeadCount }
 import ../rules/plan { stays_of }
 import ../rules/school { Pupil, Room }
@@ -114,14 +114,18 @@ pub view WhoStays(party: Party) {
 
 fn why_no_host(room: Room) -> Text {
   children = "the children who stay from {room.label}"
-  chosen = state.day.head_count(room).host else return "Choose a class for {children}."
-  why = match state.day.answers_for(chosen)?.reason {
-    some(:no_lunch) => "{chosen.label} has “No lunch”"
-    some(:trip) => "{chosen.label} has a field trip"
-    some(:new_schedule | :head_count) | none => "Nobody in {chosen.label} is at school"
+  chosen = state.day.head_count(room).host
+  if chosen is some(host) and state.day.obstacle_to_hosting(host) is some(obstacle) {
+    "{explain(obstacle, host)}, so it can't host. Choose another class for {children}."
+  } else {
+    "Choose a class for {children}."
   }
+}
 
-  "{why}, so it can't host. Choose another class for {children}."
+table explain(obstacle: Obstacle, host: Room) -> Text {
+  :has_trip         | _ => "{host.label} has a field trip"
+  :has_no_lunch     | _ => "{host.label} has “No lunch”"
+  :nobody_at_school | _ => "Nobody in {host.label} is at school"
 }
 
 view RoomStay(count: HeadCount) {

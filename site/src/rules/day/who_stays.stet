@@ -33,19 +33,38 @@ pub fn Day.has_anyone_staying(self, room: Room) -> Bool {
   @others_staying(room) > 0 or room.pupils().any(pupil => @is_staying(pupil))
 }
 
+// Why a class can't host.
+pub type Obstacle = has_trip | has_no_lunch | nobody_at_school
+
+pub fn Day.obstacle_to_hosting(self, room: Room) -> Obstacle? {
+  // She's only given a reason that's true.
+  spec reason = @answers_for(room)?.reason
+  claim (result is some(:has_trip)) == (reason is some(:trip))
+  claim (result is some(:has_no_lunch)) == (reason is some(:no_lunch))
+  claim if result is some(:nobody_at_school) { not has_anyone_at_school(@head_count(room)) }
+
+  match @answers_for(room)?.reason {
+    some(:trip) => :has_trip
+    some(:no_lunch) => :has_no_lunch
+    some(:new_schedule | :head_count) | none =>
+      if @head_count(room).all_absent() < room.enrolled { none } else { :nobody_at_school }
+  }
+}
+
+spec fn has_anyone_at_school(count: HeadCount) -> Bool {
+  count.absent < count.room.without_allergies()
+    or any pupil: Pupil { pupil.room == count.room and count.attendance(pupil) != :absent }
+}
+
 pub fn Day.can_host(self, room: Room) -> Bool {
   spec reason = @answers_for(room)?.reason
-  spec count = @head_count(room)
-  spec has_anyone_at_school = count.absent < room.without_allergies()
-    or any pupil: Pupil { pupil.room == room and count.attendance(pupil) != :absent }
   claim result
-    == (has_anyone_at_school and (reason is none | some(:new_schedule) | some(:head_count)))
+    == (has_anyone_at_school(@head_count(room)) and (reason is none | some(:new_schedule) | some(:head_count)))
 
   // Nobody is left with a class that doesn't come to the cafeteria.
   claim if result { @place(room) is :cafeteria(_) }
 
-  @answers_for(room)?.reason is not some(:trip | :no_lunch)
-    and @head_count(room).all_absent() < room.enrolled
+  @obstacle_to_hosting(room) is none
 }
 
 // The class that those who stay join. It's none unless the one that she chose is needed and can
