@@ -4,8 +4,9 @@ import ../rules/day { Party }
 import ../state
 import ../wording { crowding, listed, party_name, place_name }
 import ./discard
-import ./head_counts { HeadCounts, WhoStays }
+import ./head_counts { HeadCounts }
 import ./questions { Questions }
+import ./who_stays { WhoStays }
 
 pub fn card_id(party: Party) -> HtmlName { "form-{party.first_room().name}" }
 

@@ -46,20 +46,25 @@ pub fn Day.obstacle_to_hosting(self, room: Room) -> Obstacle? {
   match @answers_for(room)?.reason {
     some(:trip) => :has_trip
     some(:no_lunch) => :has_no_lunch
-    some(:new_schedule | :head_count) | none =>
-      if @head_count(room).all_absent() < room.enrolled { none } else { :nobody_at_school }
+    some(:new_schedule | :head_count) | none => if @head_count(room).all_absent() < room.enrolled {
+      none
+    } else {
+      :nobody_at_school
+    }
   }
 }
 
 spec fn has_anyone_at_school(count: HeadCount) -> Bool {
-  count.absent < count.room.without_allergies()
-    or any pupil: Pupil { pupil.room == count.room and count.attendance(pupil) != :absent }
+  count.absent < count.room.without_allergies() or any pupil: Pupil {
+    pupil.room == count.room and count.attendance(pupil) != :absent
+  }
 }
 
 pub fn Day.can_host(self, room: Room) -> Bool {
   spec reason = @answers_for(room)?.reason
   claim result
-    == (has_anyone_at_school(@head_count(room)) and (reason is none | some(:new_schedule) | some(:head_count)))
+    == (has_anyone_at_school(@head_count(room))
+      and (reason is none | some(:new_schedule) | some(:head_count)))
 
   // Nobody is left with a class that doesn't come to the cafeteria.
   claim if result { @place(room) is :cafeteria(_) }
