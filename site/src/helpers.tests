@@ -50,6 +50,12 @@ pub fn tray_choice(pupil: Pupil, is_wanted: Bool) -> Text {
 // The numbers of hot lunches, sacks and children with no meal that the page shows.
 pub fn totals(tab: BrowserTab) -> Text { tab.texts(css(".totals b"))[..3].join(" + ") }
 
+// What the board says of each of the four sittings.
+pub fn sittings(tab: BrowserTab) -> Text { tab.texts(css(".lane .note"))[..4].join(", ") }
+
+// What each card says of who stays, even while that question is folded.
+pub fn staying(tab: BrowserTab) -> List<Text> { tab.texts(css(".staying summary")) }
+
 // Opens the sheet for the zoo day: the third grade is at the zoo, and the fifth eats late.
 pub fn open_zoo_day_sheet() -> BrowserTab {
   tab = open_questions(["Third grade", "Fifth grade"])

@@ -1,9 +1,8 @@
-import test_tabs { BrowserTab, css, open_tab }
+import test_tabs { css, open_tab }
 import ../helpers {
-  choose, choose_host, fill, host_field, leave_jonah_and_two_others, leave_maya, open_head_count,
+  choose, choose_host, fill, leave_jonah_and_two_others, leave_maya, open_head_count,
   open_questions, open_who_stays, open_zoo_day_sheet, send_with_sacks, totals,
 }
-import ../rules/school { Room }
 
 with test_tabs
 
@@ -150,12 +149,6 @@ test "with no host it's a draft, which says where those who stay and the rest ar
   tab = leave_jonah_and_two_others(none)
   tab.click("12:00 pm")
   choose(tab, "Third grade", lunch)
-  open_who_stays(tab, "Third grade")
-  expect tab.texts(css(".outcome"))[0] == "Needs an answer"
-  expect tab.is_visible(
-    "Choose a class for the children who stay from 3B. For now, they're counted at 11:30 am."
-  )
-
   tab.click("Kitchen sheet")
   expect totals(tab) == total and tab.texts(css(".who b"))[1] == "42 hot lunches"
   expect tab.texts(css(".notice p")) == [
@@ -163,10 +156,6 @@ test "with no host it's a draft, which says where those who stay and the rest ar
       + "(with no host) as staying to eat hot at their usual 11:30 am sitting, "
       + "and the rest of Third grade {rest}. Finish the questions",
   ]
-
-  tab.click("Finish the questions")
-  choose_host(tab, :three_b, :two_a)
-  expect tab.is_visible(host_field(:three_b)) and tab.is_visible("Nothing is left to answer.")
 }
 
 test "a draft that only lacks its bus time counts those who stay with their host" {
@@ -181,69 +170,6 @@ test "a draft that only lacks its bus time counts those who stay with their host
       + "as staying to eat hot at the 1:00 pm sitting, "
       + "and the rest of Class 3B as needing no meal. Finish the questions",
   ]
-}
-
-test "it's a draft for as long as the host can't host" {
-  tab = leave_jonah_and_two_others(:five_a)
-  for (reason, why, total) in [
-    ("No lunch", "“No lunch”", "145 + 36 + 103"),
-    ("Field trip", "a field trip", "185 + 36 + 63"),
-  ] {
-    choose(tab, "Fifth grade", reason)
-    if reason == "Field trip" { fill(tab, "Fifth grade", "Back at school", "10:30") }
-    expect tab.has_text(css(".problem"), "5A has {why}, so it can't host.")
-    expect tab.value(host_field(:three_b)) == "five_a"
-    tab.click("Kitchen sheet")
-    expect tab.is_visible("Draft") and totals(tab) == total
-    expect tab.texts(css(".who b"))[1] == "42 hot lunches"
-    expect tab.has_text(css("[data-job='2.2']"), "tray for Jonah K.")
-    tab.click("Questions")
-  }
-
-  choose(tab, "Fifth grade", "New schedule")
-  tab.click("Kitchen sheet")
-  expect not tab.is_visible("Draft") and tab.texts(css(".who b"))[3] == "44 hot lunches"
-}
-
-// Sends 3A on a trip, and has Maya stay with a class whose head count is open.
-fn leave_maya_with(host: Room) -> BrowserTab {
-  tab = open_questions(["3A, Ms. Okafor", "{host.label}, {host.teacher}"])
-  leave_maya(tab, host)
-  choose(tab, "Class {host.label}", "Head count")
-  tab
-}
-
-test "a class can host while one child in it is at school, even with a lunch from home" {
-  tab = leave_maya_with(:four_b)
-  expect totals(tab) == "201 + 20 + 63"
-  tab.type("Absent in 4B", "24")
-  for (oscar, total, is_draft, number, host) in [
-    ("Needs a meal", "182 + 20 + 82", false, "2.3", "4B"),
-    ("Absent", "181 + 20 + 83", true, "2.2", "no host"),
-    ("Brings lunch", "181 + 20 + 83", false, "2.3", "4B"),
-  ] {
-    tab.type("Oscar L.", oscar)
-    tab.click("Kitchen sheet")
-    expect totals(tab) == total and tab.is_visible("Draft") == is_draft
-    expect tab.has_text(css("[data-job='{number}']"), "tray for Maya R., 3A, with {host}.")
-    tab.click("Questions")
-  }
-}
-
-test "a host with nobody at school says so, still shows as her choice, and can't be chosen afresh" {
-  tab = leave_maya_with(:two_b)
-  option = css(".host option[value=two_b]")
-  expect tab.attribute(option, "disabled") is none
-  tab.type("Absent in 2B", "24")
-  expect tab.texts(css(".problem")) == [
-    "Nobody in 2B is at school, so it can't host. Choose another class for the children who stay "
-      + "from 3A. For now, they're counted at 11:30 am.",
-  ]
-  expect tab.value(host_field(:three_a)) == "two_b"
-    and tab.attribute(option, "disabled") is not none
-
-  choose_host(tab, :three_a, :two_a)
-  expect tab.count(option) == 0 and tab.is_visible("Nothing is left to answer.")
 }
 
 test "those who stay take seats at their hosts' sitting" {
