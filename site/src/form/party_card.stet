@@ -12,7 +12,7 @@ pub fn card_id(party: Party) -> HtmlName { "form-{party.first_room().name}" }
 
 pub view PartyCard(party: Party) {
   given = state.day.answers(party) else return
-  outcome = given.place(party.usual_sitting())
+  outcome = state.day.answered_place(party)
 
   <section id={card_id(party)} class="party" tabindex="-1" aria-label={party_name(party)}>
     <header>

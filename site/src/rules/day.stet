@@ -86,7 +86,21 @@ pub fn Day.parties(self) -> List<Party> {
   @forms.keys().sorted_by(party => Int(party.first_room()))
 }
 
-// Until its form gives it a place, a class is counted at its usual sitting.
+// Where a party's form says that it eats, which is none until the answers get that far. Use this to
+// tell her what she has said, so that a blank form isn't taken to say "the usual sitting".
+pub fn Day.answered_place(self, party: Party) -> Place? {
+  // It only differs from `place` by being none.
+  claim every room: Room {
+    if covers(party, room) and @answers(party) is not none {
+      @place(room) == (result else :cafeteria(room.grade.sitting))
+    }
+  }
+
+  @answers(party)?.place(party.usual_sitting())
+}
+
+// Where a class is counted, which is its usual sitting until its form gives it a place. Use this to
+// tell her what the numbers mean.
 pub fn Day.place(self, room: Room) -> Place {
   claim if @answers_for(room) is some(given) and given.place(room.grade.sitting) is some(place) {
     result == place

@@ -22,27 +22,44 @@ fn difference(party: Party, place: Place, plan: Plan) -> Text {
   }
 }
 
-// Says where the sheet has put each party whose form is unfinished, and those who stay behind.
+// The ways that an unfinished form can be counted, in the order that the notice lists them.
+table Counted | words: Str {
+  sacks       | "as sacks"
+  no_meal     | "as needing no meal"
+  hot         | "at their usual sitting"
+}
+
+fn how_counted(place: Place, orders: [Order]) -> Counted {
+  if place is :cafeteria(_) { :hot } else if has_sacks(orders) { :sacks } else { :no_meal }
+}
+
+// Says where the sheet has put each party whose form is unfinished. Those with children who stay
+// come first, one by one, and the others are grouped.
 fn where_counted(day: Day, plan: Plan) -> Text {
-  var phrases = List<Text>()
-  var with_sacks = List<Text>(), with_no_meal = List<Text>(), as_usual = List<Text>()
+  var phrases = List<Text>(), groups = Map<Counted, List<Text>>()
   for party in day.unfinished() {
     (place, orders) = (day.place(party.first_room()), plan.orders_of(party))
-    stays = stays_of(orders)
-    if not stays.is_empty() {
-      phrases.append(stays.map(where_staying))
-      phrases.push("the rest of {party_name(party)} {where_going(place, orders)}")
-    } else if place is :bus(_) {
-      edit names = if has_sacks(orders) { with_sacks } else { with_no_meal }
-      names.push(party_name(party))
-    } else {
-      as_usual.push(party_name(party))
+    (counted, stays) = (how_counted(place, orders), stays_of(orders))
+    if stays.is_empty() {
+      groups.get_or_insert(counted, []).push(party_name(party))
+      continue
     }
+
+    // If some stay and the rest eat hot, that's at a later sitting than their usual one.
+    rest = if place is :cafeteria(it) {
+      "at the {spoken(it.starts)} sitting"
+    } else {
+      Text(counted.words)
+    }
+
+    phrases.append(stays.map(where_staying))
+    phrases.push("the rest of {party_name(party)} {rest}")
   }
 
-  if not with_sacks.is_empty() { phrases.push("{listed(with_sacks)} as sacks") }
-  if not with_no_meal.is_empty() { phrases.push("{listed(with_no_meal)} as needing no meal") }
-  if not as_usual.is_empty() { phrases.push("{listed(as_usual)} at their usual sitting") }
+  for counted in Counted.all {
+    if groups.get(counted) is some(names) { phrases.push("{listed(names)} {counted.words}") }
+  }
+
   phrases.join(", and ")
 }
 
@@ -51,15 +68,10 @@ fn where_staying(stay: Stay) -> Text {
   "{stay_name(stay)} as staying to eat hot at {whose} {spoken(stay.sitting.starts)} sitting"
 }
 
-fn where_going(place: Place, orders: [Order]) -> Text {
-  if place is :cafeteria(sitting) { return "at the {spoken(sitting.starts)} sitting" }
-  if has_sacks(orders) { "as sacks" } else { "as needing no meal" }
-}
-
 pub view Preface(day: Day, plan: Plan) {
   <dl class="changes">
     for party in day.parties() key party.first_room() {
-      place = day.answers(party)?.place(party.usual_sitting()) else continue
+      place = day.answered_place(party) else continue
       staying = stays_of(plan.orders_of(party)).map(stay_name)
       <div>
         <dt class="caps">{party_name(party)}</dt>
