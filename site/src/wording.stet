@@ -1,6 +1,6 @@
 // Phrases that both the form and the kitchen sheet use.
 import ./rules/answers { Place }
-import ./rules/clock { spoken }
+import ./rules/clock { Time, spoken }
 import ./rules/day { Party }
 import ./rules/order { Order }
 import ./rules/plan { Service }
@@ -14,6 +14,20 @@ pub fn party_name(party: Party) -> Text {
   }
 }
 
+// Where a bus is named: in a lane of the board, a cooler's job, its tag, or a class's place.
+pub type Mention = lane | job | tag | place
+
+// `leaves` is none while the departure is missing or refused.
+pub table bus_name(mention: Mention, leaves: Time?) -> Text {
+  :lane         | some(time) => "Bus at {spoken(time)}"
+  :job          | some(time) => "for the {spoken(time)} bus"
+  :tag          | some(time) => "{spoken(time)} bus"
+  :place        | some(time) => "Sacks on the {spoken(time)} bus"
+  :lane or :tag | none       => "Bus time missing"
+  :job          | none       => "bus time missing"
+  :place        | none       => "Sacks, bus time missing"
+}
+
 pub fn has_sacks(orders: [Order]) -> Bool { orders.any(order => order.sacks() > 0) }
 
 // `orders` are those of the classes that are at this place.
@@ -21,9 +35,8 @@ pub fn place_name(place: Place, orders: [Order]) -> Text {
   trays = orders.sum(order => order.allergy_meals.size)
   match place {
     :cafeteria(sitting) => "{sitting.label}, {spoken(sitting.starts)}"
-    :bus(_) if not has_sacks(orders) => "No sacks needed"
-    :bus(bus) if bus.leaves is some(leaves) => "Sacks on the {spoken(leaves)} bus"
-    :bus(_) => "Sacks, bus time missing"
+    :bus(bus) if has_sacks(orders) => bus_name(:place, bus.leaves)
+    :bus(_) => "No sacks needed"
     :away if trays > 0 =>
       "Only {trays.with_noun("allergy tray", "allergy trays")}, to the classroom"
     :away => "No lunch here"

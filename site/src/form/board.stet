@@ -5,6 +5,7 @@ import ../rules/plan { Plan, Service, stays_of }
 import ../rules/school { Room }
 import ../rules/stay { Stay }
 import ../totals { Totals }
+import ../wording { bus_name }
 
 const width = 336
 const heading_height = 34
@@ -41,8 +42,7 @@ fn lay_out(plan: Plan) -> List<Lane> {
   for leaves in plan.departures() {
     orders = plan.coolers_leaving(leaves).map(cooler => cooler.order)
     sacks = orders.sum(order => order.sacks()).with_noun("sack", "sacks")
-    title = if leaves is some(time) { "Bus at {spoken(time)}" } else { "Bus time missing" }
-    lanes.push(lane(title, sacks, orders))
+    lanes.push(lane(bus_name(:lane, leaves), sacks, orders))
   }
 
   away = plan.orders.filter(order => order.place is :away and order.sitting() is none)

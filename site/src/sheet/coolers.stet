@@ -3,7 +3,7 @@ import ../rules/clock { spoken }
 import ../rules/menu { usual_sack }
 import ../rules/order { Order }
 import ../rules/plan { Cooler, Plan, sacks_per_cooler }
-import ../wording { left_behind }
+import ../wording { bus_name, left_behind }
 import ./manual { AllergyInstruction, Chapter, Job }
 
 const loading_minutes = 15
@@ -34,11 +34,10 @@ pub view CoolersChapter(number: Int, plan: Plan) {
 
 view CoolerJob(number: Str, cooler: Cooler) {
   (order, bus) = (cooler.order, cooler.bus)
-  departure = bus.leaves.map(time => "for the {spoken(time)} bus") else "bus time missing"
 
   <Job
     number={number}
-    title="Cooler {order.room.label}, {departure}"
+    title="Cooler {order.room.label}, {bus_name(:job, bus.leaves)}"
     caption="Cooler {order.room.label} with its lid off."
   >
     view drawing() { <CoolerDrawing order={order}/> }

@@ -1,8 +1,7 @@
 // A tag for each cooler, so that the teacher can check it before the bus pulls out.
 import icons { Icon }
-import ../rules/clock { spoken }
 import ../rules/plan { Cooler }
-import ../wording { left_behind }
+import ../wording { bus_name, left_behind }
 import ./manual { Chapter }
 
 pub view TagsChapter(number: Int, coolers: [Cooler]) {
@@ -24,7 +23,7 @@ view Tag(cooler: Cooler) {
   <div class="cooler-tag">
     <p class="bus">
       <Icon name={icons.bus}/>
-      if bus.leaves is some(leaves) { "{spoken(leaves)} bus" } else { "Bus time missing" }
+      {bus_name(:tag, bus.leaves)}
       if not bus.destination.is_blank() { " · {bus.destination}" }
     </p>
     <p class="room">{order.room.label}</p>
