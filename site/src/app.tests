@@ -1,7 +1,7 @@
 import json { Json }
 import test_tabs { BrowserTab, css, open_blank_tab, open_tab }
 import ./helpers {
-  change_date, choose, choose_host, fill, leave_jonah_and_two_others, open_head_count,
+  change_date, choose, choose_host, fill, job, leave_jonah_and_two_others, open_head_count,
   open_questions, open_who_stays, send_with_sacks, totals, tray_choice,
 }
 import ./rules/day { Day }
@@ -49,6 +49,19 @@ test "the example fills in the form, and is only offered while there's nothing t
   expect tab.is_visible("Nothing is left to answer.") and totals(tab) == "182 + 39 + 63"
   tab.back()
   expect not tab.is_visible("Try a zoo day")
+}
+
+test "the zoo day reads as README.md shows it" {
+  tab = open_tab("/")
+  for target in ["Try a zoo day", "See the kitchen sheet"] { tab.click(target) }
+  expect tab.texts(css(".totals")) == ["182 hot + 39 sack + 63 no meal = 284 children"]
+  expect tab.is_visible("39 sacks in 2 coolers")
+  expect job(tab, "1.1")[..2] + job(tab, "1.2")[..2] == [
+    "1.1 Cooler 3A, for the 8:45 am bus",
+    "21 sacks for Ms. Okafor's class. Destination: City Zoo",
+    "1.2 Cooler 3B, for the 8:45 am bus",
+    "18 sacks for Mr. Brennan's class. Destination: City Zoo",
+  ]
 }
 
 test "every step fits a phone" {

@@ -1,5 +1,6 @@
-// The promises that need more than one function to state, under the headings that README.md has for
-// them. Each other proved rule is a claim on the function or the type that README.md names.
+// The promises about a whole plan that take more than one call to state, under the headings that
+// README.md has for them. Each other proved rule is a claim on the function or the type that
+// README.md names.
 //
 // A promise is its `require` and `claim` lines, and the names that they use. What comes after those
 // is its proof, which a reader can skip.
